@@ -1,0 +1,38 @@
+// Where and when a claim applies.
+import time { Date, DayNumber }
+import ./rights { Right, Rights }
+import ./territories { Country, Territories }
+
+// These two stand for "since always" and "with no end".
+pub const first_day: DayNumber = day_of(0, 1, 1)
+pub const last_day: DayNumber = day_of(9999, 12, 31)
+
+fn day_of(year: Int, month: Int, day: Int) -> DayNumber {
+  (Date.of(year, month, day) else panic("that's a date")).day_number()
+}
+
+// A run of days, including both ends.
+pub data Period { first: DayNumber = first_day, last: DayNumber = last_day } where first <= last
+
+pub Period is Ordered
+
+// One kind of right, in one country, on one day. Each line of earnings falls on one spot.
+pub data Spot { right: Right, country: Country, day: DayNumber }
+
+// All the spots that combine one of these days, rights and countries.
+pub data Region { period: Period, rights: Rights, territories: Territories }
+
+pub Region is Ordered
+
+pub fn Region.covers(self, spot: Spot) -> Bool {
+  @period.first <= spot.day <= @period.last
+    and @rights.has(spot.right)
+    and @territories.has(spot.country)
+}
+
+pub fn Region.overlaps(self, other: Region) -> Bool {
+  @period.first <= other.period.last
+    and other.period.first <= @period.last
+    and @rights.overlaps(other.rights)
+    and @territories.overlaps(other.territories)
+}

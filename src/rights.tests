@@ -1,0 +1,14 @@
+fn rewritten(text: Str) -> Text? { Rights.read(text)?.text() }
+
+expect rewritten("Sync, performance sync") == "performance sync"
+expect rewritten("ALL") == "all"
+expect rewritten("print sync mechanical performance") == "all"
+expect rewritten("") is none
+expect rewritten("mechanicals") is none
+expect rewritten("all sync") is none
+
+test "sets agree with plain lists" (left: List<Right>, right: List<Right>, kind: Right) {
+  expect Rights.of(left).has(kind) == left.has(kind)
+  expect Rights.of(left).union(Rights.of(right)) == Rights.of(left + right)
+  expect Rights.of(left).overlaps(Rights.of(right)) == left.any(member => right.has(member))
+}
