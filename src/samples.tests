@@ -1,5 +1,6 @@
 // Helpers for writing tests.
 import time { DayNumber }
+import ./claims { Claim, Share }
 import ./regions { Period, Region, Spot, first_day, last_day }
 import ./rights { Right, Rights }
 import ./territories { Country, Territories }
@@ -19,4 +20,8 @@ pub fn region(
 
 pub fn spot(country: Str = "US", right: Right = :performance, day: DayNumber = 0) -> Spot {
   Spot { right, country: Country.read(country) else panic("that's a country"), day }
+}
+
+pub fn owns(publisher: Str, share: Share, covered: Region = region()) -> Claim {
+  Claim { publisher, share, region: covered }
 }

@@ -1,0 +1,38 @@
+// What the registers record about a song.
+import ./regions { Region, Spot }
+
+pub type Percent = Decimal(4)
+
+// A share may be over 100%. That's a reason to hold earnings, and not to refuse the register.
+pub type Share = Percent where it >= 0
+
+pub const whole: Share = 100
+
+pub data Claim { publisher: Text, share: Share, region: Region }
+
+// One song's claims in each register.
+pub data Song { first: List<Claim> = [], second: List<Claim> = [] }
+
+// The spec functions below are the terms of the rules. They count shares in a Percent's units.
+
+pub spec fn recorded_share(claims: [Claim], publisher: Str, spot: Spot) -> Int {
+  claims.sum(entry => {
+    if entry.publisher == publisher and entry.region.covers(spot) { entry.share.units } else { 0 }
+  })
+}
+
+pub spec fn recorded_total(claims: [Claim], spot: Spot) -> Int {
+  claims.sum(entry => if entry.region.covers(spot) { entry.share.units } else { 0 })
+}
+
+pub spec fn smaller_share(song: Song, publisher: Str, spot: Spot) -> Int {
+  min(recorded_share(song.first, publisher, spot), recorded_share(song.second, publisher, spot))
+}
+
+pub spec fn is_overclaimed(song: Song, spot: Spot) -> Bool {
+  recorded_total(song.first, spot) > 1_000_000 or recorded_total(song.second, spot) > 1_000_000
+}
+
+pub spec fn releasable_share(song: Song, publisher: Str, spot: Spot) -> Int {
+  if is_overclaimed(song, spot) { 0 } else { smaller_share(song, publisher, spot) }
+}

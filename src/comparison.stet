@@ -1,0 +1,67 @@
+// Compares the two registers at one spot.
+import ./claims { Claim, Share, Song, whole }
+import ./regions { Spot }
+
+// One register's shares at one spot.
+pub type Owners { pub readonly shares: Map<Text, Share> = Map(), pub readonly total: Share = 0 }
+  claim @total.units == @shares.values().sum(share => share.units)
+
+pub fn Owners.share(self, publisher: Str) -> Share { @shares.get(publisher) else 0 }
+
+// A publisher's claims add up where they overlap.
+pub fn Owners.at(entries: [Claim], spot: Spot) -> Owners {
+  claim result.total.units == claims.recorded_total(entries, spot)
+  claim every publisher: Text {
+    result.share(publisher).units == claims.recorded_share(entries, publisher, spot)
+  }
+
+  var shares = Map<Text, Share>(), total: Share = 0
+  for entry in entries {
+    if not entry.region.covers(spot) { continue }
+    shares.get_or_insert(entry.publisher, 0) += entry.share
+    total += entry.share
+  }
+
+  Owners { shares, total }
+}
+
+pub data Comparison { first: Owners, second: Owners }
+
+pub fn compare(song: Song, spot: Spot) -> Comparison {
+  Comparison { first: Owners.at(song.first, spot), second: Owners.at(song.second, spot) }
+}
+
+pub fn Comparison.is_overclaimed(self) -> Bool { @first.total > whole or @second.total > whole }
+
+// How the earnings at one spot are divided. `contested` is what a register gives to someone and
+// isn't agreed, and `unclaimed` is what even the fuller register leaves without an owner.
+pub type Split {
+  pub readonly agreed: Map<Text, Share>,
+  pub readonly contested: Share,
+  pub readonly unclaimed: Share,
+}
+  claim @agreed.values().sum(share => share.units) + @contested.units + @unclaimed.units
+    == whole.units
+
+pub fn Comparison.split(self) -> Split {
+  claim every publisher: Text {
+    (result.agreed.get(publisher) else 0)
+      == if @is_overclaimed() { 0 } else { min(@first.share(publisher), @second.share(publisher)) }
+  }
+
+  claim if @is_overclaimed() { result.contested == whole }
+
+  if @is_overclaimed() {
+    return Split { agreed: Map(), contested: whole, unclaimed: 0 }
+  }
+
+  var agreed = Map<Text, Share>(), agreed_total: Share = 0
+  for publisher, first_share in @first.shares {
+    smaller = min(first_share, @second.share(publisher))
+    if smaller > 0 { agreed[publisher] = smaller }
+    agreed_total += smaller
+  }
+
+  claimed = max(@first.total, @second.total)
+  Split { agreed, contested: claimed - agreed_total, unclaimed: whole - claimed }
+}
