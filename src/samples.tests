@@ -25,3 +25,47 @@ pub fn spot(country: Str = "US", right: Right = :performance, day: DayNumber = 0
 pub fn owns(publisher: Str, share: Share, covered: Region = region()) -> Claim {
   Claim { publisher, share, region: covered }
 }
+
+// Generated inputs come from a world that's small enough for them to overlap often.
+
+pub type SmallDay = Int where 0 <= it <= 5
+
+pub table SmallTerritories | text: Str {
+  world                    | "WORLD"
+  us                       | "US"
+  us_ca                    | "US CA"
+  ca_gb                    | "CA GB"
+  not_us                   | "WORLD except US"
+  not_us_ca                | "WORLD except US CA"
+}
+
+pub table SmallRights | text: Str {
+  every_kind          | "all"
+  performance         | "performance"
+  mechanical          | "mechanical"
+  both                | "performance mechanical"
+}
+
+pub data SmallRegion {
+  territories: SmallTerritories,
+  rights: SmallRights,
+  one_end: SmallDay?,
+  other_end: SmallDay?,
+}
+
+pub fn SmallRegion.region(self) -> Region {
+  (one, other) = (@one_end else first_day, @other_end else last_day)
+  region(@territories.text, @rights.text, min(one, other), max(one, other))
+}
+
+// JP and sync stand for all the countries and rights that no small region names.
+pub fn small_spots() -> List<Spot> {
+  var spots = List<Spot>()
+  for right in [Right.performance, Right.mechanical, Right.sync] {
+    for country in ["US", "CA", "GB", "JP"] {
+      for day in -1..=6 { spots.push(spot(country, right, day)) }
+    }
+  }
+
+  spots
+}

@@ -75,6 +75,11 @@ pub fn Territories.overlaps(self, other: Territories) -> Bool {
   not @intersection(other).is_empty()
 }
 
+pub fn Territories.first(self) -> Country? {
+  at = try @words.find_where(word => word != 0)
+  Country { index: at * 64 + @words[at].trailing_zeros() }
+}
+
 // Returns the countries in alphabetical order.
 pub fn Territories.members(self) -> List<Country> {
   var members = List<Country>()

@@ -28,6 +28,7 @@ test "what's written reads back the same" (members: List<Country>) {
 test "sets agree with plain lists" (some_countries: List<Country>, others: List<Country>) {
   (left, right) = (Territories.of(some_countries), Territories.of(others))
   expect left.members() == countries.filter(country => some_countries.has(country))
+  expect left.first() == left.members().first()
   expect left.overlaps(right) == some_countries.any(country => others.has(country))
   for country in countries {
     (in_left, in_right) = (some_countries.has(country), others.has(country))
