@@ -8,6 +8,8 @@ pub type Share = Percent where it >= 0
 
 pub const whole: Share = 100
 
+pub fn share_text(share: Percent) -> Text { share.text().without_trailing_zeros() }
+
 pub data Claim { publisher: Text, share: Share, region: Region }
 
 // One song's claims in each register.
