@@ -1,0 +1,76 @@
+// Reads the CSV files. One mistake refuses a whole file, since leaving out a row could release
+// money that it would have held.
+import csv
+import time { Date }
+import ./claims { Claim, Percent }
+import ./regions { Period, Region, first_day, last_day }
+import ./rights { Rights }
+import ./territories { Territories }
+
+pub data Mistake { message: Text }
+
+// This is worded like the csv module's own errors.
+fn mistake(line: Int, message: Str) -> Mistake { Mistake { message: "{message}, on line {line}" } }
+
+type Name = Text where not it.is_empty(), "can't be blank"
+type RecordedShare = Percent where it >= 0, "can't be negative"
+
+data ClaimRow {
+  song: Name,
+  publisher: Name,
+  share: RecordedShare,
+  rights: Rights,
+  territories: Territories,
+  from: Date?,
+  to: Date?,
+}
+
+ClaimRow is csv.Csv
+
+// Each song's claims.
+pub type Register = Map<Text, List<Claim>>
+
+pub fn read_register(text: Str) -> Register {
+  var register = Register(), total: Percent = 0
+  each_row<ClaimRow>(text, (line, row) => {
+    (first, last) = (row.from?.day_number() else first_day, row.to?.day_number() else last_day)
+    if first > last { fail mistake(line, "the claim ends before it begins") }
+
+    // If all the shares add up without overflow, then so does any selection of them.
+    total =
+      total.checked_add(row.share) else fail mistake(line, "the shares are too large to add up")
+    region = Region {
+      period: Period { first, last },
+      rights: row.rights,
+      territories: row.territories,
+    }
+
+    register.get_or_insert(row.song, [])
+      .push(Claim { publisher: row.publisher, share: row.share, region })
+  })
+
+  register
+}
+
+// Passes each row to `use`, with its line number.
+fn each_row<Row: csv.Csv + Owned>(text: Str, use: fn(Int, Row) fails Mistake) {
+  {
+    var reader = csv.named_reader(text, ',')
+    reader.rename_columns(name => name.trim().lower_ascii())
+    for column in csv.column_names<Row>() {
+      if not reader.names.has(column) { fail mistake(1, "there's no column named {column}") }
+    }
+
+    while reader.next() {
+      // A spreadsheet saves an empty row as a line of commas.
+      if reader.row.all(cell => cell.is_blank()) { continue }
+      use(reader.line, reader.decode<Row>(csv.RecordOptions { trim_cells: true }))
+    }
+  } catch e {
+    fail match e {
+      Mistake(found) => found
+      csv.ParseError(found) => Mistake { message: "{found}" }
+      csv.RecordError(found) => Mistake { message: "{found}" }
+    }
+  }
+}
