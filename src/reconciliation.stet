@@ -77,7 +77,7 @@ pub fn Dispute.describe(self) -> Text {
     )
   }
 
-  parts.join("; ")
+  parts.join(" | ")
 }
 
 fn versus(first: Share, second: Share) -> Text {

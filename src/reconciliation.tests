@@ -27,7 +27,7 @@ test "a conflict covers just where the registers differ" {
     owns("Elm", 50, region("WORLD except US CA")),
     owns("Oak", 12.5, region("US CA")),
   ]
-  expect conflicts_of(first, second) == [(region("US CA"), "Elm 50% vs 0%; Oak 0% vs 12.5%")]
+  expect conflicts_of(first, second) == [(region("US CA"), "Elm 50% vs 0% | Oak 0% vs 12.5%")]
 }
 
 test "a dispute stays in one piece while undisputed shares change hands" {
@@ -39,5 +39,5 @@ test "a dispute stays in one piece while undisputed shares change hands" {
 test "one day's overlap is a conflict even if both registers have it" {
   both = [owns("Ash", 100, region(last: 10)), owns("Elm", 100, region(first: 10))]
   expect conflicts_of(both, both)
-    == [(region(first: 10, last: 10), "Ash 100% vs 100%; Elm 100% vs 100%; in all 200% vs 200%")]
+    == [(region(first: 10, last: 10), "Ash 100% vs 100% | Elm 100% vs 100% | in all 200% vs 200%")]
 }

@@ -1,0 +1,77 @@
+// These tests run the real main on a simulated machine.
+import server/scenarios { CommandResult, check_all_or_nothing, read_file, run_command, write_file }
+
+const first_register = """
+  song,publisher,share,rights,territories,from,to
+  Rain,Ash,50,all,WORLD,2020-01-01,
+  Rain,Elm,50,all,WORLD,2020-01-01,
+  """
+
+const second_register = """
+  song,publisher,share,rights,territories,from,to
+  Rain,Ash,50,all,WORLD,2020-01-01,
+  Rain,Elm,50,all,WORLD except US CA,2020-01-01,
+  Rain,Oak,50,all,US CA,2020-01-01,
+  Dust,Oak,12.5,sync,GB,,2021-12-31
+  """
+
+fn with_tool(scene: fn()) {
+  files: [(Str, [u8])] = [("a.csv", first_register), ("b.csv", second_register)]
+  scenarios.run(main, autostart: false, files: files, scene)
+}
+
+// Returns a result file's rows, without its header.
+fn rows_of(name: Str) -> List<Text> {
+  text = read_file("out/{name}") else panic("{name} was written")
+  text.lines()[1..].map(line => Text(line))
+}
+
+fn refusal(exit_code: u8, message: Str) -> CommandResult {
+  CommandResult { exit_code, stderr: "who-owns: {message}\n" }
+}
+
+test "two registers are reconciled" with scenarios {
+  with_tool(() => {
+    expect run_command("a.csv b.csv --out out")
+      == CommandResult { stdout: "2 songs, 2 conflicts\n" }
+    expect rows_of("agreed.csv")
+      == ["Rain,Ash,50,all,WORLD,2020-01-01,", "Rain,Elm,50,all,WORLD except CA US,2020-01-01,"]
+    expect rows_of("conflicts.csv") == [
+      "1,Dust,shares differ,12.5,sync,GB,,2021-12-31,Oak 0% vs 12.5%",
+      "2,Rain,shares differ,50,all,CA US,2020-01-01,,Elm 50% vs 0% | Oak 0% vs 50%",
+    ]
+  })
+}
+
+test "a bad or missing input writes nothing" with scenarios {
+  with_tool(() => {
+    write_file("bad.csv", first_register + "\nRain,Oak,-5,all,US,,")
+    expect run_command("a.csv bad.csv --out out")
+      == refusal(1, "bad.csv: share: can't be negative, on line 4")
+    expect run_command("a.csv gone.csv --out out") == refusal(2, "gone.csv: no such file or folder")
+    expect run_command("a.csv --out out").exit_code == 2
+    expect read_file("out/agreed.csv") is none
+  })
+}
+
+test "earlier results and inputs are never overwritten" with scenarios {
+  with_tool(() => {
+    expect run_command("a.csv a.csv --out out").exit_code == 0
+    expect run_command("a.csv b.csv --out out") == refusal(3, "can't create out: it already exists")
+    expect rows_of("conflicts.csv").is_empty()
+    expect run_command("a.csv b.csv --out a.csv").exit_code == 3
+    expect read_file("a.csv") == first_register
+  })
+}
+
+test "whatever fails, the results are all there or not there at all" with scenarios {
+  with_tool(() => check_all_or_nothing("a.csv b.csv --out out"))
+}
+
+test "a name can't run as a formula in a spreadsheet" with scenarios {
+  with_tool(() => {
+    write_file("c.csv", first_register.replace("Ash", "=1+1"))
+    expect run_command("c.csv c.csv --out out").exit_code == 0
+    expect rows_of("agreed.csv")[0].contains("'=1+1")
+  })
+}
