@@ -1,0 +1,56 @@
+import ./samples { owns, region, spot }
+import ./rights { all_rights }
+import ./territories { world }
+
+fn sale(day: DayNumber, seller: Str, buyer: Str) -> Sale {
+  Sale { day, seller, buyer, song: none, rights: all_rights, territories: world }
+}
+
+// Lists who owns the song Rain after the sales, as in "Ash 30 Elm 20".
+fn owners_on(day: DayNumber, entries: [Claim], sales: [Sale], country: Str = "US") -> Text {
+  owners = Owners.at(History(sales).follow("Rain", entries), spot(country, day: day))
+  owners.shares
+    .map((publisher, share) => "{publisher} {claims.share_text(share)}")
+    .sorted()
+    .join(" ")
+}
+
+test "a chain of sales is followed by date, however it's listed" {
+  sales = [sale(20, "Elm", "Oak"), sale(30, "Oak", "Ash"), sale(10, "Ash", "Elm")]
+  owners = [9, 10, 19, 20, 30].map(day => owners_on(day, [owns("Ash", 50)], sales))
+  expect owners[..] == ["Ash 50", "Elm 50", "Elm 50", "Oak 50", "Ash 50"]
+}
+
+test "a seller can't sell what it only buys later" {
+  expect owners_on(30, [owns("Ash", 50)], [sale(10, "Elm", "Oak"), sale(20, "Ash", "Elm")])
+    == "Elm 50"
+}
+
+test "sales on one day happen in the order listed" {
+  (first, second) = (sale(10, "Ash", "Elm"), sale(10, "Elm", "Oak"))
+  expect owners_on(10, [owns("Ash", 50)], [first, second]) == "Oak 50"
+  expect owners_on(10, [owns("Ash", 50)], [second, first]) == "Elm 50"
+}
+
+test "a sale covers only its own song, countries and rights" {
+  entries = [owns("Ash", 50)]
+  in_us = Sale { ..sale(10, "Ash", "Elm"), song: "Rain", territories: region("US").territories }
+  expect owners_on(10, entries, [in_us], "US") == "Elm 50"
+  expect owners_on(10, entries, [in_us], "GB") == "Ash 50"
+  expect owners_on(10, entries, [Sale { ..in_us, song: "Dust" }]) == "Ash 50"
+  expect owners_on(10, entries, [Sale { ..in_us, rights: Rights.of([:sync]) }]) == "Ash 50"
+}
+
+test "a renewal goes to the buyer, but a later gain stays with the seller" {
+  sales = [sale(10, "Ash", "Elm")]
+  first_term = owns("Ash", 50, region(last: 19))
+  expect owners_on(30, [first_term, owns("Ash", 50, region(first: 20))], sales) == "Elm 50"
+  expect owners_on(30, [first_term, owns("Ash", 80, region(first: 20))], sales) == "Ash 30 Elm 50"
+  expect owners_on(30, [first_term, owns("Ash", 50, region(first: 21))], sales) == "Ash 50"
+  expect owners_on(30, [owns("Ash", 50, region(first: 11))], sales) == "Ash 50"
+}
+
+test "a register that already shows a sale is left as it is" {
+  entries: List<Claim> = [owns("Ash", 50, region(last: 9)), owns("Elm", 50, region(first: 10))]
+  expect History([sale(10, "Ash", "Elm")]).follow("Rain", entries) == entries
+}
