@@ -1,10 +1,11 @@
 // Reads the CSV files. One mistake refuses a whole file, since leaving out a row could release
 // money that it would have held.
 import csv
-import time { Date }
+import time { Date, DayNumber }
 import ./claims { Claim, Percent }
 import ./regions { Period, Region, first_day, last_day }
 import ./rights { Rights }
+import ./sales { Sale }
 import ./territories { Territories }
 
 pub data Mistake { message: Text }
@@ -50,6 +51,66 @@ pub fn read_register(text: Str) -> Register {
   })
 
   register
+}
+
+data SaleRow {
+  date: Date,
+  seller: Name,
+  buyer: Name,
+  song: Text?,
+  rights: Rights,
+  territories: Territories,
+}
+
+SaleRow is csv.Csv
+
+pub fn read_sales(text: Str) -> List<Sale> {
+  var listed = List<Sale>(), same_day = Map<(DayNumber, Text, Text?), List<Sale>>()
+  each_row<SaleRow>(text, (line, row) => {
+    SaleRow { date, seller, buyer, song, rights, territories } = row
+    sale = Sale { day: date.day_number(), seller, buyer, song, rights, territories }
+    if seller == buyer { fail mistake(line, "the seller is also the buyer") }
+
+    // A song may be sold just before the rest of a catalog. Otherwise, two buyers of one thing on
+    // one day are a mistake, and the order of the rows shouldn't decide who is paid.
+    for subject in [song, none] {
+      earlier = same_day.get((sale.day, seller, subject)) else continue
+      if earlier.any(other => other.buyer != buyer and other.region().overlaps(sale.region())) {
+        fail mistake(line, "the seller has already sold this to another buyer on the same day")
+      }
+    }
+
+    same_day.get_or_insert((sale.day, seller, song), []).push(sale)
+    listed.push(sale)
+  })
+
+  listed
+}
+
+// A sale with a misspelled seller or song moves nothing, and so would leave the seller being paid.
+// It's only a warning, since the same list of sales may serve registers of other songs.
+pub fn sale_warnings(listed: [Sale], first: Register, second: Register) -> Set<Text> {
+  var publishers = Set.of(listed.map(sale => sale.buyer))
+  for _, entries in first {
+    for entry in entries { publishers.add(entry.publisher) }
+  }
+
+  for _, entries in second {
+    for entry in entries { publishers.add(entry.publisher) }
+  }
+
+  var warnings = Set<Text>()
+  for sale in listed {
+    if not publishers.has(sale.seller) {
+      warnings.add("neither register has the seller {sale.seller}")
+    }
+
+    if sale.song is some(title) and not first.has(title) and not second.has(title) {
+      warnings.add("neither register has the sold song {title}")
+    }
+  }
+
+  warnings
 }
 
 // Passes each row to `use`, with its line number.

@@ -37,3 +37,29 @@ test "a bad cell is reported with its column" {
   expect register_mistake("T1,Ash,50,all,{each("", "UK")},,").starts_with("territories: ")
   expect register_mistake("T1,Ash,50,all,US,{each("2023-02-30", "1/2/23")},").starts_with("from: ")
 }
+
+fn sales_of(rows: [Str]) -> List<Sale> {
+  read_sales("date,seller,buyer,song,rights,territories\n" + rows.join("\n"))
+}
+
+test "a sale with no song is of a whole catalog" {
+  listed = sales_of(["1970-01-11,Ash,Elm, ,sync,US", "1970-01-02,Elm,Oak,Rain,all,WORLD"])
+  expect listed.map(sale => sale.song) == [none, "Rain"]
+  expect listed[0].region() == region("US", "sync", first: 10)
+}
+
+test "nothing is sold to its seller, or to two buyers on one day" {
+  expect sales_of(["2024-01-01,Ash,Ash,,all,US"]) fails Mistake {
+    message: "the seller is also the buyer, on line 2",
+  }
+
+  catalog = "2024-01-01,Ash,Elm,,all,US CA"
+  song = "2024-01-01,Ash,Oak,Rain,all,US"
+  expect sales_of([catalog, "2024-01-01,Ash,Oak,,sync,WORLD"]) fails Mistake { .. }
+  expect sales_of([catalog, song]) fails Mistake { .. }
+  expect sales_of([song, song.replace("Oak", "Elm")]) fails Mistake { .. }
+
+  expect sales_of([song, catalog]).size == 2
+  expect sales_of([catalog, "2024-01-01,Ash,Oak,,all,GB"]).size == 2
+  expect sales_of([catalog, "2024-01-02,Ash,Oak,,all,US"]).size == 2
+}

@@ -5,15 +5,19 @@ import io
 import system
 import ./input { Mistake }
 import ./report { Report }
+import ./sales { History, Sale }
 
 // Reconciles two ownership registers, and writes the shares that they agree on and their conflicts.
 data Options {
   first: cli.File,   // a register, with the columns song,publisher,share,rights,territories,from,to
   second: cli.File,  // the other register
+  sales: cli.File?,  // catalog sales, with the columns date,seller,buyer,song,rights,territories
   out: cli.File,     // a new or empty folder for the results
 }
 
-Options is cli.Cli { first as "FIRST", second as "SECOND", out as "--out FOLDER" }
+Options is cli.Cli {
+  first as "FIRST", second as "SECOND", sales as "--sales FILE", out as "--out FOLDER"
+}
 
 data Failure { exit_code: u8, message: Text }
 
@@ -49,7 +53,12 @@ fn save(folder: cli.File, results: Report) {
 fn run(options: Options) {
   first = load(options.first, input.read_register)
   second = load(options.second, input.read_register)
-  results = report.build(first, second)
+  sold = if options.sales is some(file) { load(file, input.read_sales) } else { List<Sale>() }
+  for warning in input.sale_warnings(sold, first, second) {
+    Log.line("who-owns: warning: {system.unquoted_line(warning)}")
+  }
+
+  results = report.build(first, second, History(sold))
   save(options.out, results)
   Console.print(results.summary)
 }

@@ -75,3 +75,29 @@ test "a name can't run as a formula in a spreadsheet" with scenarios {
     expect rows_of("agreed.csv")[0].contains("'=1+1")
   })
 }
+
+const sales_header = "date,seller,buyer,song,rights,territories\n"
+
+test "a sale settles a conflict from its date on" with scenarios {
+  with_tool(() => {
+    write_file("sales.csv", sales_header + "2023-07-01,Elm,Oak,,all,US CA")
+    expect run_command("a.csv b.csv --sales sales.csv --out out")
+      == CommandResult { stdout: "2 songs, 2 conflicts\n" }
+    expect rows_of("agreed.csv").has("Rain,Oak,50,all,CA US,2023-07-01,")
+    expect rows_of("conflicts.csv")[1]
+      == "2,Rain,shares differ,50,all,CA US,2020-01-01,2023-06-30,Elm 50% vs 0% | Oak 0% vs 50%"
+  })
+}
+
+test "a sale with an unknown seller or song gets a warning" with scenarios {
+  with_tool(() => {
+    rows = "2021-01-01,ELM,Fir,,all,US\n2022-01-01,Fir,Oak,Rian,all,US"
+    write_file("sales.csv", sales_header + rows)
+    result = run_command("a.csv b.csv --sales sales.csv --out out")
+    expect result.exit_code == 0
+    expect result.stderr.lines() == [
+      "who-owns: warning: neither register has the seller ELM",
+      "who-owns: warning: neither register has the sold song Rian",
+    ]
+  })
+}

@@ -5,19 +5,20 @@ import ./claims { Song, share_text }
 import ./input { Register }
 import ./reconciliation { reconcile }
 import ./regions { Region, first_day, last_day }
+import ./sales { History }
 
 pub data File { name: Text, text: Text }
 pub data Report { files: List<File>, summary: Text }
 
-pub fn build(take first: Register, take second: Register) -> Report {
+pub fn build(take first: Register, take second: Register, history: History) -> Report {
   var agreed = sheet("song publisher share rights territories from to")
   var conflicts = sheet("conflict song reason held_share rights territories from to shares")
   var conflict_count = 0
   titles = sorted_once(first.keys() + second.keys())
   for title in titles {
     song = Song {
-      first: first.swap_remove(title) else [],
-      second: second.swap_remove(title) else [],
+      first: history.follow(title, first.swap_remove(title) else []),
+      second: history.follow(title, second.swap_remove(title) else []),
     }
 
     found = reconcile(song)
