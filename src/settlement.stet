@@ -1,0 +1,89 @@
+// Divides a song's earnings into what's paid and what's held.
+import ./claims { Song, is_overclaimed, releasable_share, smaller_share }
+import ./comparison { compare }
+import ./money { Accounts, Amount, Money, cents_for, parts_per_cent, total_cents }
+import ./regions { Region, Spot }
+
+pub data Earning { spot: Spot, amount: Amount }
+
+// Why money is held. A conflict is given by its position among the song's conflicts.
+pub type Hold = conflict(Size) | unclaimed
+
+// `rounding` is held too. It's the fractions of a cent that were left over from all the rest.
+pub data Settlement { paid: Map<Text, Amount>, held: Map<Hold, Amount>, rounding: Money }
+
+spec fn releasable_parts(song: Song, publisher: Str, earnings: [Earning]) -> Int {
+  earnings.sum(line => line.amount.units * releasable_share(song, publisher, line.spot))
+}
+
+spec fn overclaimed_cents(song: Song, earnings: [Earning]) -> Int {
+  earnings.sum(line => if is_overclaimed(song, line.spot) { line.amount.units } else { 0 })
+}
+
+// Fractions are carried through all of a song's earnings and rounded down once. Rounding each line
+// would hold most of the money from streams that earn a cent at a time.
+pub fn settle(song: Song, conflicts: [Region], earnings: [Earning]) -> Settlement {
+  // Paid and held cents equal the earnings exactly, and rounding never makes up for an excess.
+  claim total_cents(result.paid) + total_cents(result.held) + result.rounding.units
+    == earnings.sum(line => line.amount.units)
+  claim result.rounding >= 0
+
+  // Each publisher gets its agreed share of the earnings, rounded down to a cent.
+  claim every publisher: Text {
+    cents_for(result.paid, publisher)
+      == releasable_parts(song, publisher, earnings) / parts_per_cent
+  }
+
+  // No publisher is paid more than the smaller of its two recorded shares.
+  claim every publisher: Text {
+    cents_for(result.paid, publisher) * parts_per_cent
+      <= earnings.sum(line => line.amount.units * smaller_share(song, publisher, line.spot))
+  }
+
+  // Whatever was earned where a register is over 100% is held.
+  claim total_cents(result.held) + result.rounding.units >= overclaimed_cents(song, earnings)
+
+  var owed = Accounts<Text>(), withheld = Accounts<Hold>(), earned: Money = 0
+  for at, line in earnings {
+    invariant earned.units == earnings[..at].sum(done => done.amount.units)
+    invariant owed.total_parts() + withheld.total_parts() == earned.units * parts_per_cent
+    invariant withheld.total_parts() >= overclaimed_cents(song, earnings[..at]) * parts_per_cent
+    invariant every publisher: Text {
+      owed.parts(publisher) == releasable_parts(song, publisher, earnings[..at])
+    }
+
+    divide(song, conflicts, line, edit owed, edit withheld)
+    earned += line.amount
+  }
+
+  (paid, held) = (owed.round_down(), withheld.round_down())
+  Settlement { paid, held, rounding: earned - money.total(paid) - money.total(held) }
+}
+
+fn divide(
+  song: Song,
+  conflicts: [Region],
+  line: Earning,
+  edit owed: Accounts<Text>,
+  edit withheld: Accounts<Hold>,
+) {
+  claim owed.total_parts() + withheld.total_parts()
+    == (old owed).total_parts() + (old withheld).total_parts() + line.amount.units * parts_per_cent
+  claim withheld.total_parts()
+    >= (old withheld).total_parts()
+      + if is_overclaimed(song, line.spot) { line.amount.units * parts_per_cent } else { 0 }
+  claim every publisher: Text {
+    owed.parts(publisher)
+      == (old owed).parts(publisher)
+        + line.amount.units * releasable_share(song, publisher, line.spot)
+  }
+
+  split = compare(song, line.spot).split()
+  owed.credit_each(split.agreed, line.amount)
+  if split.unclaimed > 0 { withheld.credit(:unclaimed, line.amount, split.unclaimed) }
+  if split.contested > 0 {
+    conflict = conflicts.find_where(region => region.covers(line.spot))
+      else panic("every contested spot is in a conflict")
+    withheld.credit(:conflict(conflict), line.amount, split.contested)
+  }
+}
