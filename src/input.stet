@@ -3,10 +3,12 @@
 import csv
 import time { Date, DayNumber }
 import ./claims { Claim, Percent }
-import ./regions { Period, Region, first_day, last_day }
-import ./rights { Rights }
+import ./money { Money }
+import ./regions { Period, Region, Spot, first_day, last_day }
+import ./rights { Right, Rights }
 import ./sales { Sale }
-import ./territories { Territories }
+import ./settlement { Earning }
+import ./territories { Country, Territories }
 
 pub data Mistake { message: Text }
 
@@ -15,6 +17,7 @@ fn mistake(line: Int, message: Str) -> Mistake { Mistake { message: "{message}, 
 
 type Name = Text where not it.is_empty(), "can't be blank"
 type RecordedShare = Percent where it >= 0, "can't be negative"
+type EarnedAmount = Money where it >= 0, "can't be negative"
 
 data ClaimRow {
   song: Name,
@@ -111,6 +114,24 @@ pub fn sale_warnings(listed: [Sale], first: Register, second: Register) -> Set<T
   }
 
   warnings
+}
+
+data EarningRow { song: Name, right: Right, country: Country, date: Date, amount: EarnedAmount }
+
+EarningRow is csv.Csv
+
+pub data Earnings { by_song: Map<Text, List<Earning>> = Map(), total: Money = 0 }
+
+pub fn read_earnings(text: Str) -> Earnings {
+  var earnings = Earnings {}
+  each_row<EarningRow>(text, (line, row) => {
+    earnings.total = earnings.total.checked_add(row.amount)
+      else fail mistake(line, "the amounts are too large to add up")
+    spot = Spot { right: row.right, country: row.country, day: row.date.day_number() }
+    earnings.by_song.get_or_insert(row.song, []).push(Earning { spot, amount: row.amount })
+  })
+
+  earnings
 }
 
 // Passes each row to `use`, with its line number.

@@ -63,3 +63,20 @@ test "nothing is sold to its seller, or to two buyers on one day" {
   expect sales_of([catalog, "2024-01-01,Ash,Oak,,all,GB"]).size == 2
   expect sales_of([catalog, "2024-01-02,Ash,Oak,,all,US"]).size == 2
 }
+
+fn earnings_mistake(rows: Str) -> Text {
+  _ = read_earnings("song,right,country,date,amount\n" + rows) catch e { return e.message }
+  "none"
+}
+
+test "earnings are whole cents, for one right in one country" {
+  expect earnings_mistake("T1,Sync,us,2024-01-01,0") == "none"
+  expect earnings_mistake("T1,sync,US,2024-01-01,-1") == "amount: can't be negative, on line 2"
+  expect earnings_mistake("T1,sync,US,2024-01-01,{each("0.005", "", "\"1,000\"")}")
+    .starts_with("amount: ")
+  expect earnings_mistake("T1,all,US,2024-01-01,1").starts_with("right: ")
+  expect earnings_mistake("T1,sync,WORLD,2024-01-01,1").starts_with("country: ")
+  expect earnings_mistake("T1,sync,US,,1").starts_with("date: ")
+  expect earnings_mistake("T1,sync,US,2024-01-01,92233720368547758.07\nT2,sync,US,2024-01-01,0.01")
+    == "the amounts are too large to add up, on line 3"
+}

@@ -7,16 +7,21 @@ import ./input { Mistake }
 import ./report { Report }
 import ./sales { History, Sale }
 
-// Reconciles two ownership registers, and writes the shares that they agree on and their conflicts.
+// Reconciles two ownership registers. Pays the shares that they agree on, and holds the rest.
 data Options {
-  first: cli.File,   // a register, with the columns song,publisher,share,rights,territories,from,to
+  first: cli.File,  // a register, with the columns song,publisher,share,rights,territories,from,to
   second: cli.File,  // the other register
   sales: cli.File?,  // catalog sales, with the columns date,seller,buyer,song,rights,territories
-  out: cli.File,     // a new or empty folder for the results
+  earnings: cli.File?,  // earnings to divide, with the columns song,right,country,date,amount
+  out: cli.File,  // a new or empty folder for the results
 }
 
 Options is cli.Cli {
-  first as "FIRST", second as "SECOND", sales as "--sales FILE", out as "--out FOLDER"
+  first as "FIRST",
+  second as "SECOND",
+  sales as "--sales FILE",
+  earnings as "--earnings FILE",
+  out as "--out FOLDER"
 }
 
 data Failure { exit_code: u8, message: Text }
@@ -54,11 +59,12 @@ fn run(options: Options) {
   first = load(options.first, input.read_register)
   second = load(options.second, input.read_register)
   sold = if options.sales is some(file) { load(file, input.read_sales) } else { List<Sale>() }
+  earned = if options.earnings is some(file) { load(file, input.read_earnings) } else { none }
   for warning in input.sale_warnings(sold, first, second) {
     Log.line("who-owns: warning: {system.unquoted_line(warning)}")
   }
 
-  results = report.build(first, second, History(sold))
+  results = report.build(first, second, History(sold), earned)
   save(options.out, results)
   Console.print(results.summary)
 }

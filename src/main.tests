@@ -15,8 +15,20 @@ const second_register = """
   Dust,Oak,12.5,sync,GB,,2021-12-31
   """
 
+const earnings = """
+  song,right,country,date,amount
+  Rain,performance,GB,2024-03-01,100.01
+  Rain,mechanical,us,2024-03-01,40
+  Dust,sync,GB,2021-12-31,8.00
+  Unknown,sync,GB,2024-03-01,3.50
+  """
+
 fn with_tool(scene: fn()) {
-  files: [(Str, [u8])] = [("a.csv", first_register), ("b.csv", second_register)]
+  files: [(Str, [u8])] = [
+    ("a.csv", first_register),
+    ("b.csv", second_register),
+    ("earnings.csv", earnings),
+  ]
   scenarios.run(main, autostart: false, files: files, scene)
 }
 
@@ -34,6 +46,7 @@ test "two registers are reconciled" with scenarios {
   with_tool(() => {
     expect run_command("a.csv b.csv --out out")
       == CommandResult { stdout: "2 songs, 2 conflicts\n" }
+    expect read_file("out/payable.csv") is none
     expect rows_of("agreed.csv")
       == ["Rain,Ash,50,all,WORLD,2020-01-01,", "Rain,Elm,50,all,WORLD except CA US,2020-01-01,"]
     expect rows_of("conflicts.csv") == [
@@ -65,7 +78,7 @@ test "earlier results and inputs are never overwritten" with scenarios {
 }
 
 test "whatever fails, the results are all there or not there at all" with scenarios {
-  with_tool(() => check_all_or_nothing("a.csv b.csv --out out"))
+  with_tool(() => check_all_or_nothing("a.csv b.csv --earnings earnings.csv --out out"))
 }
 
 test "a name can't run as a formula in a spreadsheet" with scenarios {
@@ -98,6 +111,23 @@ test "a sale with an unknown seller or song gets a warning" with scenarios {
     expect result.stderr.lines() == [
       "who-owns: warning: neither register has the seller ELM",
       "who-owns: warning: neither register has the sold song Rian",
+    ]
+  })
+}
+
+test "earnings are paid or held, with the reason for each hold" with scenarios {
+  with_tool(() => {
+    expect run_command("a.csv b.csv --earnings earnings.csv --out out") == CommandResult {
+      stdout: "3 songs, 2 conflicts\nearned 151.51 = payable 120.00 + held 31.51\n",
+    }
+
+    expect rows_of("payable.csv") == ["Rain,Ash,70.00", "Rain,Elm,50.00"]
+    expect rows_of("held.csv") == [
+      "Dust,shares differ,1,1.00",
+      "Dust,unclaimed,,7.00",
+      "Rain,shares differ,2,20.00",
+      "Rain,rounding,,0.01",
+      "Unknown,unclaimed,,3.50",
     ]
   })
 }

@@ -2,19 +2,24 @@
 import csv
 import time { Date, DayNumber }
 import ./claims { Song, share_text }
-import ./input { Register }
-import ./reconciliation { reconcile }
+import ./input { Earnings, Register }
+import ./money { Money }
+import ./reconciliation { Reconciliation, reconcile }
 import ./regions { Region, first_day, last_day }
 import ./sales { History }
+import ./settlement { Settlement, settle }
 
 pub data File { name: Text, text: Text }
 pub data Report { files: List<File>, summary: Text }
 
-pub fn build(take first: Register, take second: Register, history: History) -> Report {
-  var agreed = sheet("song publisher share rights territories from to")
-  var conflicts = sheet("conflict song reason held_share rights territories from to shares")
-  var conflict_count = 0
-  titles = sorted_once(first.keys() + second.keys())
+pub fn build(
+  take first: Register,
+  take second: Register,
+  history: History,
+  earnings: Earnings?,
+) -> Report {
+  var ownership = OwnershipSheets {}, payments = PaymentSheets {}
+  titles = sorted_once(first.keys() + second.keys() + (earnings?.by_song.keys() else []))
   for title in titles {
     song = Song {
       first: history.follow(title, first.swap_remove(title) else []),
@@ -22,26 +27,95 @@ pub fn build(take first: Register, take second: Register, history: History) -> R
     }
 
     found = reconcile(song)
-    for agreement in found.agreements {
-      cells: List<Text> = [title, agreement.label.publisher, share_text(agreement.label.share)]
-      agreed.write_row(cells + region_cells(agreement.region))
-    }
-
-    for conflict in found.conflicts {
-      conflict_count += 1
-      dispute = conflict.label
-      cells: List<Text> = ["{conflict_count}", title, dispute.reason.text, share_text(dispute.held)]
-      conflicts.write_row(cells + region_cells(conflict.region) + [dispute.describe()])
+    first_number = ownership.conflict_count + 1
+    ownership.add(title, found)
+    if earnings?.by_song.get(title) is some(lines) {
+      settled = settle(song, found.conflicts.map(conflict => conflict.region), lines)
+      payments.add(title, settled, found, first_number)
     }
   }
 
-  Report {
-    files: [
-      File { name: "agreed.csv", text: agreed.take_text() },
-      File { name: "conflicts.csv", text: conflicts.take_text() },
-    ],
-    summary: "{titles.size.with_noun("song", "songs")}, {conflict_count.with_noun("conflict", "conflicts")}",
+  var files: List<File> = [
+    File { name: "agreed.csv", text: ownership.agreed.take_text() },
+    File { name: "conflicts.csv", text: ownership.conflicts.take_text() },
+  ]
+
+  var summary = titles.size.with_noun("song", "songs")
+  summary += ", {ownership.conflict_count.with_noun("conflict", "conflicts")}"
+  if earnings is some(given) {
+    if payments.paid_total + payments.held_total != given.total {
+      panic("the rows add up to the earnings")
+    }
+
+    files.push(File { name: "payable.csv", text: payments.payable.take_text() })
+    files.push(File { name: "held.csv", text: payments.held.take_text() })
+    summary += "\nearned {given.total} = payable {payments.paid_total} + held {payments.held_total}"
   }
+
+  Report { files, summary }
+}
+
+type OwnershipSheets {
+  agreed: csv.Writer = sheet("song publisher share rights territories from to"),
+  conflicts: csv.Writer =
+    sheet("conflict song reason held_share rights territories from to shares"),
+  conflict_count: Int = 0,
+}
+
+fn OwnershipSheets.add(edit self, title: Str, found: Reconciliation) {
+  for agreement in found.agreements {
+    cells: List<Text> = [title, agreement.label.publisher, share_text(agreement.label.share)]
+    @agreed.write_row(cells + region_cells(agreement.region))
+  }
+
+  for conflict in found.conflicts {
+    @conflict_count += 1
+    dispute = conflict.label
+    cells: List<Text> = ["{@conflict_count}", title, dispute.reason.text, share_text(dispute.held)]
+    @conflicts.write_row(cells + region_cells(conflict.region) + [dispute.describe()])
+  }
+}
+
+// The totals are of the rows that have been written.
+type PaymentSheets {
+  payable: csv.Writer = sheet("song publisher amount"),
+  held: csv.Writer = sheet("song reason conflict amount"),
+  paid_total: Money = 0,
+  held_total: Money = 0,
+}
+
+// `first_number` is the number that the song's first conflict has in conflicts.csv.
+fn PaymentSheets.add(
+  edit self,
+  title: Str,
+  settled: Settlement,
+  found: Reconciliation,
+  first_number: Int,
+) {
+  for entry in settled.paid.entry_list().sorted_by(each => each.key[..]) {
+    @pay(title, entry.key, entry.value)
+  }
+
+  for at, conflict in found.conflicts {
+    if settled.held.get(:conflict(at)) is some(amount) {
+      @hold(title, conflict.label.reason.text, amount, conflict: "{first_number + at}")
+    }
+  }
+
+  if settled.held.get(:unclaimed) is some(amount) { @hold(title, "unclaimed", amount) }
+  @hold(title, "rounding", settled.rounding)
+}
+
+fn PaymentSheets.pay(edit self, title: Str, publisher: Str, amount: Money) {
+  if amount == 0 { return }
+  @payable.write_row([title, publisher, amount.text()])
+  @paid_total += amount
+}
+
+fn PaymentSheets.hold(edit self, title: Str, reason: Str, amount: Money, conflict: Str = "") {
+  if amount == 0 { return }
+  @held.write_row([title, reason, conflict, amount.text()])
+  @held_total += amount
 }
 
 fn sorted_once(take names: List<Text>) -> List<Text> {
