@@ -1,4 +1,4 @@
-import ./samples { owns, region, spot }
+import ./samples { SmallDay, SmallRegion, owns, region, small_spots, spot }
 import ./rights { all_rights }
 import ./territories { world }
 
@@ -53,4 +53,33 @@ test "a renewal goes to the buyer, but a later gain stays with the seller" {
 test "a register that already shows a sale is left as it is" {
   entries: List<Claim> = [owns("Ash", 50, region(last: 9)), owns("Elm", 50, region(first: 10))]
   expect History([sale(10, "Ash", "Elm")]).follow("Rain", entries) == entries
+}
+
+type Publisher = ash | elm | oak
+
+test "a sale moves shares only from seller to buyer, and only where it applies" (
+  recorded: List<(Publisher, u8, SmallRegion)>,
+  day: SmallDay,
+  scope: SmallRegion,
+) {
+  entries = recorded.map(((owner, share, small)) => owns(owner.name, Share(share), small.region()))
+  covered = scope.region()
+  deal = Sale {
+    ..sale(day, "ash", "elm"),
+    rights: covered.rights,
+    territories: covered.territories,
+  }
+
+  followed = History([deal]).follow("Rain", entries)
+  for place in small_spots() {
+    (before, after) = (Owners.at(entries, place), Owners.at(followed, place))
+    expect after.total == before.total
+    expect after.share("oak") == before.share("oak")
+    expect after.share("ash") <= before.share("ash")
+    if not deal.region().covers(place) {
+      expect after.share("ash") == before.share("ash")
+    } else if place.day == day {
+      expect after.share("ash") == 0
+    }
+  }
 }

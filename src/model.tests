@@ -1,0 +1,103 @@
+// A slow, plain version of the rules, which works on the cells of the CSV files, one country and
+// one day at a time. It shares no code with the program.
+
+pub type Row = List<Text>
+type Percent = Decimal(4)
+type Dollars = Decimal(2)
+
+pub const publishers: List<Text> = ["Ash", "Elm", "Oak"]
+pub const full_share = 1_000_000
+
+// Inputs only name the days from the 2nd to the 7th, so these show all that can happen.
+pub const dates: List<Text> = List.filled_by(8, at => "2024-01-0{at + 1}")
+
+pub data Inputs { first: List<Row>, second: List<Row>, sales: List<Row>, earnings: List<Row> }
+pub data Point { song: Text, right: Text, country: Text, date: Text }
+
+pub fn share_in(cell: Str) -> Int { (Percent.read(cell) else panic("that's a share")).units }
+pub fn cents_in(cell: Str) -> Int { (Dollars.read(cell) else panic("that's an amount")).units }
+
+fn includes(cell: Str, word: Str) -> Bool {
+  if cell == "all" { return true }
+  cell.words().has(word) != cell.starts_with("WORLD")
+}
+
+// The cells are rights, territories, from and to.
+pub fn applies(cells: [Text], point: Point) -> Bool {
+  includes(cells[0], point.right)
+    and includes(cells[1], point.country)
+    and (cells[2] == "" or cells[2] <= point.date)
+    and (cells[3] == "" or point.date <= cells[3])
+}
+
+// Returns each publisher's share in one register, after the sales.
+fn shares_at(register: [Row], sales: [Row], point: Point) -> List<Int> {
+  var daily = Map.of(
+    publishers,
+    name => (
+      name,
+      dates.map(date => {
+        there = Point { ..point, date }
+        register
+          .filter(row => row[0] == point.song and row[1] == name and applies(row[3..], there))
+          .sum(row => share_in(row[2]))
+      }),
+    ),
+  )
+
+  for sale_day, date in dates {
+    for sale in sales {
+      if sale[0] != date or (sale[3] != "" and sale[3] != point.song) { continue }
+      if not includes(sale[4], point.right) or not includes(sale[5], point.country) { continue }
+      before = daily[sale[1]]
+      for day in sale_day..dates.size {
+        moved = before[sale_day..day + 1].min() else panic("there's a day")
+        daily[sale[1]][day] -= moved
+        daily[sale[2]][day] += moved
+      }
+    }
+  }
+
+  today = dates.find(point.date) else panic("that's one of the dates")
+  publishers.map(name => daily[name][today])
+}
+
+// The lists have an item for each publisher.
+pub data Verdict {
+  first: List<Int>,
+  second: List<Int>,
+  is_over: Bool,
+  agreed: List<Int>,
+  contested: Int,
+  unclaimed: Int,
+}
+
+pub fn verdict_at(inputs: Inputs, point: Point) -> Verdict {
+  first = shares_at(inputs.first, inputs.sales, point)
+  second = shares_at(inputs.second, inputs.sales, point)
+  is_over = first.sum() > full_share or second.sum() > full_share
+  agreed =
+    List.filled_by(publishers.size, at => if is_over { 0 } else { min(first[at], second[at]) })
+  unclaimed = if is_over { 0 } else { full_share - max(first.sum(), second.sum()) }
+  Verdict {
+    first,
+    second,
+    is_over,
+    agreed,
+    contested: full_share - agreed.sum() - unclaimed,
+    unclaimed,
+  }
+}
+
+// Adds up some share of each line of a song's earnings, and rounds the sum down to cents.
+pub fn cents_due(inputs: Inputs, song: Str, share: fn(Point, Verdict) -> Int) -> Int {
+  var parts = 0
+  for row in inputs.earnings {
+    point = Point { song: row[0], right: row[1], country: row[2], date: row[3] }
+    if point.song == song {
+      parts += cents_in(row[4]) * share(point, verdict_at(inputs, point))
+    }
+  }
+
+  parts / full_share
+}

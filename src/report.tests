@@ -1,0 +1,165 @@
+// Compares all four result files with the model's answers, on generated inputs.
+import random
+import ./model { Inputs, Point, Row, applies, cents_due, cents_in, dates, publishers, share_in }
+
+const songs: List<Text> = ["Rain", "Dust"]
+
+// JP and sync stand for all the countries and rights that no input names.
+const countries: List<Text> = ["US", "CA", "GB", "JP"]
+const kinds: List<Text> = ["performance", "mechanical", "sync"]
+
+fn pick(edit rng: random.Rng, choices: [Text]) -> Text { choices[rng.below(choices.size)] }
+
+fn random_scope(edit rng: random.Rng) -> Row {
+  [
+    pick(edit rng, ["all", "all", "performance", "mechanical", "performance mechanical"]),
+    pick(edit rng, ["WORLD", "WORLD", "US", "CA GB", "WORLD except US", "WORLD except US CA"]),
+  ]
+}
+
+fn random_claims(edit rng: random.Rng, count: Size) -> List<Row> {
+  List.filled_by(count, _ => {
+    share = pick(edit rng, ["0", "10", "25", "25", "33.3333", "50", "50", "100", "100.0001"])
+    owner: Row = [pick(edit rng, songs), pick(edit rng, publishers), share]
+    ends = List.filled_by(2, _ => pick(edit rng, dates[1..7])).sorted()
+    period = ends.map(date => if rng.below(2) == 0 { Text() } else { date })
+    owner + random_scope(edit rng) + period
+  })
+}
+
+// The registers have most rows in common, or they would seldom agree on anything. Sales are in
+// random order. No seller has two on one day, which `read_sales` may refuse.
+fn random_inputs(seed: Int) -> Inputs {
+  var rng = random.new(u64(seed))
+  common = random_claims(edit rng, 8)
+  first = common + random_claims(edit rng, 2)
+  second = random_claims(edit rng, 2) + common
+  var sales = List<Row>()
+  for _ in 0..rng.below(8) {
+    (date, seller) = (pick(edit rng, dates[1..7]), pick(edit rng, publishers))
+    buyer = pick(edit rng, publishers.filter(name => name != seller))
+    deal: Row = [date, seller, buyer, pick(edit rng, ["", "", "Rain"])]
+    if not sales.any(other => other[..2] == deal[..2]) { sales.push(deal + random_scope(edit rng)) }
+  }
+
+  var earnings = List<Row>()
+  for _ in 0..20 {
+    amount = pick(edit rng, ["0", "0.01", "0.07", "1", "999.99"])
+    place: Row = [pick(edit rng, songs), pick(edit rng, kinds), pick(edit rng, countries)]
+    earnings.push(place + [pick(edit rng, dates), amount])
+  }
+
+  Inputs { first, second, sales, earnings }
+}
+
+fn table_text(header: Str, rows: [Row]) -> Text {
+  "{header}\n" + rows.map(row => row.join(",")).join("\n")
+}
+
+// Returns each result file's rows, without its header.
+fn results_of(inputs: Inputs) -> Map<Text, List<Row>> {
+  header = "song,publisher,share,rights,territories,from,to"
+  built = build(
+    input.read_register(table_text(header, inputs.first)),
+    input.read_register(table_text(header, inputs.second)),
+    History(
+      input.read_sales(table_text("date,seller,buyer,song,rights,territories", inputs.sales))
+    ),
+    input.read_earnings(table_text("song,right,country,date,amount", inputs.earnings)),
+  )
+
+  var results = Map<Text, List<Row>>()
+  for file in built.files { results[file.name] = csv.rows(file.text, ',')[1..] }
+  results
+}
+
+fn is_in_conflict(row: Row, point: Point) -> Bool {
+  row[1] == point.song and applies(row[4..], point)
+}
+
+fn check_point(inputs: Inputs, results: Map<Text, List<Row>>, point: Point) {
+  verdict = model.verdict_at(inputs, point)
+  agreed = results["agreed.csv"].filter(row => row[0] == point.song and applies(row[3..], point))
+  var expected_agreed = List<(Text, Int)>(), expected_shares = List<Text>()
+  for at, name in publishers {
+    if verdict.agreed[at] > 0 { expected_agreed.push((name, verdict.agreed[at])) }
+    (first, second) = (verdict.first[at], verdict.second[at])
+    if max(first, second) > verdict.agreed[at] { expected_shares.push(versus(name, first, second)) }
+  }
+
+  expect agreed.map(row => (row[1], share_in(row[2]))) == expected_agreed
+
+  conflicts = results["conflicts.csv"].filter(row => is_in_conflict(row, point))
+  expect conflicts.size == if verdict.is_over or verdict.first != verdict.second { 1 } else { 0 }
+  if verdict.is_over {
+    expected_shares.push(versus("in all", verdict.first.sum(), verdict.second.sum()))
+  }
+
+  for row in conflicts {
+    expect row[2] == if verdict.is_over { "over 100%" } else { "shares differ" }
+    expect share_in(row[3]) == verdict.contested
+    expect row[8] == expected_shares.join(" | ")
+  }
+}
+
+fn versus(name: Str, first: Int, second: Int) -> Text {
+  "{name} {F64(first) / 10_000.0}% vs {F64(second) / 10_000.0}%"
+}
+
+// Adds up the last cell of the rows that begin with these cells.
+fn cents_under(rows: [Row], cells: [Text]) -> Int {
+  rows.filter(row => row[..cells.size] == cells).sum(row => cents_in(row[row.size - 1]))
+}
+
+fn check_money(inputs: Inputs, results: Map<Text, List<Row>>, song: Text) {
+  (payable, held) = (results["payable.csv"], results["held.csv"])
+  expect cents_under(payable, [song]) + cents_under(held, [song])
+    == cents_under(inputs.earnings, [song])
+  for at, name in publishers {
+    expect cents_under(payable, [song, name])
+      == cents_due(inputs, song, (_, verdict) => verdict.agreed[at])
+  }
+
+  expect cents_under(held, [song, "unclaimed"])
+    == cents_due(inputs, song, (_, verdict) => verdict.unclaimed)
+  for row in results["conflicts.csv"] {
+    if row[1] != song { continue }
+    due = cents_due(inputs, song, (point, verdict) => {
+      if is_in_conflict(row, point) { verdict.contested } else { 0 }
+    })
+
+    expect cents_under(held, [song, row[2], row[0]]) == due
+  }
+}
+
+test "agreed shares and conflicts match the model at every point" {
+  inputs = random_inputs(each(0..200))
+  results = results_of(inputs)
+  for song in songs {
+    for right in kinds {
+      for country in countries {
+        for date in dates {
+          check_point(inputs, results, Point { song, right, country, date })
+        }
+      }
+    }
+  }
+}
+
+test "paid and held amounts match the model" {
+  inputs = random_inputs(each(0..200))
+  results = results_of(inputs)
+  for song in songs { check_money(inputs, results, song) }
+}
+
+test "the order of a register's rows, and of the earnings, changes nothing" {
+  inputs = random_inputs(each(0..200))
+  reversed = Inputs {
+    ..inputs,
+    first: inputs.first.reversed(),
+    second: inputs.second.reversed(),
+    earnings: inputs.earnings.reversed(),
+  }
+
+  expect results_of(reversed) == results_of(inputs)
+}
