@@ -1,5 +1,7 @@
 // These tests run the real main on a simulated machine.
-import server/scenarios { CommandResult, check_all_or_nothing, read_file, run_command, write_file }
+import server/scenarios {
+  CommandResult, check_all_or_nothing, check_concurrent, read_file, run_command, write_file,
+}
 
 const first_register = """
   song,publisher,share,rights,territories,from,to
@@ -129,5 +131,50 @@ test "earnings are paid or held, with the reason for each hold" with scenarios {
       "Rain,rounding,,0.01",
       "Unknown,unclaimed,,3.50",
     ]
+  })
+}
+
+test "two runs at once never mix their results" with scenarios {
+  with_tool(() => {
+    check_concurrent(
+      "a.csv b.csv --earnings earnings.csv --out out",
+      "a.csv a.csv --out out",
+      busy: ["can't create out"],
+    )
+  })
+}
+
+test "the first and last possible dates work like any others" with scenarios {
+  with_tool(() => {
+    write_file("c.csv", "song,publisher,share,rights,territories,from,to\nRain,Ash,100,all,US,,")
+    write_file("sales.csv", sales_header + "9999-12-31,Elm,Oak,,all,US\n0000-01-01,Ash,Elm,,all,US")
+    write_file(
+      "e.csv",
+      "song,right,country,date,amount\nRain,sync,US,0000-01-01,1\nRain,sync,US,9999-12-31,2",
+    )
+    expect run_command("c.csv c.csv --sales sales.csv --earnings e.csv --out out").exit_code == 0
+    expect rows_of("agreed.csv")
+      == ["Rain,Elm,100,all,US,,9999-12-30", "Rain,Oak,100,all,US,9999-12-31,"]
+    expect rows_of("payable.csv") == ["Rain,Elm,1.00", "Rain,Oak,2.00"]
+  })
+}
+
+// Changes one byte of an input, or cuts it short there.
+test "a damaged file is used or refused, and never crashes the program" (
+  file_index: u8,
+  position: u16,
+  new_byte: u8?,
+) with scenarios {
+  with_tool(() => {
+    write_file("sales.csv", sales_header + "2023-07-01,Elm,Oak,Rain,all,US CA")
+    name = ["b.csv", "sales.csv", "earnings.csv"][file_index % 3]
+    var bytes = (read_file(name) else panic("that's an input")).into_bytes()
+    at = Int(position) % bytes.size
+    if new_byte is some(byte) { bytes[at] = byte } else { bytes.truncate(at) }
+    write_file(name, bytes)
+
+    result = run_command("a.csv b.csv --sales sales.csv --earnings earnings.csv --out out")
+    if bytes.utf8() is none { expect result.exit_code == 2 } else { expect result.exit_code <= 1 }
+    expect (read_file("out/payable.csv") is not none) == (result.exit_code == 0)
   })
 }
