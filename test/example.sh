@@ -1,0 +1,34 @@
+#!/bin/sh
+# Runs the built program on README.md's example.
+set -eu
+
+example=$(dirname "$0")/../example
+"$PROGRAM" "$example/society.csv" "$example/publishers.csv" \
+  --sales "$example/sales.csv" --earnings "$example/earnings.csv" --out results > summary
+
+diff - summary <<END
+2 songs, 2 conflicts
+earned 1430.01 = payable 1130.00 + held 300.01
+END
+
+diff - results/conflicts.csv <<END
+conflict,song,reason,held_share,rights,territories,from,to,shares
+1,Night Bus,over 100%,100,mechanical,DE,2024-01-01,2024-12-31,Alder Music 60% vs 60% | Dune Editions 40% vs 40% | Elm House 0% vs 10% | in all 100% vs 110%
+2,Paper Moon Rising,shares differ,20,all,CA US,2023-07-01,,Cedar Rights 50% vs 30% | Dune Editions 0% vs 20%
+END
+
+diff - results/payable.csv <<END
+song,publisher,amount
+Night Bus,Alder Music,30.00
+Paper Moon Rising,Alder Music,650.00
+Paper Moon Rising,Birch Songs,100.00
+Paper Moon Rising,Cedar Rights,350.00
+END
+
+diff - results/held.csv <<END
+song,reason,conflict,amount
+Night Bus,over 100%,1,80.00
+Night Bus,unclaimed,,20.00
+Paper Moon Rising,shares differ,2,200.00
+Paper Moon Rising,rounding,,0.01
+END

@@ -1,0 +1,74 @@
+#!/usr/bin/env python3
+"""Runs the built program on a large catalog, and on one song with very many claims."""
+import csv
+import os
+import random
+import subprocess
+import sys
+import time
+
+SONGS = int(sys.argv[1]) if len(sys.argv) > 1 else 100_000
+COUNTRIES = "AR AU BE BR CA CH DE DK ES FI FR GB IE IN IT JP KR MX NL NO NZ PL SE US ZA".split()
+REGISTER = "song,publisher,share,rights,territories,from,to"
+SALES = "date,seller,buyer,song,rights,territories"
+rng = random.Random(1)
+
+
+def some_date():
+    return f"{rng.randint(2000, 2026)}-{rng.randint(1, 12):02}-{rng.randint(1, 28):02}"
+
+
+def write(name, header, rows):
+    with open(name, "w") as file:
+        file.write(header + "\n")
+        file.writelines(row + "\n" for row in rows)
+
+
+def cents(name):
+    with open(name) as file:
+        return sum(int(row["amount"].replace(".", "")) for row in csv.DictReader(file))
+
+
+def run(out, first, second, sales, songs, line_count):
+    write("a.csv", REGISTER, first)
+    write("b.csv", REGISTER, second)
+    write("sales.csv", SALES, sales)
+    write("earnings.csv", "song,right,country,date,amount", (
+        f"S{rng.randrange(songs)},performance,{rng.choice(COUNTRIES)},{some_date()},"
+        f"{rng.randrange(20)}.{rng.randrange(100):02}" for _ in range(line_count)))
+    start = time.time()
+    subprocess.run([os.environ["PROGRAM"], "a.csv", "b.csv", "--sales", "sales.csv",
+                    "--earnings", "earnings.csv", "--out", out], check=True)
+    print(f"{out} took {time.time() - start:.1f} s", flush=True)
+    paid, held = cents(f"{out}/payable.csv"), cents(f"{out}/held.csv")
+    assert paid > 0 and held > 0 and paid + held == cents("earnings.csv")
+
+
+def large_catalog():
+    first, second = [], []
+    sales = [f"{some_date()},P{n},P{n + rng.randint(1, 50)},,all,WORLD" for n in range(0, 1000, 3)]
+    for song in range(SONGS):
+        for _ in range(4):
+            publisher = f"P{rng.randrange(1000)}"
+            stake = f"S{song},{publisher},25,all"
+            first.append(f"{stake},WORLD,,")
+            second.append(f"{stake},WORLD,," if rng.random() < 0.9 else
+                          f"{stake},WORLD except {' '.join(rng.sample(COUNTRIES, 2))},{some_date()},")
+        if song % 10 == 0:
+            sales.append(f"2026-12-30,{publisher},Collector,S{song},all,US CA")
+    run("catalog", first, second, sales, SONGS, SONGS * 10)
+
+
+def tangled_song():
+    def claim():
+        start, end = sorted([some_date(), some_date()])
+        countries = " ".join(rng.sample(COUNTRIES, 3))
+        return f"S0,P{rng.randrange(40)},0.5,{rng.choice(['all', 'performance'])},{countries},{start},{end}"
+
+    common = [claim() for _ in range(1000)]
+    sales = [f"{some_date()},P{n},P{n + 1},,all,WORLD" for n in range(20)]
+    run("tangle", common + [claim() for _ in range(50)], common, sales, 1, 100_000)
+
+
+large_catalog()
+tangled_song()
