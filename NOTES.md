@@ -13,3 +13,20 @@
 5. A sale moves shares from the seller to the buyer from its date on. It never creates or loses a share, or touches anyone else's.
 6. Every disagreement is described in exactly one conflict, and nothing else is called one.
 7. The results are written whole or not at all, and never over other files.
+
+## Other rules
+- A publisher's overlapping claims in one register add up, even if the rows are identical.
+- A single share over 100% isn't an input error. It holds the earnings, like any other total over 100%.
+- A song that only one register has is in conflict wherever it's claimed.
+- The share held for differing shares is the fuller register's total, less the agreed shares.
+- A sale moves all of the seller's share, including a claim that starts on the day of the sale. Part of a share can't be sold.
+- A sale changes nothing before its date, so a register that backdates the buyer is in conflict for those days.
+- Sales happen in order of date, and those on one day in the order listed.
+- A seller can't sell to itself, or sell the same thing to two buyers on one day. It may sell a song and then, on a later row, the rest of its catalog.
+- A sale gets a warning if neither register has its song, or if its seller is in neither register and bought nothing. The run goes on.
+- Spaces around a cell are dropped. Case matters in songs and publishers, but not in headers, rights or territories.
+- The countries are those of ISO 3166-1, and XK for Kosovo. Any other code, such as UK, is refused.
+- A share or an amount with too many decimal places is refused, and never rounded. So is a file whose shares or amounts add up to more than 64 bits can hold.
+- Fractions of a cent aren't carried from one run to the next, and amounts of 0.00 get no row.
+- Conflicts are numbered afresh in each run, in order of song and then date.
+- In the results, a name that a spreadsheet would run as a formula gets a `'` before it.
