@@ -80,6 +80,7 @@ test "earlier results and inputs are never overwritten" with scenarios {
 }
 
 test "whatever fails, the results are all there or not there at all" with scenarios {
+  set_time_limit(120s)
   with_tool(() => check_all_or_nothing("a.csv b.csv --earnings earnings.csv --out out"))
 }
 
