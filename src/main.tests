@@ -105,6 +105,32 @@ test "a sale settles a conflict from its date on" with scenarios {
   })
 }
 
+test "a song that's sold just before the rest of a catalog goes to its own buyer" with scenarios {
+  with_tool(() => {
+    write_file("c.csv", first_register + "\nDust,Ash,100,all,WORLD,,")
+    write_file(
+      "sales.csv",
+      sales_header + "2024-03-01,Ash,Oak,Rain,print,US\n2024-03-01,Ash,Fir,,all,WORLD",
+    )
+    write_file(
+      "e.csv",
+      """
+        song,right,country,date,amount
+        Rain,print,US,2024-02-29,2
+        Rain,print,US,2024-03-01,20
+        Rain,print,GB,2024-03-01,200
+        Rain,sync,US,2024-03-01,2000
+        Dust,print,US,2024-03-01,5
+        """,
+    )
+    expect run_command("c.csv c.csv --sales sales.csv --earnings e.csv --out out").exit_code == 0
+    expect rows_of("payable.csv") == [
+      "Dust,Fir,5.00", "Rain,Ash,1.00", "Rain,Elm,1111.00", "Rain,Fir,1100.00", "Rain,Oak,10.00",
+    ]
+    expect rows_of("held.csv").is_empty()
+  })
+}
+
 test "a sale with an unknown seller or song gets a warning" with scenarios {
   with_tool(() => {
     rows = "2021-01-01,ELM,Fir,,all,US\n2022-01-01,Fir,Oak,Rian,all,US"

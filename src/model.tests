@@ -6,7 +6,11 @@ type Percent = Decimal(4)
 type Dollars = Decimal(2)
 
 pub const publishers: List<Text> = ["Ash", "Elm", "Oak"]
+pub const kinds: List<Text> = ["performance", "mechanical", "sync", "print"]
 pub const full_share = 1_000_000
+
+// JP stands for all the countries that no input names.
+pub const countries: List<Text> = ["US", "CA", "GB", "JP"]
 
 // Inputs only name the days from the 2nd to the 7th, so these show all that can happen.
 pub const dates: List<Text> = List.filled_by(8, at => "2024-01-0{at + 1}")
@@ -28,6 +32,16 @@ pub fn applies(cells: [Text], point: Point) -> Bool {
     and includes(cells[1], point.country)
     and (cells[2] == "" or cells[2] <= point.date)
     and (cells[3] == "" or point.date <= cells[3])
+}
+
+// True if a seller sells one thing to two buyers on one day. A catalog that's sold after a song is
+// what was left, so those two don't clash.
+pub fn is_sold_twice(earlier: Row, later: Row) -> Bool {
+  earlier[..2] == later[..2]
+    and earlier[2] != later[2]
+    and (earlier[3] == "" or earlier[3] == later[3])
+    and kinds.any(right => includes(earlier[4], right) and includes(later[4], right))
+    and countries.any(country => includes(earlier[5], country) and includes(later[5], country))
 }
 
 // Returns each publisher's share in one register, after the sales.

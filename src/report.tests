@@ -1,18 +1,28 @@
 // Compares all four result files with the model's answers, on generated inputs.
 import random
-import ./model { Inputs, Point, Row, applies, cents_due, cents_in, dates, publishers, share_in }
+import ./model {
+  Inputs, Point, Row, applies, cents_due, cents_in, countries, dates, kinds, publishers, share_in,
+}
 
 const songs: List<Text> = ["Rain", "Dust"]
 
-// JP and sync stand for all the countries and rights that no input names.
-const countries: List<Text> = ["US", "CA", "GB", "JP"]
-const kinds: List<Text> = ["performance", "mechanical", "sync"]
+const named_rights: List<Text> = [
+  "all",
+  "all",
+  "all",
+  "performance",
+  "mechanical",
+  "print",
+  "performance mechanical",
+  "mechanical print",
+  "performance sync print",
+]
 
 fn pick(edit rng: random.Rng, choices: [Text]) -> Text { choices[rng.below(choices.size)] }
 
 fn random_scope(edit rng: random.Rng) -> Row {
   [
-    pick(edit rng, ["all", "all", "performance", "mechanical", "performance mechanical"]),
+    pick(edit rng, named_rights),
     pick(edit rng, ["WORLD", "WORLD", "US", "CA GB", "WORLD except US", "WORLD except US CA"]),
   ]
 }
@@ -27,19 +37,32 @@ fn random_claims(edit rng: random.Rng, count: Size) -> List<Row> {
   })
 }
 
-// The registers have most rows in common, or they would seldom agree on anything. Sales are in
-// random order. No seller has two on one day, which `read_sales` may refuse.
+// Sales are in random order. A third of them have the same date and seller as the one before.
+fn random_sales(edit rng: random.Rng) -> List<Row> {
+  var sales = List<Row>()
+  for _ in 0..rng.below(12) {
+    var date = pick(edit rng, dates[1..7]), seller = pick(edit rng, publishers)
+    if sales.last() is some(before) and rng.below(3) == 0 {
+      (date, seller) = (before[0], before[1])
+    }
+
+    buyer = pick(edit rng, publishers.filter(name => name != seller))
+    deal: Row = [date, seller, buyer, pick(edit rng, ["", "", "Rain", "Dust"])]
+    sales.push(deal + random_scope(edit rng))
+  }
+
+  sales
+}
+
+// The registers have most rows in common, or they would seldom agree on anything.
 fn random_inputs(seed: Int) -> Inputs {
   var rng = random.new(u64(seed))
   common = random_claims(edit rng, 8)
   first = common + random_claims(edit rng, 2)
   second = random_claims(edit rng, 2) + common
   var sales = List<Row>()
-  for _ in 0..rng.below(8) {
-    (date, seller) = (pick(edit rng, dates[1..7]), pick(edit rng, publishers))
-    buyer = pick(edit rng, publishers.filter(name => name != seller))
-    deal: Row = [date, seller, buyer, pick(edit rng, ["", "", "Rain"])]
-    if not sales.any(other => other[..2] == deal[..2]) { sales.push(deal + random_scope(edit rng)) }
+  for sale in random_sales(edit rng) {
+    if not sales.any(earlier => model.is_sold_twice(earlier, sale)) { sales.push(sale) }
   }
 
   var earnings = List<Row>()
@@ -56,15 +79,17 @@ fn table_text(header: Str, rows: [Row]) -> Text {
   "{header}\n" + rows.map(row => row.join(",")).join("\n")
 }
 
+fn sales_in(rows: [Row]) -> List<sales.Sale> {
+  input.read_sales(table_text("date,seller,buyer,song,rights,territories", rows))
+}
+
 // Returns each result file's rows, without its header.
 fn results_of(inputs: Inputs) -> Map<Text, List<Row>> {
   header = "song,publisher,share,rights,territories,from,to"
   built = build(
     input.read_register(table_text(header, inputs.first)),
     input.read_register(table_text(header, inputs.second)),
-    History(
-      input.read_sales(table_text("date,seller,buyer,song,rights,territories", inputs.sales))
-    ),
+    History(sales_in(inputs.sales)),
     input.read_earnings(table_text("song,right,country,date,amount", inputs.earnings)),
   )
 
@@ -162,4 +187,34 @@ test "the order of a register's rows, and of the earnings, changes nothing" {
   }
 
   expect results_of(reversed) == results_of(inputs)
+}
+
+test "sales are refused just if something is sold twice on one day" {
+  var rng = random.new(u64(each(0..200)))
+  rows = random_sales(edit rng)
+  is_refused = any at, row in rows { rows[..at].any(earlier => model.is_sold_twice(earlier, row)) }
+  if is_refused {
+    expect sales_in(rows) fails input.Mistake { .. }
+  } else {
+    expect sales_in(rows).size == rows.size
+  }
+}
+
+// True if some owner would change if each seller's catalog were sold before its songs on a day.
+fn is_order_telling(inputs: Inputs) -> Bool {
+  listed = Inputs { ..inputs, sales: inputs.sales.sorted_by(row => row[1][..]) }
+  catalog_first = Inputs {
+    ..inputs,
+    sales: inputs.sales.sorted_by(row => (row[1][..], row[3][..])),
+  }
+
+  songs.any(song => kinds.any(right => countries.any(country => {
+    point = Point { song, right, country, date: dates[6] }
+    model.verdict_at(listed, point) != model.verdict_at(catalog_first, point)
+  })))
+}
+
+// The tests above would still pass if a change to the generator lost these cases.
+test "many generated inputs have a song that's sold just before the rest of a catalog" {
+  expect List.filled_by(200, seed => random_inputs(seed)).count(is_order_telling) >= 10
 }
