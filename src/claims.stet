@@ -1,5 +1,5 @@
 // What the registers record about a song.
-import ./regions { Region, Spot }
+import ./regions { Region, Spot, lies_in }
 
 pub type Percent = Decimal(4)
 
@@ -19,12 +19,12 @@ pub data Song { first: List<Claim> = [], second: List<Claim> = [] }
 
 pub spec fn recorded_share(claims: [Claim], publisher: Str, spot: Spot) -> Int {
   claims.sum(entry => {
-    if entry.publisher == publisher and entry.region.covers(spot) { entry.share.units } else { 0 }
+    if entry.publisher == publisher and lies_in(spot, entry.region) { entry.share.units } else { 0 }
   })
 }
 
 pub spec fn recorded_total(claims: [Claim], spot: Spot) -> Int {
-  claims.sum(entry => if entry.region.covers(spot) { entry.share.units } else { 0 })
+  claims.sum(entry => if lies_in(spot, entry.region) { entry.share.units } else { 0 })
 }
 
 pub spec fn smaller_share(song: Song, publisher: Str, spot: Spot) -> Int {

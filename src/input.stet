@@ -4,7 +4,7 @@ import csv
 import time { Date, DayNumber }
 import ./claims { Claim, Percent }
 import ./money { Money }
-import ./regions { Period, Region, Spot, first_day, last_day }
+import ./regions { Period, Region, Spot, first_day, last_day, lies_in }
 import ./rights { Right, Rights }
 import ./sales { Sale }
 import ./settlement { Earning }
@@ -31,24 +31,40 @@ data ClaimRow {
 
 ClaimRow is csv.Csv
 
+// Returns none if the claim ends before it begins.
+fn ClaimRow.region(self) -> Region? {
+  // A claim covers the rights and countries in its row, from its first date to its last.
+  claim if result is some(region) {
+    every right: Right {
+      every country: Country {
+        every date: Date {
+          lies_in(Spot { right, country, day: date.day_number() }, region)
+            == (@rights.has(right)
+              and @territories.has(country)
+              and (@from else date) <= date <= (@to else date))
+        }
+      }
+    }
+  }
+
+  claim (result is none) == (@from is some(from) and @to is some(to) and to < from)
+
+  (first, last) = (@from?.day_number() else first_day, @to?.day_number() else last_day)
+  if first > last { return none }
+  Region { period: Period { first, last }, rights: @rights, territories: @territories }
+}
+
 // Each song's claims.
 pub type Register = Map<Text, List<Claim>>
 
 pub fn read_register(text: Str) -> Register {
   var register = Register(), total: Percent = 0
   each_row<ClaimRow>(text, (line, row) => {
-    (first, last) = (row.from?.day_number() else first_day, row.to?.day_number() else last_day)
-    if first > last { fail mistake(line, "the claim ends before it begins") }
+    region = row.region() else fail mistake(line, "the claim ends before it begins")
 
     // If all the shares add up without overflow, then so does any selection of them.
     total =
       total.checked_add(row.share) else fail mistake(line, "the shares are too large to add up")
-    region = Region {
-      period: Period { first, last },
-      rights: row.rights,
-      territories: row.territories,
-    }
-
     register.get_or_insert(row.song, [])
       .push(Claim { publisher: row.publisher, share: row.share, region })
   })

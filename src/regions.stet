@@ -24,13 +24,26 @@ pub data Region { period: Period, rights: Rights, territories: Territories }
 
 pub Region is Ordered
 
+// What the rules mean by a spot in a region. The claims use this, and the code uses `covers`.
+pub spec fn lies_in(spot: Spot, region: Region) -> Bool {
+  not (spot.day < region.period.first or spot.day > region.period.last)
+    and region.rights.has(spot.right)
+    and region.territories.has(spot.country)
+}
+
 pub fn Region.covers(self, spot: Spot) -> Bool {
+  claim result == lies_in(spot, self)
+
   @period.first <= spot.day <= @period.last
     and @rights.has(spot.right)
     and @territories.has(spot.country)
 }
 
 pub fn Region.overlaps(self, other: Region) -> Bool {
+  claim every spot: Spot {
+    if lies_in(spot, self) and lies_in(spot, other) { result }
+  }
+
   @period.first <= other.period.last
     and other.period.first <= @period.last
     and @rights.overlaps(other.rights)

@@ -38,44 +38,80 @@ pub Territories is Ordered
 
 pub const world: Territories = Territories.of(countries)
 
+claim every country: Country { world.has(country) }
+
 pub fn Territories.of(members: [Country]) -> Territories {
+  claim every country: Country { result.has(country) == members.has(country) }
+
   var set = Territories {}
-  for country in members {
-    set.words[country.index / 64] |= u64(1) << (country.index % 64)
+  for at, member in members {
+    invariant every country: Country { set.has(country) == members[..at].has(country) }
+
+    set.add(member)
   }
 
   set
+}
+
+fn Territories.add(edit self, member: Country) {
+  claim every country: Country {
+    @has(country) == ((old self).has(country) or country == member)
+  }
+
+  @words[member.index / 64] |= u64(1) << (member.index % 64)
 }
 
 pub fn Territories.has(self, country: Country) -> Bool {
   ((@words[country.index / 64] >> (country.index % 64)) & 1) == 1
 }
 
-pub fn Territories.is_empty(self) -> Bool { self == Territories {} }
+pub fn Territories.is_empty(self) -> Bool {
+  claim every country: Country {
+    if @has(country) { not result }
+  }
+
+  self == Territories {}
+}
 
 pub fn Territories.union(self, other: Territories) -> Territories {
+  claim every country: Country { result.has(country) == (@has(country) or other.has(country)) }
+
   var set = self
   for at in 0..4 { set.words[at] |= other.words[at] }
   set
 }
 
 pub fn Territories.intersection(self, other: Territories) -> Territories {
+  claim every country: Country {
+    result.has(country) == (@has(country) and other.has(country))
+  }
+
   var set = self
   for at in 0..4 { set.words[at] &= other.words[at] }
   set
 }
 
 pub fn Territories.without(self, other: Territories) -> Territories {
+  claim every country: Country {
+    result.has(country) == (@has(country) and not other.has(country))
+  }
+
   var set = self
   for at in 0..4 { set.words[at] &= ~other.words[at] }
   set
 }
 
 pub fn Territories.overlaps(self, other: Territories) -> Bool {
+  claim every country: Country {
+    if @has(country) and other.has(country) { result }
+  }
+
   not @intersection(other).is_empty()
 }
 
 pub fn Territories.first(self) -> Country? {
+  claim if result is some(country) { @has(country) }
+
   at = try @words.find_where(word => word != 0)
   Country { index: at * 64 + @words[at].trailing_zeros() }
 }
@@ -106,21 +142,44 @@ pub Territories is Shown, FromText {
   }
 
   fn read(text: Str) -> Territories? {
-    upper = text.upper_ascii().replace(",", " ")
-    words = upper.words().list()
-    set = match words {
-      ["WORLD"] => world
-      ["WORLD", "EXCEPT", _, ..] => world.without(try read_codes(words[2..]))
-      else => try read_codes(words)
-    }
-
-    if set.is_empty() { none } else { set }
+    read_words(text.upper_ascii().replace(",", " ").words().list())
   }
 }
 
 fn join_codes(members: [Country]) -> Text { members.map(country => country.text()).join(" ") }
 
+spec fn is_listed(country: Country, words: [Str]) -> Bool {
+  any word in words { by_code.get(word) == country }
+}
+
+fn read_words(words: [Str]) -> Territories? {
+  // A cell has the countries that it lists, or after WORLD, all those that it doesn't list.
+  claim if result is some(set) {
+    every country: Country {
+      if words.size == 1 and words[0] == "WORLD" {
+        set.has(country)
+      } else if words.size > 2 and words[0] == "WORLD" and words[1] == "EXCEPT" {
+        set.has(country) != is_listed(country, words[2..])
+      } else {
+        set.has(country) == is_listed(country, words)
+      }
+    }
+  }
+
+  set = match words {
+    ["WORLD"] => world
+    ["WORLD", "EXCEPT", _, ..] => world.without(try read_codes(words[2..]))
+    else => try read_codes(words)
+  }
+
+  if set.is_empty() { none } else { set }
+}
+
 fn read_codes(words: [Str]) -> Territories? {
+  claim if result is some(set) {
+    every country: Country { set.has(country) == is_listed(country, words) }
+  }
+
   var members = List<Country>()
   for word in words { members.push(try by_code.get(word)) }
   Territories.of(members)

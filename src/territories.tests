@@ -38,3 +38,10 @@ test "sets agree with plain lists" (some_countries: List<Country>, others: List<
     expect left.without(right).has(country) == (in_left and not in_right)
   }
 }
+
+test "each code stands for its own country, and for no other" {
+  code = codes[each(0..country_count)]
+  set = Territories.read(code) else panic("that's a code")
+  expect Country.read(code)?.text() == code
+  expect countries.filter(country => set.has(country)).map(country => country.text()) == [code]
+}
