@@ -22,11 +22,7 @@ pub fn Rights.of(members: [Right]) -> Rights {
   claim every right: Right { result.has(right) == members.has(right) }
 
   var set = Rights { bits: 0 }
-  for at, member in members {
-    invariant every right: Right { set.has(right) == members[..at].has(right) }
-
-    set.add(member)
-  }
+  for member in members { set.add(member) }
 
   set
 }

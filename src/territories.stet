@@ -44,11 +44,7 @@ pub fn Territories.of(members: [Country]) -> Territories {
   claim every country: Country { result.has(country) == members.has(country) }
 
   var set = Territories {}
-  for at, member in members {
-    invariant every country: Country { set.has(country) == members[..at].has(country) }
-
-    set.add(member)
-  }
+  for member in members { set.add(member) }
 
   set
 }
