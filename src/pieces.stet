@@ -295,31 +295,76 @@ fn cut_periods(regions: [Region]) -> List<Period> {
 // Something that's true throughout a region.
 pub data Labeled<T> { label: T, region: Region }
 
+// How many of the parts give this label to this spot.
+pub spec fn label_count<T: Key + Copy>(parts: [Labeled<T>], label: T, spot: Spot) -> Int {
+  parts.count(part => identical(part.label, label) and lies_in(spot, part.region))
+}
+
+pub spec fn has_no_repeats<T: Key + Copy>(parts: [Labeled<T>]) -> Bool {
+  every spot: Spot {
+    every label: T { label_count(parts, label, spot) <= 1 }
+  }
+}
+
+pub spec fn has_same_labels<T: Key + Copy>(one: [Labeled<T>], other: [Labeled<T>]) -> Bool {
+  every spot: Spot {
+    every label: T {
+      label_count(one, label, spot) == label_count(other, label, spot)
+    }
+  }
+}
+
+// Adds up something about each label that a spot has.
+pub spec fn sum_at<T: Key + Copy>(parts: [Labeled<T>], spot: Spot, weight: fn(T) -> Int) -> Int {
+  parts.sum(part => if lies_in(spot, part.region) { weight(part.label) } else { 0 })
+}
+
+spec fn labels_at<T: Key + Copy>(parts: [Labeled<T>], spot: Spot) -> [T] {
+  parts.filter(part => lies_in(spot, part.region)).map(part => part.label)
+}
+
+pub proof fn same_labels_same_sum<T: Key + Copy>(
+  one: [Labeled<T>],
+  other: [Labeled<T>],
+  spot: Spot,
+  weight: fn(T) -> Int,
+) {
+  require has_same_labels(one, other)
+  claim sum_at(one, spot, weight) == sum_at(other, spot, weight)
+
+  prove every label: T {
+    labels_at(one, spot).count_of(label) == label_count(one, label, spot)
+  }
+
+  prove every label: T {
+    labels_at(other, spot).count_of(label) == label_count(other, label, spot)
+  }
+
+  prove is_permutation(labels_at(one, spot), labels_at(other, spot))
+
+  permutation_sum(labels_at(one, spot), labels_at(other, spot), weight)
+}
+
 // Joins the pieces that have equal labels: first along their dates, then across countries, and then
-// across rights. The pieces have to come from one `cut`, with each timeline's in order.
+// across rights. It joins the most if they come from one `cut`, with each timeline's in order.
 pub fn join<T: Key + Copy>(take pieces: List<Labeled<T>>) -> List<Labeled<T>> {
-  var by_country = Map<(T, Period, Rights), Territories>()
-  for run in take join_periods(pieces) {
-    Labeled { label, region } = take run
-    edit joined =
-      by_country.get_or_insert((label, region.period, region.rights), region.territories)
-    joined = joined.union(region.territories)
-  }
+  // Each spot keeps its labels and gains none, though two copies of one label could become one.
+  claim if has_no_repeats(old pieces) { has_same_labels(result, old pieces) }
 
-  var by_right = Map<(T, Period, Territories), Rights>()
-  for (label, period, rights), territories in by_country {
-    edit joined = by_right.get_or_insert((label, period, territories), rights)
-    joined = joined.union(rights)
-  }
-
-  by_right.map(((label, period, territories), rights) => {
-    Labeled { label, region: Region { period, rights, territories } }
-  })
+  join_rights(join_territories(join_periods(pieces)))
 }
 
 fn join_periods<T: Key + Copy>(take pieces: List<Labeled<T>>) -> List<Labeled<T>> {
+  claim has_same_labels(result, old pieces)
+
   var runs = List<Labeled<T>>(), latest_run = Map<(T, Rights, Territories), Size>()
-  for piece in take pieces {
+  for done, piece in take pieces {
+    invariant has_same_labels(runs, (old pieces)[..done])
+    invariant every known, at in latest_run {
+      at < runs.size
+        and known == (runs[at].label, runs[at].region.rights, runs[at].region.territories)
+    }
+
     key = (piece.label, piece.region.rights, piece.region.territories)
     period = piece.region.period
     if latest_run.get(key) is some(at) and runs[at].region.period.last + 1 == period.first {
@@ -331,4 +376,52 @@ fn join_periods<T: Key + Copy>(take pieces: List<Labeled<T>>) -> List<Labeled<T>
   }
 
   runs
+}
+
+fn join_territories<T: Key + Copy>(take parts: List<Labeled<T>>) -> List<Labeled<T>> {
+  claim if has_no_repeats(old parts) { has_same_labels(result, old parts) }
+
+  var joined = List<Labeled<T>>(), positions = Map<(T, Period, Rights), Size>()
+  for done, part in take parts {
+    invariant if has_no_repeats(old parts) { has_same_labels(joined, (old parts)[..done]) }
+    invariant every known, at in positions {
+      at < joined.size
+        and known == (joined[at].label, joined[at].region.period, joined[at].region.rights)
+    }
+
+    prove if has_no_repeats(old parts) { has_no_repeats((old parts)[..done + 1]) }
+    key = (part.label, part.region.period, part.region.rights)
+    if positions.get(key) is some(at) {
+      joined[at].region.territories = joined[at].region.territories.union(part.region.territories)
+    } else {
+      positions[key] = joined.size
+      joined.push(part)
+    }
+  }
+
+  joined
+}
+
+fn join_rights<T: Key + Copy>(take parts: List<Labeled<T>>) -> List<Labeled<T>> {
+  claim if has_no_repeats(old parts) { has_same_labels(result, old parts) }
+
+  var joined = List<Labeled<T>>(), positions = Map<(T, Period, Territories), Size>()
+  for done, part in take parts {
+    invariant if has_no_repeats(old parts) { has_same_labels(joined, (old parts)[..done]) }
+    invariant every known, at in positions {
+      at < joined.size
+        and known == (joined[at].label, joined[at].region.period, joined[at].region.territories)
+    }
+
+    prove if has_no_repeats(old parts) { has_no_repeats((old parts)[..done + 1]) }
+    key = (part.label, part.region.period, part.region.territories)
+    if positions.get(key) is some(at) {
+      joined[at].region.rights = joined[at].region.rights.union(part.region.rights)
+    } else {
+      positions[key] = joined.size
+      joined.push(part)
+    }
+  }
+
+  joined
 }
