@@ -1,4 +1,6 @@
 // Compares the two registers at one spot.
+part proofs/comparison
+
 import ./claims { Claim, Share, Song, whole }
 import ./regions { Spot }
 
@@ -50,6 +52,14 @@ pub fn Comparison.split(self) -> Split {
   }
 
   claim if @is_overclaimed() { result.contested == whole }
+  claim if not @is_overclaimed() {
+    result.unclaimed.units == whole.units - max(@first.total.units, @second.total.units)
+  }
+
+  // Something is contested just if a register is over 100%, or the two differ about someone.
+  claim (result.contested > 0)
+    == (@is_overclaimed()
+      or any publisher: Text { @first.share(publisher) != @second.share(publisher) })
 
   if @is_overclaimed() {
     return Split { agreed: Map(), contested: whole, unclaimed: 0 }
@@ -62,6 +72,13 @@ pub fn Comparison.split(self) -> Split {
     agreed_total += smaller
   }
 
+  prove every publisher: Text {
+    (agreed.get(publisher) else 0) == min(@first.share(publisher), @second.share(publisher))
+  }
+
+  prove agreed_total.units == agreed.values().sum(share => share.units)
+  proof part_of_whole(agreed, @first.shares)
+  proof part_of_whole(agreed, @second.shares)
   claimed = max(@first.total, @second.total)
   Split { agreed, contested: claimed - agreed_total, unclaimed: whole - claimed }
 }
