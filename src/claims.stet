@@ -38,3 +38,26 @@ pub spec fn is_overclaimed(song: Song, spot: Spot) -> Bool {
 pub spec fn releasable_share(song: Song, publisher: Str, spot: Spot) -> Int {
   if is_overclaimed(song, spot) { 0 } else { smaller_share(song, publisher, spot) }
 }
+
+pub spec fn is_disputed(song: Song, spot: Spot) -> Bool {
+  is_overclaimed(song, spot) or any publisher: Text {
+    recorded_share(song.first, publisher, spot) != recorded_share(song.second, publisher, spot)
+  }
+}
+
+pub spec fn has_same_shares(claims: [Claim], one: Spot, other: Spot) -> Bool {
+  recorded_total(claims, one) == recorded_total(claims, other) and every publisher: Text {
+    recorded_share(claims, publisher, one) == recorded_share(claims, publisher, other)
+  }
+}
+
+pub proof fn covered_alike(claims: [Claim], one: Spot, other: Spot) {
+  require every entry in claims { lies_in(one, entry.region) == lies_in(other, entry.region) }
+  claim has_same_shares(claims, one, other)
+}
+
+pub proof fn uncovered(claims: [Claim], spot: Spot) {
+  require every entry in claims { not lies_in(spot, entry.region) }
+  claim recorded_total(claims, spot) == 0
+  claim every publisher: Text { recorded_share(claims, publisher, spot) == 0 }
+}

@@ -29,7 +29,19 @@ pub fn Owners.at(entries: [Claim], spot: Spot) -> Owners {
 
 pub data Comparison { first: Owners, second: Owners }
 
+// True if these are the song's shares at that spot.
+pub spec fn Comparison.is_of(self, song: Song, spot: Spot) -> Bool {
+  @first.total.units == claims.recorded_total(song.first, spot)
+    and @second.total.units == claims.recorded_total(song.second, spot)
+    and every publisher: Text {
+      @first.share(publisher).units == claims.recorded_share(song.first, publisher, spot)
+        and @second.share(publisher).units == claims.recorded_share(song.second, publisher, spot)
+    }
+}
+
 pub fn compare(song: Song, spot: Spot) -> Comparison {
+  claim result.is_of(song, spot)
+
   Comparison { first: Owners.at(song.first, spot), second: Owners.at(song.second, spot) }
 }
 
@@ -44,6 +56,7 @@ pub type Split {
 }
   claim @agreed.values().sum(share => share.units) + @contested.units + @unclaimed.units
     == whole.units
+  claim every _, share in @agreed { share > 0 }
 
 pub fn Comparison.split(self) -> Split {
   claim every publisher: Text {
