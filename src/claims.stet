@@ -55,9 +55,3 @@ pub proof fn covered_alike(claims: [Claim], one: Spot, other: Spot) {
   require every entry in claims { lies_in(one, entry.region) == lies_in(other, entry.region) }
   claim has_same_shares(claims, one, other)
 }
-
-pub proof fn uncovered(claims: [Claim], spot: Spot) {
-  require every entry in claims { not lies_in(spot, entry.region) }
-  claim recorded_total(claims, spot) == 0
-  claim every publisher: Text { recorded_share(claims, publisher, spot) == 0 }
-}

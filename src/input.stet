@@ -87,8 +87,8 @@ pub fn read_sales(text: Str) -> List<Sale> {
   var listed = List<Sale>(), same_day = Map<(DayNumber, Text, Text?), List<Sale>>()
   each_row<SaleRow>(text, (line, row) => {
     SaleRow { date, seller, buyer, song, rights, territories } = row
-    sale = Sale { day: date.day_number(), seller, buyer, song, rights, territories }
     if seller == buyer { fail mistake(line, "the seller is also the buyer") }
+    sale = Sale { day: date.day_number(), seller, buyer, song, rights, territories }
 
     // A song may be sold just before the rest of a catalog. Otherwise, two buyers of one thing on
     // one day are a mistake, and the order of the rows shouldn't decide who is paid.

@@ -45,6 +45,18 @@ pub spec fn is_covered(spot: Spot, regions: [Region]) -> Bool {
   any region in regions { lies_in(spot, region) }
 }
 
+// True if the regions cover no earlier day of the timeline's rights and countries.
+pub spec fn starts_first(timeline: Timeline, regions: [Region]) -> Bool {
+  timeline.pieces.size == 0 or every spot: Spot {
+    start = timeline.pieces[0].region
+    if start.rights.has(spot.right)
+        and start.territories.has(spot.country)
+        and is_covered(spot, regions) {
+      start.period.first <= spot.day
+    }
+  }
+}
+
 pub fn cut(regions: [Region]) -> List<Timeline> {
   // No two pieces overlap, and every spot that the regions cover is in one.
   claim every spot: Spot {
@@ -52,6 +64,7 @@ pub fn cut(regions: [Region]) -> List<Timeline> {
   }
 
   claim are_uniform(result, regions)
+  claim every timeline in result { starts_first(timeline, regions) }
 
   var timelines = List<Timeline>()
   groups = group_rights(regions)
@@ -88,6 +101,7 @@ fn cut_group(regions: [Region], group: [Right]) -> List<Timeline> {
   }
 
   claim are_uniform(result, regions)
+  claim every timeline in result { starts_first(timeline, regions) }
 
   (right, rights) = (group[0], Rights.of(group))
   with_right = regions.filter(region => region.rights.has(right))
@@ -120,6 +134,7 @@ fn cut_group(regions: [Region], group: [Right]) -> List<Timeline> {
         }
     }
 
+    prove starts_first(Timeline { pieces }, regions)
     timelines.push(Timeline { pieces })
   }
 
@@ -246,6 +261,7 @@ proof fn unbroken_count(periods: [Period], day: Int) {
 
 fn cut_periods(regions: [Region]) -> List<Period> {
   claim is_unbroken(result)
+  claim result.size == 0 or every region in regions { result[0].first <= region.period.first }
   claim every day: Int { period_count(result, day) <= 1 }
   claim every day: Int {
     every region in regions {
@@ -323,6 +339,12 @@ spec fn labels_at<T: Key + Copy>(parts: [Labeled<T>], spot: Spot) -> [T] {
   parts.filter(part => lies_in(spot, part.region)).map(part => part.label)
 }
 
+proof fn labels_sum<T: Key + Copy>(parts: [Labeled<T>], spot: Spot, weight: fn(T) -> Int) {
+  claim labels_at(parts, spot).sum(weight) == sum_at(parts, spot, weight)
+
+  if parts.size > 0 { labels_sum(parts[..parts.size - 1], spot, weight) }
+}
+
 pub proof fn same_labels_same_sum<T: Key + Copy>(
   one: [Labeled<T>],
   other: [Labeled<T>],
@@ -340,6 +362,8 @@ pub proof fn same_labels_same_sum<T: Key + Copy>(
     labels_at(other, spot).count_of(label) == label_count(other, label, spot)
   }
 
+  labels_sum(one, spot, weight)
+  labels_sum(other, spot, weight)
   prove is_permutation(labels_at(one, spot), labels_at(other, spot))
 
   permutation_sum(labels_at(one, spot), labels_at(other, spot), weight)

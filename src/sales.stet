@@ -1,10 +1,12 @@
 // Follows catalog sales, so that a register that still names the seller can agree with one that
 // names the buyer.
+part proofs/sales
+
 import time { DayNumber }
-import ./claims { Claim, Share }
+import ./claims { Claim, Share, has_same_shares, recorded_share, recorded_total }
 import ./comparison { Owners }
-import ./pieces { Labeled }
-import ./regions { Period, Region }
+import ./pieces { Labeled, Piece, Timeline, count_at, label_count, total_count_at }
+import ./regions { Period, Region, Spot, first_day, lies_in }
 import ./rights { Rights }
 import ./territories { Territories }
 
@@ -15,41 +17,178 @@ pub data Sale {
   song: Text?,  // none for the seller's whole catalog
   rights: Rights,
   territories: Territories,
-}
+} where seller != buyer
 
 pub fn Sale.region(self) -> Region {
   Region { period: Period { first: @day }, rights: @rights, territories: @territories }
 }
 
+pub spec fn Sale.reaches(self, spot: Spot) -> Bool {
+  spot.day >= @day and @rights.has(spot.right) and @territories.has(spot.country)
+}
+
+// The least that the seller has on any day from the sale's to the spot's.
+spec fn Sale.moved_share(self, entries: [Claim], spot: Spot) -> Int {
+  decreases spot.day - first_day
+  claim 0 <= result <= recorded_share(entries, @seller, spot)
+
+  if not @reaches(spot) { return 0 }
+  held = recorded_share(entries, @seller, spot)
+  if spot.day == @day {
+    held
+  } else {
+    min(held, @moved_share(entries, Spot { ..spot, day: spot.day - 1 }))
+  }
+}
+
+// What a publisher gains if the sale moves this much.
+spec fn Sale.gain(self, publisher: Str, moved: Int) -> Int {
+  if publisher == @buyer { moved } else if publisher == @seller { -moved } else { 0 }
+}
+
 // Gives the buyer the share that the seller had on the day of the sale, for as long as the seller's
 // claims keep it up. Whatever the seller gains later wasn't there to be sold.
 fn Sale.apply(self, edit entries: List<Claim>) {
-  region = @region()
-  affected = entries.filter(entry => @affects(entry))
-  if affected.is_empty() { return }
+  claim every spot: Spot {
+    recorded_total(entries, spot) == recorded_total(old entries, spot)
+  }
 
-  var divided = List<Labeled<(Text, Share)>>()
-  for timeline in pieces.cut(affected.map(entry => entry.region) + [region]) {
-    var sold: Share = 0
-    for piece in timeline.pieces {
-      recorded = Owners.at(affected, piece.sample).total
-      is_day_of_sale = piece.sample.day == @day and region.covers(piece.sample)
-      sold = if is_day_of_sale { recorded } else { min(sold, recorded) }
-      kept: Share = recorded - sold
-      if sold > 0 {
-        divided.push(Labeled { label: (@buyer, sold), region: piece.region })
-      }
-
-      if kept > 0 {
-        divided.push(Labeled { label: (@seller, kept), region: piece.region })
-      }
+  claim every spot: Spot {
+    every publisher: Text {
+      recorded_share(entries, publisher, spot)
+        == recorded_share(old entries, publisher, spot)
+          + @gain(publisher, @moved_share(old entries, spot))
     }
   }
 
+  affected = entries.filter(entry => @affects(entry))
+  proof only_affected_move(self, entries)
+  if affected.is_empty() { return }
+
   entries.retain(entry => not @affects(entry))
-  for part in pieces.join(divided) {
-    entries.push(Claim { publisher: part.label.0, share: part.label.1, region: part.region })
+  prove every spot: Spot {
+    every publisher: Text {
+      recorded_share(entries, publisher, spot) + recorded_share(affected, publisher, spot)
+        == recorded_share(old entries, publisher, spot)
+    }
   }
+
+  entries.append(@transfer(affected))
+}
+
+// Does the same for some claims that are all the seller's.
+fn Sale.transfer(self, affected: [Claim]) -> List<Claim> {
+  proved require every entry in affected { entry.publisher == @seller }
+  claim every spot: Spot {
+    recorded_total(result, spot) == recorded_total(affected, spot)
+  }
+
+  claim every spot: Spot {
+    every publisher: Text {
+      recorded_share(result, publisher, spot) == @share_due(affected, publisher, spot)
+    }
+  }
+
+  regions = affected.map(entry => entry.region) + [@region()]
+  timelines = pieces.cut(regions)
+  var divided = List<Part>()
+  for done, timeline in timelines {
+    invariant every spot: Spot {
+      is_divided(self, affected, divided, spot, total_count_at(timelines[..done], spot))
+    }
+
+    prove every spot: Spot { total_count_at(timelines[..done + 1], spot) <= 1 }
+    proof uniform_for_sale(self, affected, timeline)
+    @divide(affected, timeline, edit divided)
+  }
+
+  prove pieces.has_no_repeats(divided)
+  prove every spot: Spot { parts_total(divided, spot) == recorded_total(affected, spot) }
+  prove every spot: Spot {
+    every publisher: Text {
+      parts_share(divided, publisher, spot) == @share_due(affected, publisher, spot)
+    }
+  }
+
+  spec before = divided
+  joined = pieces.join(divided)
+  proof same_parts(joined, before)
+  joined.map(part => Claim { publisher: part.label.0, share: part.label.1, region: part.region })
+}
+
+// A publisher's share of a region.
+type Part = Labeled<(Text, Share)>
+
+// Adds the buyer's and the seller's parts of each piece.
+fn Sale.divide(self, affected: [Claim], timeline: Timeline, edit divided: List<Part>) {
+  proved require every entry in affected { entry.publisher == @seller }
+  proved require is_cut_for(self, affected, timeline)
+  claim every spot: Spot {
+    adds_parts(self, affected, old divided, divided, spot, count_at(timeline.pieces, spot))
+  }
+
+  region = @region()
+  var sold: Share = 0
+  for at, piece in timeline.pieces {
+    invariant at == timeline.pieces.size
+      or is_sold_before(self, affected, timeline.pieces[at], sold.units)
+    invariant every spot: Spot {
+      adds_parts(self, affected, old divided, divided, spot, count_at(timeline.pieces[..at], spot))
+    }
+
+    recorded = Owners.at(affected, piece.sample).total
+    is_day_of_sale = piece.sample.day == @day and region.covers(piece.sample)
+    prove every spot: Spot {
+      every publisher: Text {
+        recorded_share(affected, publisher, spot)
+          == if publisher == @seller { recorded_total(affected, spot) } else { 0 }
+      }
+    }
+
+    spec earlier = sold.units
+    sold = if is_day_of_sale { recorded } else { min(sold, recorded) }
+    prove every spot: Spot {
+      if lies_in(spot, piece.region) { sold.units == @moved_share(affected, spot) }
+    } by {
+      sold_in_piece(self, affected, piece, earlier, spot)
+    }
+
+    @add_parts(piece.region, sold, recorded - sold, edit divided)
+  }
+}
+
+fn Sale.add_parts(self, region: Region, sold: Share, kept: Share, edit divided: List<Part>) {
+  claim every spot: Spot {
+    parts_total(divided, spot)
+      == parts_total(old divided, spot)
+        + if lies_in(spot, region) { sold.units + kept.units } else { 0 }
+  }
+
+  claim every spot: Spot {
+    every publisher: Text {
+      parts_share(divided, publisher, spot)
+        == parts_share(old divided, publisher, spot)
+          + if not lies_in(spot, region) {
+            0
+          } else if publisher == @buyer {
+            sold.units
+          } else if publisher == @seller {
+            kept.units
+          } else {
+            0
+          }
+    }
+  }
+
+  claim every spot: Spot {
+    every label: (Text, Share) {
+      label_count(divided, label, spot)
+        <= label_count(old divided, label, spot) + Int(lies_in(spot, region))
+    }
+  }
+
+  if sold > 0 { divided.push(Labeled { label: (@buyer, sold), region }) }
+  if kept > 0 { divided.push(Labeled { label: (@seller, kept), region }) }
 }
 
 fn Sale.affects(self, entry: Claim) -> Bool {

@@ -1,0 +1,146 @@
+// Why working on pieces moves the right share at every spot.
+part of sales
+
+spec fn Sale.share_due(self, entries: [Claim], publisher: Str, spot: Spot) -> Int {
+  recorded_share(entries, publisher, spot) + @gain(publisher, @moved_share(entries, spot))
+}
+
+spec fn parts_total(parts: [Part], spot: Spot) -> Int {
+  pieces.sum_at(parts, spot, label => label.1.units)
+}
+
+spec fn parts_share(parts: [Part], publisher: Str, spot: Spot) -> Int {
+  pieces.sum_at(parts, spot, label => if label.0 == publisher { label.1.units } else { 0 })
+}
+
+proof fn same_parts(one: [Part], other: [Part]) {
+  require pieces.has_same_labels(one, other)
+  claim every spot: Spot { parts_total(one, spot) == parts_total(other, spot) } by {
+    pieces.same_labels_same_sum(one, other, spot, label => label.1.units)
+  }
+
+  claim every spot: Spot {
+    every publisher: Text {
+      parts_share(one, publisher, spot) == parts_share(other, publisher, spot)
+    }
+  } by {
+    pieces.same_labels_same_sum(one, other, spot, label => if label.0 == publisher {
+      label.1.units
+    } else {
+      0
+    })
+  }
+}
+
+// True if `after` has what `before` has at the spot, and what's due there this many times.
+spec fn adds_parts(
+  sale: Sale,
+  affected: [Claim],
+  before: [Part],
+  after: [Part],
+  spot: Spot,
+  times: Int,
+) -> Bool {
+  times > 1
+    or (parts_total(after, spot)
+        == parts_total(before, spot) + if times == 1 { recorded_total(affected, spot) } else { 0 }
+      and every publisher: Text {
+        parts_share(after, publisher, spot)
+          == parts_share(before, publisher, spot)
+            + if times == 1 { sale.share_due(affected, publisher, spot) } else { 0 }
+      }
+      and every label: (Text, Share) {
+        label_count(after, label, spot) <= label_count(before, label, spot) + times
+      })
+}
+
+spec fn is_divided(sale: Sale, affected: [Claim], parts: [Part], spot: Spot, times: Int) -> Bool {
+  adds_parts(sale, affected, [], parts, spot, times)
+}
+
+// True if neither the sale nor the claims tell the piece's spots apart.
+spec fn is_even(sale: Sale, affected: [Claim], piece: Piece) -> Bool {
+  every spot: Spot {
+    if lies_in(spot, piece.region) {
+      sale.reaches(spot) == sale.reaches(piece.sample)
+        and has_same_shares(affected, spot, piece.sample)
+    }
+  }
+}
+
+spec fn Sale.moved_the_day_before(self, affected: [Claim], spot: Spot) -> Int {
+  if spot.day > @day { @moved_share(affected, Spot { ..spot, day: spot.day - 1 }) } else { 0 }
+}
+
+spec fn is_sold_before(sale: Sale, affected: [Claim], piece: Piece, sold: Int) -> Bool {
+  every spot: Spot {
+    if lies_in(spot, piece.region) and spot.day == piece.sample.day {
+      sale.moved_the_day_before(affected, spot) == sold
+    }
+  }
+}
+
+spec fn is_cut_for(sale: Sale, affected: [Claim], timeline: Timeline) -> Bool {
+  timeline.pieces.all(piece => is_even(sale, affected, piece))
+    and (timeline.pieces.size == 0 or is_sold_before(sale, affected, timeline.pieces[0], 0))
+}
+
+proof fn uniform_for_sale(sale: Sale, affected: [Claim], timeline: Timeline) {
+  spec regions = affected.map(entry => entry.region) + [sale.region()]
+
+  require every piece in timeline.pieces { pieces.is_uniform(piece, regions) }
+  require pieces.starts_first(timeline, regions)
+
+  claim is_cut_for(sale, affected, timeline)
+
+  prove regions[affected.size] == sale.region()
+  prove every piece in timeline.pieces { is_even(sale, affected, piece) } by {
+    prove every spot: Spot {
+      if lies_in(spot, piece.region) { has_same_shares(affected, spot, piece.sample) }
+    } by {
+      if lies_in(spot, piece.region) { claims.covered_alike(affected, spot, piece.sample) }
+    }
+  }
+}
+
+proof fn sold_in_piece(sale: Sale, affected: [Claim], piece: Piece, earlier: Int, spot: Spot) {
+  require is_even(sale, affected, piece), is_sold_before(sale, affected, piece, earlier)
+  require lies_in(spot, piece.region)
+  decreases spot.day - first_day
+
+  spec held = recorded_share(affected, sale.seller, piece.sample)
+  claim sale.moved_share(affected, spot)
+    == if piece.sample.day == sale.day and sale.reaches(piece.sample) {
+      held
+    } else {
+      min(earlier, held)
+    }
+
+  if spot.day > piece.sample.day {
+    sold_in_piece(sale, affected, piece, earlier, Spot { ..spot, day: spot.day - 1 })
+  }
+}
+
+proof fn only_affected_move(sale: Sale, entries: [Claim]) {
+  spec affected = entries.filter(entry => sale.affects(entry))
+  claim every spot: Spot {
+    sale.moved_share(affected, spot) == sale.moved_share(entries, spot)
+  } by {
+    same_share_same_move(sale, affected, entries, spot)
+  }
+}
+
+proof fn same_share_same_move(sale: Sale, one: [Claim], other: [Claim], spot: Spot) {
+  require every place: Spot {
+    if sale.reaches(place) {
+      recorded_share(one, sale.seller, place) == recorded_share(other, sale.seller, place)
+    }
+  }
+
+  decreases spot.day - first_day
+  claim sale.moved_share(one, spot) == sale.moved_share(other, spot)
+
+  if spot.day > sale.day {
+    same_share_same_move(sale, one, other, Spot { ..spot, day: spot.day - 1 })
+  }
+}
