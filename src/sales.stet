@@ -195,19 +195,61 @@ fn Sale.affects(self, entry: Claim) -> Bool {
   entry.publisher == @seller and entry.region.overlaps(@region())
 }
 
-// All the sales in the order that they happened. The maps hold rising positions in that list, so
-// that following one song doesn't visit every sale.
-pub type History {
-  sales: List<Sale>,
-  of_song: Map<Text, List<Size>>,
-  of_catalog: Map<Text, List<Size>>,
+// Rule 5 in full: a publisher's share of a song after these sales, taken in order.
+pub spec fn share_after(
+  sales: [Sale],
+  title: Str,
+  entries: [Claim],
+  publisher: Str,
+  spot: Spot,
+) -> Int {
+  decreases (sales.size, 0)
+
+  last = sales.last() else return recorded_share(entries, publisher, spot)
+  earlier = sales[..sales.size - 1]
+  share_after(earlier, title, entries, publisher, spot)
+    + last.gain(publisher, sold_share(last, earlier, title, entries, spot))
 }
 
-// Sales on the same day happen in the order given.
+// The least that the earlier sales left the seller on any day from the sale's to the spot's.
+spec fn sold_share(sale: Sale, earlier: [Sale], title: Str, entries: [Claim], spot: Spot) -> Int {
+  decreases (earlier.size, spot.day - first_day + 1)
+
+  if not (sale.is_of(title) and sale.reaches(spot)) { return 0 }
+  held = share_after(earlier, title, entries, sale.seller, spot)
+  if spot.day == sale.day { return held }
+  min(held, sold_share(sale, earlier, title, entries, Spot { ..spot, day: spot.day - 1 }))
+}
+
+pub spec fn has_followed(sales: [Sale], title: Str, recorded: [Claim], now: [Claim]) -> Bool {
+  every spot: Spot {
+    every publisher: Text {
+      recorded_share(now, publisher, spot) == share_after(sales, title, recorded, publisher, spot)
+    }
+  }
+}
+
+spec fn Sale.is_of(self, title: Str) -> Bool { @song is none or @song == title }
+
+// Rising positions in a list of sales, by a song's title or a seller's name.
+type Index = Map<Text, List<Size>>
+
+// All the sales in the order that they happened. They're indexed so that following one song doesn't
+// visit every sale.
+pub type History { pub readonly sales: List<Sale>, of_song: Index, of_catalog: Index }
+  claim is_indexed(@sales, @of_song, @of_catalog)
+
 pub fn History.new(take sales: List<Sale>) -> History {
+  // Sales happen in order of date, and those on the same day in the order given.
+  claim every at in 1..result.sales.size { result.sales[at - 1].day <= result.sales[at].day }
+  claim is_permutation(result.sales, old sales)
+  claim keeps_ties(result.sales, old sales, (one, other) => one.day < other.day)
+
   sales.sort_by_int(sale => sale.day)
-  var of_song = Map<Text, List<Size>>(), of_catalog = Map<Text, List<Size>>()
+  var of_song = Index(), of_catalog = Index()
   for at, sale in sales {
+    invariant is_indexed(sales[..at], of_song, of_catalog)
+
     if sale.song is some(title) {
       of_song.get_or_insert(title, []).push(at)
     } else {
@@ -220,23 +262,65 @@ pub fn History.new(take sales: List<Sale>) -> History {
 
 // Returns one register's claims on a song as they stand after all the sales.
 pub fn History.follow(self, title: Str, take entries: List<Claim>) -> List<Claim> {
+  claim has_followed(@sales, title, old entries, result)
+
+  // No share is created or lost.
+  claim every spot: Spot {
+    recorded_total(result, spot) == recorded_total(old entries, spot)
+  }
+
+  // Only a buyer gains and only a seller loses, and only where and when its sale reaches.
+  claim every spot: Spot {
+    every publisher: Text {
+      (recorded_share(result, publisher, spot) <= recorded_share(old entries, publisher, spot)
+          or any sale in @sales {
+            sale.buyer == publisher and sale.is_of(title) and sale.reaches(spot)
+          })
+        and (recorded_share(result, publisher, spot) >= recorded_share(old entries, publisher, spot)
+          or any sale in @sales {
+            sale.seller == publisher and sale.is_of(title) and sale.reaches(spot)
+          })
+    }
+  }
+
   var from = 0
   while @next_sale(title, entries, from) is some(at) {
+    // The entries are what all the sales before `from` leave, including those that were skipped.
+    invariant 0 <= from <= @sales.size and has_followed(@sales[..from], title, old entries, entries)
+
+    proof skip_sales(@sales, from, at, title, old entries, entries)
+    spec before = entries
     @sales[at].apply(edit entries)
+    proof follow_sale(@sales[..at + 1], title, old entries, before, entries)
     from = at + 1
   }
 
+  proof skip_sales(@sales, from, @sales.size, title, old entries, entries)
   entries
 }
 
 // Finds the first sale, from that position on, of this song or of a claimant's catalog.
 fn History.next_sale(self, title: Str, entries: [Claim], from: Int) -> Size? {
+  proved require from >= 0
+  claim if result is some(at) { from <= at < @sales.size and @sales[at].is_of(title) }
+  claim every at in from..min(result else @sales.size, @sales.size) {
+    @sales[at].passes_by(title, entries)
+  }
+
   var candidates = entries.filter_map(entry => first_from(@of_catalog, entry.publisher, from))
   if first_from(@of_song, title, from) is some(at) { candidates.push(at) }
   candidates.min()
 }
 
-fn first_from(index: Map<Text, List<Size>>, name: Str, from: Int) -> Size? {
+fn first_from(index: Index, name: Str, from: Int) -> Size? {
+  claim if is_rising(positions_of(index, name)) {
+    every at in positions_of(index, name) { at < from or (result is some(first) and first <= at) }
+  }
+
+  claim if is_rising(positions_of(index, name)) and result is some(first) {
+    first >= from and positions_of(index, name).has(first)
+  }
+
   positions = try index.get(name)
   positions.get(positions.partition_point(at => at < from))
 }

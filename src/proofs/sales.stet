@@ -144,3 +144,104 @@ proof fn same_share_same_move(sale: Sale, one: [Claim], other: [Claim], spot: Sp
     same_share_same_move(sale, one, other, Spot { ..spot, day: spot.day - 1 })
   }
 }
+
+spec fn positions_of(index: Index, name: Str) -> [Size] {
+  if index.get(name) is some(found) { found } else { [] }
+}
+
+spec fn is_rising(positions: [Size]) -> Bool {
+  every j in 0..positions.size {
+    every i in 0..j { positions[i] < positions[j] }
+  }
+}
+
+spec fn is_indexed(sales: [Sale], of_song: Index, of_catalog: Index) -> Bool {
+  every name: Text {
+    is_rising(positions_of(of_song, name))
+      and is_rising(positions_of(of_catalog, name))
+      and every at in positions_of(of_song, name) { at < sales.size and sales[at].song == name }
+      and every at in positions_of(of_catalog, name) { at < sales.size and sales[at].song is none }
+  }
+    and every at, sale in sales {
+      if sale.song is some(title) {
+        positions_of(of_song, title).has(at)
+      } else {
+        positions_of(of_catalog, sale.seller).has(at)
+      }
+    }
+}
+
+// True if the sale is of another song, or its seller has no claim on this one.
+spec fn Sale.passes_by(self, title: Str, entries: [Claim]) -> Bool {
+  not @is_of(title) or every entry in entries { entry.publisher != @seller }
+}
+
+proof fn sold_is_moved(
+  sale: Sale,
+  earlier: [Sale],
+  title: Str,
+  recorded: [Claim],
+  now: [Claim],
+  spot: Spot,
+) {
+  require has_followed(earlier, title, recorded, now)
+  decreases spot.day - first_day
+  claim sold_share(sale, earlier, title, recorded, spot)
+    == if sale.is_of(title) { sale.moved_share(now, spot) } else { 0 }
+
+  if spot.day > sale.day {
+    sold_is_moved(sale, earlier, title, recorded, now, Spot { ..spot, day: spot.day - 1 })
+  }
+}
+
+proof fn follow_sale(
+  sales: [Sale],
+  title: Str,
+  recorded: [Claim],
+  before: [Claim],
+  after: [Claim],
+) {
+  require sales.size > 0
+
+  spec sale = sales[sales.size - 1]
+
+  require has_followed(sales[..sales.size - 1], title, recorded, before)
+  require every spot: Spot {
+    every publisher: Text {
+      recorded_share(after, publisher, spot)
+        == if sale.is_of(title) {
+          sale.share_due(before, publisher, spot)
+        } else {
+          recorded_share(before, publisher, spot)
+        }
+    }
+  }
+
+  claim has_followed(sales, title, recorded, after)
+
+  prove every spot: Spot {
+    sold_share(sale, sales[..sales.size - 1], title, recorded, spot)
+      == if sale.is_of(title) { sale.moved_share(before, spot) } else { 0 }
+  } by {
+    sold_is_moved(sale, sales[..sales.size - 1], title, recorded, before, spot)
+  }
+}
+
+proof fn skip_sales(
+  sales: [Sale],
+  from: Int,
+  to: Int,
+  title: Str,
+  recorded: [Claim],
+  now: [Claim],
+) {
+  require 0 <= from <= to <= sales.size, has_followed(sales[..from], title, recorded, now)
+  require every at in from..to { sales[at].passes_by(title, now) }
+  decreases to - from
+  claim has_followed(sales[..to], title, recorded, now)
+
+  if from < to {
+    skip_sales(sales, from, to - 1, title, recorded, now)
+    follow_sale(sales[..to], title, recorded, now, now)
+  }
+}
