@@ -39,6 +39,11 @@ pub spec fn releasable_share(song: Song, publisher: Str, spot: Spot) -> Int {
   if is_overclaimed(song, spot) { 0 } else { smaller_share(song, publisher, spot) }
 }
 
+pub spec fn unclaimed_share(song: Song, spot: Spot) -> Int {
+  if is_overclaimed(song, spot) { return 0 }
+  1_000_000 - max(recorded_total(song.first, spot), recorded_total(song.second, spot))
+}
+
 pub spec fn is_disputed(song: Song, spot: Spot) -> Bool {
   is_overclaimed(song, spot) or any publisher: Text {
     recorded_share(song.first, publisher, spot) != recorded_share(song.second, publisher, spot)

@@ -64,7 +64,7 @@ pub fn Comparison.split(self) -> Split {
       == if @is_overclaimed() { 0 } else { min(@first.share(publisher), @second.share(publisher)) }
   }
 
-  claim if @is_overclaimed() { result.contested == whole }
+  claim if @is_overclaimed() { result.contested == whole and result.unclaimed == 0 }
   claim if not @is_overclaimed() {
     result.unclaimed.units == whole.units - max(@first.total.units, @second.total.units)
   }
