@@ -1,13 +1,12 @@
 // Builds the result files, a song at a time.
-import csv
-import time { Date, DayNumber }
-import ./claims { Song, share_text }
+import ./claims { Song }
 import ./input { Earnings, Register }
-import ./money { Money }
-import ./reconciliation { Reconciliation, reconcile }
-import ./regions { Region, first_day, last_day }
+import ./money { Amount, Money }
+import ./reconciliation { reconcile }
+import ./rows { AgreedRow, ConflictRow, HeldRow, PayableRow }
 import ./sales { History }
-import ./settlement { Settlement, settle }
+import ./settlement { Earning, Settlement, settle }
+import ./sheets { Sheet }
 
 pub data File { name: Text, text: Text }
 pub data Report { files: List<File>, summary: Text }
@@ -18,128 +17,123 @@ pub fn build(
   history: History,
   earnings: Earnings?,
 ) -> Report {
-  var ownership = OwnershipSheets {}, payments = PaymentSheets {}
-  titles = sorted_once(first.keys() + second.keys() + (earnings?.by_song.keys() else []))
+  none_earned = Map<Text, List<Earning>>()
+  Tables { agreed, conflicts, payable, held, song_count, paid_total, held_total } =
+    tabulate(first, second, history, earnings?.by_song else none_earned)
+  var summary = song_count.with_noun("song", "songs")
+  summary += ", {conflicts.size.with_noun("conflict", "conflicts")}"
+  var files: List<File> = [
+    File { name: "agreed.csv", text: agreed.into_text() },
+    File { name: "conflicts.csv", text: conflicts.into_text() },
+  ]
+
+  if earnings is some(given) {
+    if paid_total + held_total != given.total { panic("the rows add up to the earnings") }
+    files.push(File { name: "payable.csv", text: payable.into_text() })
+    files.push(File { name: "held.csv", text: held.into_text() })
+    summary += "\nearned {given.total} = payable {paid_total} + held {held_total}"
+  }
+
+  Report { files, summary }
+}
+
+// The totals are of the rows that have been written.
+type Tables {
+  agreed: Sheet<AgreedRow> = Sheet.new(rows.agreed_columns),
+  conflicts: Sheet<ConflictRow> = Sheet.new(rows.conflict_columns),
+  payable: Sheet<PayableRow> = Sheet.new(rows.payable_columns),
+  held: Sheet<HeldRow> = Sheet.new(rows.held_columns),
+  song_count: Size,
+  paid_total: Money = 0,
+  held_total: Money = 0,
+}
+
+fn tabulate(
+  take first: Register,
+  take second: Register,
+  history: History,
+  earned: Map<Text, List<Earning>>,
+) -> Tables {
+  titles = sorted_once(first.keys() + second.keys() + earned.keys())
+  var tables = Tables { song_count: titles.size }
   for title in titles {
     song = Song {
       first: history.follow(title, first.swap_remove(title) else []),
       second: history.follow(title, second.swap_remove(title) else []),
     }
 
-    found = reconcile(song)
-    first_number = ownership.conflict_count + 1
-    ownership.add(title, found)
-    if earnings?.by_song.get(title) is some(lines) {
-      settled = settle(song, found.conflicts.map(conflict => conflict.region), lines)
-      payments.add(title, settled, found, first_number)
-    }
+    tables.add(title, song_rows(song, earned.get(title) else [], tables.conflicts.size + 1))
   }
 
-  var files: List<File> = [
-    File { name: "agreed.csv", text: ownership.agreed.take_text() },
-    File { name: "conflicts.csv", text: ownership.conflicts.take_text() },
-  ]
-
-  var summary = titles.size.with_noun("song", "songs")
-  summary += ", {ownership.conflict_count.with_noun("conflict", "conflicts")}"
-  if earnings is some(given) {
-    if payments.paid_total + payments.held_total != given.total {
-      panic("the rows add up to the earnings")
-    }
-
-    files.push(File { name: "payable.csv", text: payments.payable.take_text() })
-    files.push(File { name: "held.csv", text: payments.held.take_text() })
-    summary += "\nearned {given.total} = payable {payments.paid_total} + held {payments.held_total}"
-  }
-
-  Report { files, summary }
+  tables
 }
 
-type OwnershipSheets {
-  agreed: csv.Writer = sheet("song publisher share rights territories from to"),
-  conflicts: csv.Writer =
-    sheet("conflict song reason held_share rights territories from to shares"),
-  conflict_count: Int = 0,
+fn Tables.add(edit self, title: Str, added: SongRows) {
+  @agreed.add(title, added.agreed)
+  @conflicts.add(title, added.conflicts)
+  @payable.add(title, added.payable)
+  @held.add(title, added.held)
+  @paid_total += added.payable.sum(row => row.amount)
+  @held_total += added.held.sum(row => row.amount)
 }
 
-fn OwnershipSheets.add(edit self, title: Str, found: Reconciliation) {
-  for agreement in found.agreements {
-    cells: List<Text> = [title, agreement.label.publisher, share_text(agreement.label.share)]
-    @agreed.write_row(cells + region_cells(agreement.region))
-  }
-
-  for conflict in found.conflicts {
-    @conflict_count += 1
-    dispute = conflict.label
-    cells: List<Text> = ["{@conflict_count}", title, dispute.reason.text, share_text(dispute.held)]
-    @conflicts.write_row(cells + region_cells(conflict.region) + [dispute.describe()])
-  }
-}
-
-// The totals are of the rows that have been written.
-type PaymentSheets {
-  payable: csv.Writer = sheet("song publisher amount"),
-  held: csv.Writer = sheet("song reason conflict amount"),
-  paid_total: Money = 0,
-  held_total: Money = 0,
+data SongRows {
+  agreed: List<AgreedRow>,
+  conflicts: List<ConflictRow>,
+  payable: List<PayableRow>,
+  held: List<HeldRow>,
 }
 
 // `first_number` is the number that the song's first conflict has in conflicts.csv.
-fn PaymentSheets.add(
-  edit self,
-  title: Str,
-  settled: Settlement,
-  found: Reconciliation,
-  first_number: Int,
-) {
-  for entry in settled.paid.entry_list().sorted_by(each => each.key[..]) {
-    @pay(title, entry.key, entry.value)
+fn song_rows(song: Song, earnings: [Earning], first_number: Int) -> SongRows {
+  found = reconcile(song)
+  settled = settle(song, found.conflicts.map(conflict => conflict.region), earnings)
+  agreed = found.agreements.map(each => AgreedRow {
+    publisher: each.label.publisher,
+    share: each.label.share,
+    region: each.region,
+  })
+
+  conflicts = List.filled_by(found.conflicts.size, at => ConflictRow {
+    number: first_number + at,
+    dispute: found.conflicts[at].label,
+    region: found.conflicts[at].region,
+  })
+
+  held = held_rows(settled, conflicts)
+  SongRows { agreed, conflicts, payable: payable_rows(settled), held }
+}
+
+fn payable_rows(settled: Settlement) -> List<PayableRow> {
+  var payable = List<PayableRow>()
+  for publisher, amount in settled.paid {
+    if amount > 0 { payable.push(PayableRow { publisher, amount }) }
   }
 
-  for at, conflict in found.conflicts {
-    if settled.held.get(:conflict(at)) is some(amount) {
-      @hold(title, conflict.label.reason.text, amount, conflict: "{first_number + at}")
+  payable.sort_by(row => row.publisher[..])
+  payable
+}
+
+fn held_rows(settled: Settlement, conflicts: [ConflictRow]) -> List<HeldRow> {
+  var held = List<HeldRow>()
+  for at, conflict in conflicts {
+    amount: Amount = settled.held.get(:conflict(at)) else 0
+    if amount > 0 {
+      held.push(HeldRow { cause: :conflict(conflict.number, conflict.dispute.reason), amount })
     }
   }
 
-  if settled.held.get(:unclaimed) is some(amount) { @hold(title, "unclaimed", amount) }
-  @hold(title, "rounding", settled.rounding)
-}
+  unclaimed: Amount = settled.held.get(:unclaimed) else 0
+  if unclaimed > 0 { held.push(HeldRow { cause: :unclaimed, amount: unclaimed }) }
+  if settled.rounding > 0 {
+    held.push(HeldRow { cause: :rounding, amount: settled.rounding })
+  }
 
-fn PaymentSheets.pay(edit self, title: Str, publisher: Str, amount: Money) {
-  if amount == 0 { return }
-  @payable.write_row([title, publisher, amount.text()])
-  @paid_total += amount
-}
-
-fn PaymentSheets.hold(edit self, title: Str, reason: Str, amount: Money, conflict: Str = "") {
-  if amount == 0 { return }
-  @held.write_row([title, reason, conflict, amount.text()])
-  @held_total += amount
+  held
 }
 
 fn sorted_once(take names: List<Text>) -> List<Text> {
   names.sort()
   names.dedup()
   names
-}
-
-// Names come from other companies' files, so they mustn't run as formulas in a spreadsheet.
-fn sheet(columns: Str) -> csv.Writer {
-  var writer = csv.Writer.for_people(',', line_ending: :lf)
-  writer.write_row(columns.words().map(column => Text(column)))
-  writer
-}
-
-fn region_cells(region: Region) -> List<Text> {
-  [
-    region.rights.text(),
-    region.territories.text(),
-    date_cell(region.period.first, open_end: first_day),
-    date_cell(region.period.last, open_end: last_day),
-  ]
-}
-
-fn date_cell(day: DayNumber, open_end: DayNumber) -> Text {
-  if day == open_end { "" } else { Date.from_day_number(day).text() }
 }

@@ -1,4 +1,5 @@
 // Compares all four result files with the model's answers, on generated inputs.
+import csv
 import random
 import ./model {
   Inputs, Point, Row, applies, cents_due, cents_in, countries, dates, kinds, publishers, share_in,

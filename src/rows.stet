@@ -1,0 +1,66 @@
+// The rows of the four result files. A row's song is kept beside it, in its sheet.
+import time { Date, DayNumber }
+import ./claims { Share, share_text }
+import ./money { Amount }
+import ./reconciliation { Dispute, Reason }
+import ./regions { Region, first_day, last_day }
+import ./sheets { Row }
+
+pub data AgreedRow { publisher: Text, share: Share, region: Region }
+
+pub const agreed_columns = "song publisher share rights territories from to"
+
+pub AgreedRow is Row {
+  fn cells(self, title: Str) -> List<Text> {
+    cells: List<Text> = [title, @publisher, share_text(@share)]
+    cells + region_cells(@region)
+  }
+}
+
+pub data ConflictRow { number: Int, dispute: Dispute, region: Region }
+
+pub const conflict_columns = "conflict song reason held_share rights territories from to shares"
+
+pub ConflictRow is Row {
+  fn cells(self, title: Str) -> List<Text> {
+    cells: List<Text> = ["{@number}", title, @dispute.reason.text, share_text(@dispute.held)]
+    cells + region_cells(@region) + [@dispute.describe()]
+  }
+}
+
+pub data PayableRow { publisher: Text, amount: Amount }
+
+pub const payable_columns = "song publisher amount"
+
+pub PayableRow is Row {
+  fn cells(self, title: Str) -> List<Text> { [title, @publisher, @amount.text()] }
+}
+
+pub type HeldFor = conflict(number: Int, reason: Reason) | unclaimed | rounding
+
+pub data HeldRow { cause: HeldFor, amount: Amount }
+
+pub const held_columns = "song reason conflict amount"
+
+pub HeldRow is Row {
+  fn cells(self, title: Str) -> List<Text> {
+    match @cause {
+      :conflict(number, reason) => [title, reason.text, "{number}", @amount.text()]
+      :unclaimed => [title, "unclaimed", "", @amount.text()]
+      :rounding => [title, "rounding", "", @amount.text()]
+    }
+  }
+}
+
+fn region_cells(region: Region) -> List<Text> {
+  [
+    region.rights.text(),
+    region.territories.text(),
+    date_cell(region.period.first, open_end: first_day),
+    date_cell(region.period.last, open_end: last_day),
+  ]
+}
+
+fn date_cell(day: DayNumber, open_end: DayNumber) -> Text {
+  if day == open_end { "" } else { Date.from_day_number(day).text() }
+}

@@ -1,0 +1,60 @@
+// A result file that's being written, and for proofs, the rows that are in it.
+import csv
+
+pub trait Row { cells(self, title: Str) -> List<Text> }
+
+// Only `add_row` writes to a sheet, so a claim about its rows is one about the file.
+pub type Sheet<R: Row + Copy + Owned> {
+  writer: csv.Writer,
+  pub readonly size: Size = 0,
+  rows: ProofOnly<List<(Text, R)>> = proof_only([]),
+}
+
+pub spec fn Sheet.rows_of(self, title: Str) -> [R] {
+  @rows.filter(entry => entry.0 == title).map(entry => entry.1)
+}
+
+// Names come from other companies' files, so they mustn't run as formulas in a spreadsheet.
+pub fn Sheet.new(columns: Str) -> Sheet<R> {
+  claim every title: Text { result.rows_of(title).is_empty() }
+
+  var writer = csv.Writer.for_people(',', line_ending: :lf)
+  writer.write_row(columns.words().map(column => Text(column)))
+  Sheet { writer }
+}
+
+// Adds a song's rows.
+pub fn Sheet.add(edit self, title: Str, rows: [R]) {
+  claim every other: Text {
+    @rows_of(other)
+      == if other == title { (old self).rows_of(other) + rows } else { (old self).rows_of(other) }
+  }
+
+  for at, row in rows {
+    invariant every other: Text {
+      @rows_of(other)
+        == if other == title {
+          (old self).rows_of(other) + rows[..at]
+        } else {
+          (old self).rows_of(other)
+        }
+    }
+
+    @add_row(title, row)
+  }
+}
+
+fn Sheet.add_row(edit self, title: Str, row: R) {
+  claim @rows == old @rows + [(title, row)]
+
+  // The text gains one line, which reads back as the row's cells.
+  claim if row.cells(title) returns cells and cells.size > 0 {
+    csv.appends_row(@writer.pending_text(), (old self).writer.pending_text(), cells, @writer)
+  }
+
+  @size += 1
+  @writer.write_row(row.cells(title))
+  @rows = proof_only(@rows + [(title, row)])
+}
+
+pub fn Sheet.into_text(take self) -> Text { @writer.take_text() }
