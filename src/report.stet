@@ -1,11 +1,15 @@
 // Builds the result files, a song at a time.
+part proofs/report
+
 import ./claims { Song }
 import ./input { Earnings, Register }
-import ./money { Amount, Money }
+import ./money { Amount, Money, cents_for, total_cents }
 import ./reconciliation { reconcile }
 import ./rows { AgreedRow, ConflictRow, HeldRow, PayableRow }
-import ./sales { History }
-import ./settlement { Earning, Settlement, settle }
+import ./regions { Spot }
+import ./rules { Facts, held_as_unclaimed, held_in_all, paid_in_all, paid_to }
+import ./sales { History, has_followed }
+import ./settlement { Earning, Hold, Settlement, is_listed, settle }
 import ./sheets { Sheet }
 
 pub data File { name: Text, text: Text }
@@ -48,27 +52,80 @@ type Tables {
   held_total: Money = 0,
 }
 
+spec fn Tables.is_right(self, facts: Facts) -> Bool {
+  facts.is_paid_by(@payable.rows_of(facts.title), @held.rows_of(facts.title))
+}
+
+spec fn facts_of(
+  title: Str,
+  first: Register,
+  second: Register,
+  history: History,
+  earned: Map<Text, List<Earning>>,
+) -> Facts {
+  Facts {
+    title,
+    first: first.get(title) else [],
+    second: second.get(title) else [],
+    sales: history.sales,
+    earnings: earned.get(title) else [],
+  }
+}
+
 fn tabulate(
   take first: Register,
   take second: Register,
   history: History,
   earned: Map<Text, List<Earning>>,
 ) -> Tables {
+  // Every song's rows keep the rules, even if no input has that song.
+  claim every title: Text {
+    result.is_right(facts_of(title, old first, old second, history, earned))
+  }
+
   titles = sorted_once(first.keys() + second.keys() + earned.keys())
   var tables = Tables { song_count: titles.size }
-  for title in titles {
+  for at, title in titles {
+    invariant every other: Text {
+      if titles[..at].has(other) {
+        tables.is_right(facts_of(other, old first, old second, history, earned))
+      } else {
+        tables.has_no_rows(other)
+          and first.get(other) == (old first).get(other)
+          and second.get(other) == (old second).get(other)
+      }
+    }
+
+    prove not titles[..at].has(title)
+    spec facts = facts_of(title, old first, old second, history, earned)
     song = Song {
       first: history.follow(title, first.swap_remove(title) else []),
       second: history.follow(title, second.swap_remove(title) else []),
     }
 
-    tables.add(title, song_rows(song, earned.get(title) else [], tables.conflicts.size + 1))
+    added = song_rows(song, earned.get(title) else [], tables.conflicts.size + 1, proof_only(facts))
+    tables.add(title, added)
+  }
+
+  prove every title: Text {
+    tables.is_right(facts_of(title, old first, old second, history, earned))
+  } by {
+    if not titles.has(title) {
+      unknown_song(facts_of(title, old first, old second, history, earned))
+    }
   }
 
   tables
 }
 
 fn Tables.add(edit self, title: Str, added: SongRows) {
+  claim every other: Text {
+    @payable.rows_of(other)
+        == (old self).payable.rows_of(other) + if other == title { added.payable } else { [] }
+      and @held.rows_of(other)
+        == (old self).held.rows_of(other) + if other == title { added.held } else { [] }
+  }
+
   @agreed.add(title, added.agreed)
   @conflicts.add(title, added.conflicts)
   @payable.add(title, added.payable)
@@ -85,9 +142,18 @@ data SongRows {
 }
 
 // `first_number` is the number that the song's first conflict has in conflicts.csv.
-fn song_rows(song: Song, earnings: [Earning], first_number: Int) -> SongRows {
+fn song_rows(
+  song: Song,
+  earnings: [Earning],
+  first_number: Int,
+  facts: ProofOnly<Facts>,
+) -> SongRows {
+  proved require is_after_sales(song, facts) and earnings == facts.earnings
+  claim facts.is_paid_by(result.payable, result.held)
+
   found = reconcile(song)
   settled = settle(song, found.conflicts.map(conflict => conflict.region), earnings)
+  proof same_money(song, facts)
   agreed = found.agreements.map(each => AgreedRow {
     publisher: each.label.publisher,
     share: each.label.share,
@@ -105,6 +171,12 @@ fn song_rows(song: Song, earnings: [Earning], first_number: Int) -> SongRows {
 }
 
 fn payable_rows(settled: Settlement) -> List<PayableRow> {
+  claim every publisher: Text {
+    paid_to(result, publisher) == cents_for(settled.paid, publisher)
+  }
+
+  claim paid_in_all(result) == total_cents(settled.paid)
+
   var payable = List<PayableRow>()
   for publisher, amount in settled.paid {
     if amount > 0 { payable.push(PayableRow { publisher, amount }) }
@@ -115,14 +187,26 @@ fn payable_rows(settled: Settlement) -> List<PayableRow> {
 }
 
 fn held_rows(settled: Settlement, conflicts: [ConflictRow]) -> List<HeldRow> {
+  proved require settled.rounding >= 0
+  proved require every hold: Hold {
+    is_listed(hold, conflicts.size) or cents_for(settled.held, hold) == 0
+  }
+
+  claim held_in_all(result) == total_cents(settled.held) + settled.rounding.units
+  claim held_as_unclaimed(result) == cents_for(settled.held, :unclaimed)
+
   var held = List<HeldRow>()
   for at, conflict in conflicts {
+    invariant held_in_all(held) == held_for_first(settled.held, at) and held_as_unclaimed(held) == 0
+
+    proof one_more_conflict(settled.held, at)
     amount: Amount = settled.held.get(:conflict(at)) else 0
     if amount > 0 {
       held.push(HeldRow { cause: :conflict(conflict.number, conflict.dispute.reason), amount })
     }
   }
 
+  proof all_holds(settled.held, conflicts.size)
   unclaimed: Amount = settled.held.get(:unclaimed) else 0
   if unclaimed > 0 { held.push(HeldRow { cause: :unclaimed, amount: unclaimed }) }
   if settled.rounding > 0 {
@@ -133,6 +217,9 @@ fn held_rows(settled: Settlement, conflicts: [ConflictRow]) -> List<HeldRow> {
 }
 
 fn sorted_once(take names: List<Text>) -> List<Text> {
+  claim every name: Text { result.has(name) == (old names).has(name) }
+  claim every at, name in result { not result[..at].has(name) }
+
   names.sort()
   names.dedup()
   names
