@@ -25,6 +25,14 @@ pub spec fn is_agreed(song: Song, agreement: Agreement, spot: Spot) -> Bool {
   agreement.share > 0 and agreement.share.units == releasable_share(song, agreement.publisher, spot)
 }
 
+pub spec fn are_all_agreed(agreements: [Labeled<Agreement>], song: Song) -> Bool {
+  every spot: Spot {
+    every agreement: Agreement {
+      label_count(agreements, agreement, spot) == Int(is_agreed(song, agreement, spot))
+    }
+  }
+}
+
 pub spec fn conflict_count(conflicts: [Labeled<Dispute>], spot: Spot) -> Int {
   pieces.sum_at(conflicts, spot, _ => 1)
 }
@@ -45,7 +53,7 @@ pub spec fn describes(dispute: Dispute, song: Song, spot: Spot) -> Bool {
     }
 }
 
-spec fn are_described(conflicts: [Labeled<Dispute>], song: Song) -> Bool {
+pub spec fn are_described(conflicts: [Labeled<Dispute>], song: Song) -> Bool {
   every conflict in conflicts {
     every spot: Spot {
       if lies_in(spot, conflict.region) { describes(conflict.label, song, spot) }
@@ -55,11 +63,7 @@ spec fn are_described(conflicts: [Labeled<Dispute>], song: Song) -> Bool {
 
 pub fn reconcile(song: Song) -> Reconciliation {
   // Each share that can be released is in exactly one agreement, and nothing else is in any.
-  claim every spot: Spot {
-    every agreement: Agreement {
-      label_count(result.agreements, agreement, spot) == Int(is_agreed(song, agreement, spot))
-    }
-  }
+  claim are_all_agreed(result.agreements, song)
 
   // Every disagreement is in exactly one conflict, and nothing else is in any.
   claim every spot: Spot {

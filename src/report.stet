@@ -1,13 +1,14 @@
 // Builds the result files, a song at a time.
 part proofs/report
 
-import ./claims { Song }
+import ./claims { Share, Song }
 import ./input { Earnings, Register }
 import ./money { Amount, Money, cents_for, total_cents }
-import ./reconciliation { reconcile }
+import ./pieces { Labeled, label_count }
+import ./reconciliation { Agreement, Dispute, reconcile }
 import ./rows { AgreedRow, ConflictRow, HeldRow, PayableRow }
-import ./regions { Spot }
-import ./rules { Facts, held_as_unclaimed, held_in_all, paid_in_all, paid_to }
+import ./regions { Spot, lies_in }
+import ./rules { Facts, held_as_unclaimed, held_in_all, names_its_conflicts, paid_in_all, paid_to }
 import ./sales { History, has_followed }
 import ./settlement { Earning, Hold, Settlement, is_listed, settle }
 import ./sheets { Sheet }
@@ -54,6 +55,9 @@ type Tables {
 
 spec fn Tables.is_right(self, facts: Facts) -> Bool {
   facts.is_paid_by(@payable.rows_of(facts.title), @held.rows_of(facts.title))
+    and facts.is_agreed_in(@agreed.rows_of(facts.title))
+    and facts.is_disputed_in(@conflicts.rows_of(facts.title))
+    and names_its_conflicts(@held.rows_of(facts.title), @conflicts.rows_of(facts.title))
 }
 
 spec fn facts_of(
@@ -119,12 +123,10 @@ fn tabulate(
 }
 
 fn Tables.add(edit self, title: Str, added: SongRows) {
-  claim every other: Text {
-    @payable.rows_of(other)
-        == (old self).payable.rows_of(other) + if other == title { added.payable } else { [] }
-      and @held.rows_of(other)
-        == (old self).held.rows_of(other) + if other == title { added.held } else { [] }
-  }
+  claim @agreed.has_gained(old @agreed, title, added.agreed)
+  claim @conflicts.has_gained(old @conflicts, title, added.conflicts)
+  claim @payable.has_gained(old @payable, title, added.payable)
+  claim @held.has_gained(old @held, title, added.held)
 
   @agreed.add(title, added.agreed)
   @conflicts.add(title, added.conflicts)
@@ -150,6 +152,9 @@ fn song_rows(
 ) -> SongRows {
   proved require is_after_sales(song, facts) and earnings == facts.earnings
   claim facts.is_paid_by(result.payable, result.held)
+  claim facts.is_agreed_in(result.agreed)
+  claim facts.is_disputed_in(result.conflicts)
+  claim names_its_conflicts(result.held, result.conflicts)
 
   found = reconcile(song)
   settled = settle(song, found.conflicts.map(conflict => conflict.region), earnings)
@@ -166,6 +171,8 @@ fn song_rows(
     region: found.conflicts[at].region,
   })
 
+  proof same_agreements(song, facts, found.agreements, agreed)
+  proof same_conflicts(song, facts, found.conflicts, conflicts)
   held = held_rows(settled, conflicts)
   SongRows { agreed, conflicts, payable: payable_rows(settled), held }
 }
@@ -193,6 +200,7 @@ fn held_rows(settled: Settlement, conflicts: [ConflictRow]) -> List<HeldRow> {
   }
 
   claim held_in_all(result) == total_cents(settled.held) + settled.rounding.units
+  claim names_its_conflicts(result, conflicts)
   claim held_as_unclaimed(result) == cents_for(settled.held, :unclaimed)
 
   var held = List<HeldRow>()

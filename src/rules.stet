@@ -1,8 +1,9 @@
 // What a song's rows in the result files have to say, in terms of the files that were read. Shares
 // are counted in a Percent's units, of which 100% has a million.
-import ./claims { Claim, recorded_total }
-import ./regions { Spot }
-import ./rows { HeldRow, PayableRow }
+import ./claims { Claim, Share, recorded_total }
+import ./reconciliation { Dispute }
+import ./regions { Spot, lies_in }
+import ./rows { AgreedRow, ConflictRow, HeldRow, PayableRow }
 import ./sales { Sale, share_after }
 import ./settlement { Earning }
 
@@ -69,4 +70,58 @@ pub spec fn Facts.is_paid_by(self, payable: [PayableRow], held: [HeldRow]) -> Bo
     }
     // What's held as unclaimed is what even the fuller register leaves.
     and held_as_unclaimed(held) == @cents(spot => max(1_000_000 - @fuller_total(spot), 0))
+}
+
+// Each share that can be released is in exactly one row, and nothing else is in any.
+pub spec fn Facts.is_agreed_in(self, agreed: [AgreedRow]) -> Bool {
+  every spot: Spot {
+    every publisher: Text {
+      every share: Share {
+        agreed.count(
+          row => row.publisher == publisher and row.share == share and lies_in(spot, row.region)
+        ) == Int(share > 0 and share.units == @agreed_share(publisher, spot))
+      }
+    }
+  }
+}
+
+pub spec fn Facts.is_disputed(self, spot: Spot) -> Bool {
+  @is_over(spot) or any publisher: Text {
+    @first_share(publisher, spot) != @second_share(publisher, spot)
+  }
+}
+
+// The reason is right, and the stakes are those of just the publishers whose money is held.
+pub spec fn Facts.is_described_by(self, dispute: Dispute, spot: Spot) -> Bool {
+  (dispute.reason is :overclaimed) == @is_over(spot)
+    and every stake in dispute.stakes {
+      stake.first.units == @first_share(stake.publisher, spot)
+        and stake.second.units == @second_share(stake.publisher, spot)
+    }
+    and every publisher: Text {
+      larger = max(@first_share(publisher, spot), @second_share(publisher, spot))
+      dispute.stakes.any(stake => stake.publisher == publisher)
+        == (larger > @agreed_share(publisher, spot))
+    }
+}
+
+// Rule 6: every disagreement is described in exactly one row, and nothing else is in any.
+pub spec fn Facts.is_disputed_in(self, conflicts: [ConflictRow]) -> Bool {
+  every spot: Spot {
+    conflicts.count(row => lies_in(spot, row.region)) == Int(@is_disputed(spot))
+      and every row in conflicts {
+        not lies_in(spot, row.region) or @is_described_by(row.dispute, spot)
+      }
+  }
+}
+
+// Money that's held for a conflict names one of its own song's, and gives the same reason.
+pub spec fn names_its_conflicts(held: [HeldRow], conflicts: [ConflictRow]) -> Bool {
+  every row in held {
+    if row.cause is :conflict(number, reason) {
+      any conflict in conflicts {
+        conflict.number == number and conflict.dispute.reason == reason
+      }
+    }
+  }
 }

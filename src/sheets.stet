@@ -23,22 +23,18 @@ pub fn Sheet.new(columns: Str) -> Sheet<R> {
   Sheet { writer }
 }
 
-// Adds a song's rows.
-pub fn Sheet.add(edit self, title: Str, rows: [R]) {
-  claim every other: Text {
-    @rows_of(other)
-      == if other == title { (old self).rows_of(other) + rows } else { (old self).rows_of(other) }
+// True if this is `before` with these rows added for one song.
+pub spec fn Sheet.has_gained(self, before: Sheet<R>, title: Str, rows: [R]) -> Bool {
+  every other: Text {
+    @rows_of(other) == before.rows_of(other) + if other == title { rows } else { [] }
   }
+}
+
+pub fn Sheet.add(edit self, title: Str, rows: [R]) {
+  claim @has_gained(old self, title, rows)
 
   for at, row in rows {
-    invariant every other: Text {
-      @rows_of(other)
-        == if other == title {
-          (old self).rows_of(other) + rows[..at]
-        } else {
-          (old self).rows_of(other)
-        }
-    }
+    invariant @has_gained(old self, title, rows[..at])
 
     @add_row(title, row)
   }

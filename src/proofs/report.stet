@@ -2,7 +2,10 @@
 part of report
 
 spec fn Tables.has_no_rows(self, title: Str) -> Bool {
-  @payable.rows_of(title).is_empty() and @held.rows_of(title).is_empty()
+  @payable.rows_of(title).is_empty()
+    and @held.rows_of(title).is_empty()
+    and @agreed.rows_of(title).is_empty()
+    and @conflicts.rows_of(title).is_empty()
 }
 
 spec fn is_after_sales(song: Song, facts: Facts) -> Bool {
@@ -34,9 +37,63 @@ proof fn same_money(song: Song, facts: Facts) {
     == settlement.overclaimed_cents(song, facts.earnings)
 }
 
+proof fn same_agreements(
+  song: Song,
+  facts: Facts,
+  found: [Labeled<Agreement>],
+  agreed: [AgreedRow],
+) {
+  require is_after_sales(song, facts)
+  require reconciliation.are_all_agreed(found, song)
+  require agreed == found.map(each => AgreedRow {
+    publisher: each.label.publisher,
+    share: each.label.share,
+    region: each.region,
+  })
+
+  claim facts.is_agreed_in(agreed)
+
+  prove every spot: Spot {
+    every publisher: Text {
+      every share: Share {
+        agreed.count(
+          row => row.publisher == publisher and row.share == share and lies_in(spot, row.region)
+        ) == label_count(found, Agreement { publisher, share }, spot)
+      }
+    }
+  }
+}
+
+proof fn same_conflicts(
+  song: Song,
+  facts: Facts,
+  found: [Labeled<Dispute>],
+  conflicts: [ConflictRow],
+) {
+  require is_after_sales(song, facts)
+  require reconciliation.are_described(found, song)
+  require every spot: Spot {
+    reconciliation.conflict_count(found, spot) == Int(claims.is_disputed(song, spot))
+  }
+
+  require conflicts.size == found.size
+  require every at, row in conflicts {
+    row.dispute == found[at].label and row.region == found[at].region
+  }
+
+  claim facts.is_disputed_in(conflicts)
+
+  prove every spot: Spot { facts.is_disputed(spot) == claims.is_disputed(song, spot) }
+  prove every spot: Spot {
+    conflicts.count(row => lies_in(spot, row.region)) == reconciliation.conflict_count(found, spot)
+  }
+}
+
 proof fn unknown_song(facts: Facts) {
   require facts.first.is_empty(), facts.second.is_empty(), facts.earnings.is_empty()
-  claim facts.is_paid_by([], [])
+  claim facts.is_paid_by([], []) and facts.is_agreed_in([]) and facts.is_disputed_in([])
+
+  sales.nothing_to_sell(facts.sales, facts.title)
 }
 
 // The cents that are held for a song's first few conflicts.

@@ -245,3 +245,10 @@ proof fn skip_sales(
     follow_sale(sales[..to], title, recorded, now, now)
   }
 }
+
+// Sales give nobody a share of a song that the register doesn't have.
+pub proof fn nothing_to_sell(sales: [Sale], title: Str) {
+  claim has_followed(sales, title, [], [])
+
+  skip_sales(sales, 0, sales.size, title, [], [])
+}
