@@ -26,6 +26,10 @@ Options is cli.Cli {
 
 data Failure { exit_code: u8, message: Text }
 
+// Nothing is written except by `save`, which a run calls once at most.
+claim never uses files except [files.read, save]
+claim before save(_, _) { not save called }
+
 const bad_input: u8 = 1
 const cannot_read: u8 = 2
 const cannot_write: u8 = 3
