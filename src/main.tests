@@ -1,4 +1,5 @@
 // These tests run the real main on a simulated machine.
+import csv
 import server/scenarios {
   CommandResult, check_all_or_nothing, check_concurrent, read_file, run_command, write_file,
 }
@@ -203,5 +204,15 @@ test "a damaged file is used or refused, and never crashes the program" (
     result = run_command("a.csv b.csv --sales sales.csv --earnings earnings.csv --out out")
     if bytes.utf8() is none { expect result.exit_code == 2 } else { expect result.exit_code <= 1 }
     expect (read_file("out/payable.csv") is not none) == (result.exit_code == 0)
+  })
+}
+
+test "a name with a comma, a quote or a line break stays in its own cell" with scenarios {
+  with_tool(() => {
+    name = "Ash, \"Elm\"\nRain,Oak"
+    write_file("c.csv", first_register.replace("Ash", "\"{name.replace("\"", "\"\"")}\""))
+    expect run_command("c.csv c.csv --earnings earnings.csv --out out").exit_code == 0
+    payable = read_file("out/payable.csv") else panic("that was written")
+    expect csv.rows(payable, ',')[1..] == [["Rain", name, "70.00"], ["Rain", "Elm", "70.00"]]
   })
 }

@@ -178,6 +178,18 @@ test "paid and held amounts match the model" {
   for song in songs { check_money(inputs, results, song) }
 }
 
+test "conflicts are numbered in order of song and date, and each amount has one row" {
+  results = results_of(random_inputs(each(0..200)))
+  conflicts = results["conflicts.csv"]
+  expect conflicts.map(row => row[0]) == List.filled_by(conflicts.size, at => "{at + 1}")
+  expect conflicts.map(row => (row[1], row[6])).is_sorted()
+  for name in ["payable.csv", "held.csv"] {
+    written = results[name]
+    expect written.all(row => cents_in(row[row.size - 1]) > 0)
+    expect Set.of(written.map(row => row[..row.size - 1].join(","))).size == written.size
+  }
+}
+
 test "the order of a register's rows, and of the earnings, changes nothing" {
   inputs = random_inputs(each(0..200))
   reversed = Inputs {

@@ -45,3 +45,12 @@ test "each code stands for its own country, and for no other" {
   expect Country.read(code)?.text() == code
   expect countries.filter(country => set.has(country)).map(country => country.text()) == [code]
 }
+
+// Generated sets are nearly always small, so they don't reach the change from one form to the
+// other.
+test "a set of any size reads back the same" {
+  size = each(1..=country_count)
+  set = Territories.of(countries[..size])
+  expect Territories.read(set.text()) == set
+  expect set.text().starts_with("WORLD") == (size > 125)
+}
