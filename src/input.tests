@@ -64,6 +64,15 @@ test "nothing is sold to its seller, or to two buyers on one day" {
   expect sales_of([catalog, "2024-01-02,Ash,Oak,,all,US"]).size == 2
 }
 
+test "a sale gets no warning if just one register has its seller and its song" {
+  listed = sales_of(["2024-01-01,Ash,Elm,Rain,all,US"])
+  known = read_register(register_header + "Rain,Ash,50,all,US,,")
+  other = read_register(register_header + "Dust,Oak,50,all,US,,")
+  expect sale_warnings(listed, known, other).is_empty()
+  expect sale_warnings(listed, other, known).is_empty()
+  expect sale_warnings(listed, other, other).size == 2
+}
+
 fn earnings_mistake(rows: Str) -> Text {
   _ = read_earnings("song,right,country,date,amount\n" + rows) catch e { return e.message }
   "none"
