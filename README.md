@@ -55,15 +55,30 @@ The exit code is 0 even if there are conflicts. It's 1 for a mistake in a file, 
 A million songs, with eight million claims and ten million lines of earnings, took 45 seconds and 2 GB. Each line of earnings is checked against all of its song's claims, so 100,000 lines for one song with 40,000 claims took 15 seconds.
 
 ## What's proved
-For any song's claims, as they stand after the sales, and any earnings (`settle`, in src/settlement.stet):
-- No publisher is paid more than the smaller of its two recorded shares.
+These hold for any registers, sales and earnings, from the claims as they're recorded to each song's rows in the four result files. src/rules.stet states them, and `tabulate`, in src/report.stet, claims them. A publisher's share is the one that it has after the sales.
+- No publisher is paid more than the smaller of its two shares.
 - Whatever is earned where either register totals over 100% is held.
-- Paid and held cents equal the earnings exactly, and the rounding that's held is never negative.
-- Each publisher is paid all of its agreed share of the song's earnings, rounded down to a cent.
+- A song's payable and held rows add up to its earnings exactly, and none is negative.
+- Each publisher is paid all of its agreed share of a song's earnings, rounded down to a cent. What's held as `unclaimed` is exact in the same way.
+- For each right, country and date, every agreed share is in exactly one row of agreed.csv, and nothing else is there.
+- Every disagreement, and every total over 100%, lies in exactly one conflict, and nothing else lies in any. The conflict has the right reason, and both shares of just the publishers whose money it holds.
+- Money that's held for a conflict names one of its own song's, and looking for that conflict can't stop the run (`conflict_at`, in src/settlement.stet).
+
+Of sales (`History`, in src/sales.stet):
+- They're taken in order of date, and on one day in the order listed. Each gives the buyer the least that the seller has had since the day of the sale.
+- They never create or lose a share. Only a buyer gains and only a seller loses, and only in that sale's songs, rights and countries, from its date on.
+
+Of what a claim covers (`ClaimRow.region`, in src/input.stet, and src/rights.stet and src/territories.stet):
+- It covers just the rights and countries of its row, from its first date to its last. `all` has every right, `WORLD` has every country, and `WORLD except` leaves out just those that it lists.
+
+A run writes files only by one call of `save`, in src/main.stet.
+
+**Where the proofs stop.** They begin once the files have been read into claims, sales and earnings, and end at rows that are not yet text. They're about runs that finish, so they don't rule out a crash.
 
 ## What's only tested or checked
-- **Tested against a plain model,** on generated files: following sales, whether a claim covers a right, country and date, the rows of all four result files, and the reason given for each hold.
-- **Tested by examples:** reading the files and refusing bad ones. A simulation of crashes and disk failures tests that the results appear whole or not at all.
-- **Checked on every run,** before anything is saved: the payable and held rows add up to the earnings file's total, and all disputed money falls under a listed conflict.
+- **Tested against a plain model,** on generated files: all four result files as text, which covers reading the inputs and writing the rows. Beyond the proofs, that tests a conflict's `held_share`, how the rest of the held money is divided among conflicts and rounding, and which sales are refused for selling one thing twice. The same files test the conflicts' numbers and order.
+- **Tested by examples:** splitting a cell into words, which right or country a word stands for, refusing bad files, the warnings, and that pieces are joined into few rows. Damaged files test that a run doesn't crash.
+- **Tested by simulation,** of crashes, disk failures and two runs at once: the results appear whole or not at all. That they never replace other files is tested by examples.
+- **Checked on every run,** before anything is saved: the payable and held rows add up to the earnings file's total.
 
 NOTES.md has the open questions and the finer rules.
