@@ -216,3 +216,16 @@ test "a name with a comma, a quote or a line break stays in its own cell" with s
     expect csv.rows(payable, ',')[1..] == [["Rain", name, "70.00"], ["Rain", "Elm", "70.00"]]
   })
 }
+
+test "an option that's given twice is refused, so no file is left out" with scenarios {
+  with_tool(() => {
+    write_file("sales.csv", sales_header + "2023-07-01,Elm,Oak,,all,US CA")
+    write_file("later.csv", sales_header + "2024-01-01,Ash,Oak,,all,WORLD")
+    write_file("april.csv", "song,right,country,date,amount\nRain,sync,GB,2024-04-01,7")
+    (option, again) = each(("--earnings", "april.csv"), ("--sales", "later.csv"), ("--out", "new"))
+    once = "a.csv b.csv --sales sales.csv --earnings earnings.csv --out out"
+    expect run_command("{once} {option} {again}")
+      == refusal(2, "{option} was given twice (see --help)")
+    expect read_file("out/agreed.csv") is none
+  })
+}
