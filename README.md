@@ -11,7 +11,7 @@ prints
     2 songs, 2 conflicts
     earned 1430.01 = payable 1130.00 + held 300.01
 
-`--sales` and `--earnings` are optional. `--out` has to be a new or empty folder.
+`--sales` and `--earnings` are optional, and each takes one file. `--out` has to be a new or empty folder.
 
 ## What it reads
 Each file is UTF-8 CSV with a header. Every column below has to be there, in any order, and others are ignored.

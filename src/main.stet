@@ -74,7 +74,7 @@ fn run(options: Options) {
 }
 
 fn main() -> u8 {
-  options = cli.read<Options>("who-owns") catch e { return cli.report(e) }
+  options = cli.read<Options>("who-owns", reject_repeats: true) catch e { return cli.report(e) }
   run(options) catch e {
     return io.report(e.exit_code, "who-owns: {system.unquoted_line(e.message)}")
   }
