@@ -89,3 +89,10 @@ test "earnings are whole cents, for one right in one country" {
   expect earnings_mistake("T1,sync,US,2024-01-01,92233720368547758.07\nT2,sync,US,2024-01-01,0.01")
     == "the amounts are too large to add up, on line 3"
 }
+
+test "columns that aren't needed may share a name" {
+  other = each("name", "Name")
+  text = "song,name,publisher,{other},share,rights,territories,from,to\n"
+    + "T1,Rain,P1,Ash,50,all,WORLD,,"
+  expect read_register(text) == Map.of_pairs([("T1", [owns("P1", 50)])])
+}
