@@ -1,3 +1,4 @@
+import random
 import ./samples { owns, region }
 
 const register_header = "song,publisher,share,rights,territories,from,to\n"
@@ -95,4 +96,58 @@ test "columns that aren't needed may share a name" {
   text = "song,name,publisher,{other},share,rights,territories,from,to\n"
     + "T1,Rain,P1,Ash,50,all,WORLD,,"
   expect read_register(text) == Map.of_pairs([("T1", [owns("P1", 50)])])
+}
+
+// A file's columns, each with its heading and its cell in the one row.
+type Columns = List<(Text, Text)>
+
+table FileKind | header: Str                                       | row: Str {
+  register     | "song,publisher,share,rights,territories,from,to" | "T1,A B,12.5,sync,US CA,2024-01-01,"
+  sales        | "date,seller,buyer,song,rights,territories"       | "2024-01-01,A B,Elm,,all,WORLD"
+  earnings     | "song,right,country,date,amount"                  | "T1,sync,US,2024-01-01,1.25"
+}
+
+fn FileKind.columns(self) -> Columns {
+  (headings, cells) = (@header.split(',').list(), @row.split(',').list())
+  List.filled_by(headings.size, at => (Text(headings[at]), Text(cells[at])))
+}
+
+type Contents = register(Register) | sales(List<Sale>) | earnings(Earnings)
+
+fn FileKind.read(self, columns: Columns) -> Contents {
+  var writer = csv.Writer.for_programs(',')
+  writer.write_row(columns.map(column => column.0))
+  writer.write_row(columns.map(column => column.1))
+  text = writer.take_text()
+  match self {
+    :register => :register(read_register(text))
+    :sales => :sales(read_sales(text))
+    :earnings => :earnings(read_earnings(text))
+  }
+}
+
+// There are few of these, so that they're often repeated.
+const other_headings: List<Text> = ["name", "Name", "id", "", "a,b", "two\nlines"]
+
+test "neither the order of the columns nor any others change what's read" (
+  kind: FileKind,
+  others: List<(u8, Text)>,
+  seed: u64,
+) {
+  var columns = kind.columns()
+  for (choice, cell) in others {
+    columns.push((other_headings[Int(choice) % other_headings.size], cell))
+  }
+
+  var rng = random.new(seed)
+  rng.shuffle(edit columns)
+  expect kind.read(columns) == kind.read(kind.columns())
+}
+
+test "a column that's needed has to be there exactly once" {
+  kind = each(FileKind.all)
+  var columns = kind.columns()
+  (heading, cell) = columns.remove(each(0..columns.size))
+  expect kind.read(columns) fails Mistake { .. }
+  expect kind.read(columns + [(heading, cell), (heading.upper_ascii(), cell)]) fails Mistake { .. }
 }
