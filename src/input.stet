@@ -1,35 +1,36 @@
 // Reads the CSV files. One mistake refuses a whole file, since leaving out a row could release
 // money that it would have held.
-import csv
 import time { Date, DayNumber }
-import ./claims { Claim, Percent }
+import ./claims { Claim, Percent, Share }
 import ./money { Money }
+import ./records { Record, each_record }
 import ./regions { Period, Region, Spot, first_day, last_day, lies_in }
 import ./rights { Right, Rights }
 import ./sales { Sale }
 import ./settlement { Earning }
 import ./territories { Country, Territories }
 
-pub data Mistake { message: Text }
-
-// This is worded like the csv module's own errors.
-fn mistake(line: Int, message: Str) -> Mistake { Mistake { message: "{message}, on line {line}" } }
-
-type Name = Text where not it.is_empty(), "can't be blank"
-type RecordedShare = Percent where it >= 0, "can't be negative"
-type EarnedAmount = Money where it >= 0, "can't be negative"
-
 data ClaimRow {
-  song: Name,
-  publisher: Name,
-  share: RecordedShare,
+  song: Text,
+  publisher: Text,
+  share: Share,
   rights: Rights,
   territories: Territories,
   from: Date?,
   to: Date?,
 }
 
-ClaimRow is csv.Csv
+fn ClaimRow.of(record: Record) -> ClaimRow {
+  ClaimRow {
+    song: record.name("song"),
+    publisher: record.name("publisher"),
+    share: record.number<Percent>("share"),
+    rights: record.value<Rights>("rights"),
+    territories: record.value<Territories>("territories"),
+    from: if record.is_blank("from") { none } else { record.date("from") },
+    to: if record.is_blank("to") { none } else { record.date("to") },
+  }
+}
 
 // Returns none if the claim ends before it begins.
 fn ClaimRow.region(self) -> Region? {
@@ -59,12 +60,13 @@ pub type Register = Map<Text, List<Claim>>
 
 pub fn read_register(text: Str) -> Register {
   var register = Register(), total: Percent = 0
-  each_row<ClaimRow>(text, (line, row) => {
-    region = row.region() else fail mistake(line, "the claim ends before it begins")
+  each_record(text, "song publisher share rights territories from to", record => {
+    row = ClaimRow.of(record)
+    region = row.region() else fail record.mistake("the claim ends before it begins")
 
     // If all the shares add up without overflow, then so does any selection of them.
     total =
-      total.checked_add(row.share) else fail mistake(line, "the shares are too large to add up")
+      total.checked_add(row.share) else fail record.mistake("the shares are too large to add up")
     register.get_or_insert(row.song, [])
       .push(Claim { publisher: row.publisher, share: row.share, region })
   })
@@ -72,30 +74,31 @@ pub fn read_register(text: Str) -> Register {
   register
 }
 
-data SaleRow {
-  date: Date,
-  seller: Name,
-  buyer: Name,
-  song: Text?,
-  rights: Rights,
-  territories: Territories,
+fn read_sale(record: Record) -> Sale {
+  (seller, buyer) = (record.name("seller"), record.name("buyer"))
+  if seller == buyer { fail record.mistake("the seller is also the buyer") }
+  Sale {
+    day: record.date("date").day_number(),
+    seller,
+    buyer,
+    song: if record.is_blank("song") { none } else { record.name("song") },
+    rights: record.value<Rights>("rights"),
+    territories: record.value<Territories>("territories"),
+  }
 }
-
-SaleRow is csv.Csv
 
 pub fn read_sales(text: Str) -> List<Sale> {
   var listed = List<Sale>(), same_day = Map<(DayNumber, Text, Text?), List<Sale>>()
-  each_row<SaleRow>(text, (line, row) => {
-    SaleRow { date, seller, buyer, song, rights, territories } = row
-    if seller == buyer { fail mistake(line, "the seller is also the buyer") }
-    sale = Sale { day: date.day_number(), seller, buyer, song, rights, territories }
+  each_record(text, "date seller buyer song rights territories", record => {
+    sale = read_sale(record)
+    (seller, buyer, song) = (sale.seller, sale.buyer, sale.song)
 
     // A song may be sold just before the rest of a catalog. Otherwise, two buyers of one thing on
     // one day are a mistake, and the order of the rows shouldn't decide who is paid.
     for subject in [song, none] {
       earlier = same_day.get((sale.day, seller, subject)) else continue
       if earlier.any(other => other.buyer != buyer and other.region().overlaps(sale.region())) {
-        fail mistake(line, "the seller has already sold this to another buyer on the same day")
+        fail record.mistake("the seller has already sold this to another buyer on the same day")
       }
     }
 
@@ -132,43 +135,22 @@ pub fn sale_warnings(listed: [Sale], first: Register, second: Register) -> Set<T
   warnings
 }
 
-data EarningRow { song: Name, right: Right, country: Country, date: Date, amount: EarnedAmount }
-
-EarningRow is csv.Csv
-
 pub data Earnings { by_song: Map<Text, List<Earning>> = Map(), total: Money = 0 }
 
 pub fn read_earnings(text: Str) -> Earnings {
   var earnings = Earnings {}
-  each_row<EarningRow>(text, (line, row) => {
-    earnings.total = earnings.total.checked_add(row.amount)
-      else fail mistake(line, "the amounts are too large to add up")
-    spot = Spot { right: row.right, country: row.country, day: row.date.day_number() }
-    earnings.by_song.get_or_insert(row.song, []).push(Earning { spot, amount: row.amount })
+  each_record(text, "song right country date amount", record => {
+    spot = Spot {
+      right: record.value<Right>("right"),
+      country: record.value<Country>("country"),
+      day: record.date("date").day_number(),
+    }
+
+    amount = record.number<Money>("amount")
+    earnings.total = earnings.total.checked_add(amount)
+      else fail record.mistake("the amounts are too large to add up")
+    earnings.by_song.get_or_insert(record.name("song"), []).push(Earning { spot, amount })
   })
 
   earnings
-}
-
-// Passes each row to `use`, with its line number.
-fn each_row<Row: csv.Csv + Owned>(text: Str, use: fn(Int, Row) fails Mistake) {
-  {
-    var reader = csv.named_reader(text, ',')
-    reader.rename_columns(name => name.trim().lower_ascii())
-    for column in csv.column_names<Row>() {
-      if not reader.names.has(column) { fail mistake(1, "there's no column named {column}") }
-    }
-
-    while reader.next() {
-      // A spreadsheet saves an empty row as a line of commas.
-      if reader.row.all(cell => cell.is_blank()) { continue }
-      use(reader.line, reader.decode<Row>(csv.RecordOptions { trim_cells: true }))
-    }
-  } catch e {
-    fail match e {
-      Mistake(found) => found
-      csv.ParseError(found) => Mistake { message: "{found}" }
-      csv.RecordError(found) => Mistake { message: "{found}" }
-    }
-  }
 }

@@ -1,4 +1,6 @@
+import csv
 import random
+import ./records { Mistake }
 import ./samples { owns, region }
 
 const register_header = "song,publisher,share,rights,territories,from,to\n"

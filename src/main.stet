@@ -3,7 +3,8 @@ import cli
 import file_trees
 import io
 import system
-import ./input { Mistake }
+import ./input
+import ./records { Mistake }
 import ./report { Report }
 import ./sales { History, Sale }
 

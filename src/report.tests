@@ -4,6 +4,7 @@ import random
 import ./model {
   Inputs, Point, Row, applies, cents_due, cents_in, countries, dates, kinds, publishers, share_in,
 }
+import ./records { Mistake }
 
 const songs: List<Text> = ["Rain", "Dust"]
 
@@ -207,7 +208,7 @@ test "sales are refused just if something is sold twice on one day" {
   rows = random_sales(edit rng)
   is_refused = any at, row in rows { rows[..at].any(earlier => model.is_sold_twice(earlier, row)) }
   if is_refused {
-    expect sales_in(rows) fails input.Mistake { .. }
+    expect sales_in(rows) fails Mistake { .. }
   } else {
     expect sales_in(rows).size == rows.size
   }
