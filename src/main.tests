@@ -229,3 +229,11 @@ test "an option that's given twice is refused, so no file is left out" with scen
     expect read_file("out/agreed.csv") is none
   })
 }
+
+test "a no-break space after a title doesn't hide a total over 100%" with scenarios {
+  with_tool(() => {
+    write_file("c.csv", first_register + "\nRain\u{a0},Oak,20,all,WORLD,,")
+    expect run_command("a.csv c.csv --earnings earnings.csv --out out").exit_code == 0
+    expect rows_of("payable.csv").is_empty()
+  })
+}
