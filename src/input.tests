@@ -153,3 +153,16 @@ test "a column that's needed has to be there exactly once" {
   expect kind.read(columns) fails Mistake { .. }
   expect kind.read(columns + [(heading, cell), (heading.upper_ascii(), cell)]) fails Mistake { .. }
 }
+
+// All of Unicode's white space.
+const spaces: List<Char> = (
+  " \t\n\u{b}\u{c}\r\u{85}\u{a0}\u{1680}\u{2000}\u{2001}\u{2002}\u{2003}"
+    + "\u{2004}\u{2005}\u{2006}\u{2007}\u{2008}\u{2009}\u{200a}\u{2028}\u{2029}\u{202f}\u{205f}\u{3000}"
+).char_list()
+
+test "no kind of space around a heading or a cell changes what's read" {
+  (kind, space) = (each(FileKind.all), spaces[each(0..spaces.size)])
+  padded =
+    kind.columns().map(((heading, cell)) => ("{space}{heading} {space}", "{space} {cell}{space}"))
+  expect kind.read(padded) == kind.read(kind.columns())
+}
