@@ -24,7 +24,7 @@
 - Sales happen in order of date, and those on one day in the order listed.
 - A seller can't sell to itself, or sell the same thing to two buyers on one day. It may sell a song and then, on a later row, the rest of its catalog.
 - A sale gets a warning if neither register has its song, or if its seller is in neither register and bought nothing. The run goes on.
-- Spaces around a cell are dropped. Case matters in songs and publishers, but not in headers, rights or territories.
+- Spaces of any kind around a cell, even no-break ones, are dropped. Case matters in songs and publishers, but not in headers, rights or territories.
 - The countries are those of ISO 3166-1, and XK for Kosovo. Any other code, such as UK, is refused.
 - A share or an amount with too many decimal places is refused, and never rounded. So is a file whose shares or amounts add up to more than 64 bits can hold.
 - Fractions of a cent aren't carried from one run to the next, and amounts of 0.00 get no row.

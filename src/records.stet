@@ -2,6 +2,7 @@
 // refuses a repeated heading even on columns that aren't needed.
 import csv
 import time { Date }
+import unicode
 
 pub data Mistake { message: Text }
 
@@ -15,12 +16,10 @@ pub type Record { line: Int, cells: [Text], positions: read Map<Text, Size> }
 
 pub fn Record.mistake(self, message: Str) -> Mistake { mistake_on(@line, message) }
 
-fn without_spaces(cell: Str) -> Str { cell.trim() }
-
 fn Record.cell(self, column: Str) -> Str {
   from self
 
-  without_spaces(@cells[@positions[column]])
+  unicode.trim(@cells[@positions[column]])
 }
 
 pub fn Record.is_blank(self, column: Str) -> Bool { @cell(column).is_empty() }
@@ -69,14 +68,14 @@ pub fn each_record(text: Str, columns: Str, use: fn(Record) fails Mistake) {
 // Skips empty rows, which a spreadsheet saves as lines of commas.
 fn next_row(edit reader: csv.Reader) -> Bool {
   while reader.next() catch e { fail Mistake { message: "{e}" } } {
-    if reader.row.any(cell => not without_spaces(cell).is_empty()) { return true }
+    if reader.row.any(cell => not unicode.trim(cell).is_empty()) { return true }
   }
 
   false
 }
 
 fn find_columns(headings: [Text], columns: Str, line: Int) -> Map<Text, Size> {
-  names = headings.map(heading => without_spaces(heading).lower_ascii())
+  names = headings.map(heading => unicode.trim(heading).lower_ascii())
   var positions = Map<Text, Size>()
   for column in columns.words() {
     positions[column] =
