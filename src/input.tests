@@ -166,3 +166,8 @@ test "no kind of space around a heading or a cell changes what's read" {
     kind.columns().map(((heading, cell)) => ("{space}{heading} {space}", "{space} {cell}{space}"))
   expect kind.read(padded) == kind.read(kind.columns())
 }
+
+test "1.500, which is fifteen hundred in much of Europe, isn't read as 1.50" {
+  expect earnings_mistake("T1,sync,DE,2024-01-01,1.500")
+    == "amount: must be a number with at most 2 decimal places, on line 2"
+}
