@@ -171,3 +171,27 @@ test "1.500, which is fifteen hundred in much of Europe, isn't read as 1.50" {
   expect earnings_mistake("T1,sync,DE,2024-01-01,1.500")
     == "amount: must be a number with at most 2 decimal places, on line 2"
 }
+
+test "a number is read exactly, and refused just if it has too many places" {
+  whole = each(0, 1, 12, 100)
+  fraction = List.filled_by(each(0..=6), _ => each("0", "5")).join("")
+  written = if fraction.is_empty() { "{whole}" } else { "{whole}.{fraction}" }
+  share = register_header + "T1,Ash,{written},all,US,,"
+  amount = "song,right,country,date,amount\nT1,sync,US,2024-01-01,{written}"
+  if fraction.size > 4 {
+    expect read_register(share) fails Mistake { .. }
+  } else {
+    expect read_register(share)["T1"][0].share.text() == "{whole}.{fraction.pad_end(4, '0')}"
+  }
+
+  if fraction.size > 2 {
+    expect read_earnings(amount) fails Mistake { .. }
+  } else {
+    expect read_earnings(amount).total.text() == "{whole}.{fraction.pad_end(2, '0')}"
+  }
+}
+
+test "a number with an exponent is refused" {
+  expect earnings_mistake("T1,sync,US,2024-01-01,{each("1e3", "1.2E3", "1.23457E+11")}")
+    .starts_with("amount: ")
+}
