@@ -26,7 +26,7 @@
 - A sale gets a warning if neither register has its song, or if its seller is in neither register and bought nothing. The run goes on.
 - Spaces of any kind around a cell, even no-break ones, are dropped. Case matters in songs and publishers, but not in headers, rights or territories.
 - The countries are those of ISO 3166-1, and XK for Kosovo. Any other code, such as UK, is refused.
-- A share or an amount with too many decimal places is refused, and never rounded. So is a file whose shares or amounts add up to more than 64 bits can hold.
+- A share or an amount with too many decimal places is refused, even if they are zeros, and never rounded. So is a file whose shares or amounts add up to more than 64 bits can hold.
 - Fractions of a cent aren't carried from one run to the next, and amounts of 0.00 get no row.
 - Conflicts are numbered afresh in each run, in order of song and then date.
 - In the results, a name that a spreadsheet would run as a formula gets a `'` before it.

@@ -42,9 +42,12 @@ pub fn Record.number<D: Decimal>(self, column: Str) -> D {
   claim if succeeds { result.units >= 0 }
 
   cell = @cell(column)
+  places = cell.cut('.').1?.size else 0
 
-  // A spreadsheet drops digits when it saves a long number with an exponent.
-  number = (if cell.has('e') or cell.has('E') { none } else { D.read(cell) })
+  // Decimal.read would take 1.500, which may mean 1500, and 1.2E+11, which has lost its last
+  // digits.
+  is_plain = places <= D.places and not cell.has('e') and not cell.has('E')
+  number = (if is_plain { D.read(cell) } else { none })
     else fail @mistake("{column}: must be a number with at most {D.places} decimal places")
   if number.units < 0 { fail @mistake("{column}: can't be negative") }
   number
