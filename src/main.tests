@@ -237,3 +237,23 @@ test "a no-break space after a title doesn't hide a total over 100%" with scenar
     expect rows_of("payable.csv").is_empty()
   })
 }
+
+// Elm's new share starts on the day that it sold its old catalog, so it's taken to have been sold.
+test "a publisher that sells and then buys on one day gets a warning" with scenarios {
+  with_tool(() => {
+    write_file(
+      "c.csv",
+      """
+        song,publisher,share,rights,territories,from,to
+        Rain,Ash,100,all,WORLD,,2023-12-31
+        Rain,Elm,100,all,WORLD,2024-01-01,
+        """,
+    )
+    rows = "2024-01-01,Elm,Oak,,all,WORLD\n2024-01-01,Ash,Elm,,all,WORLD"
+    write_file("sales.csv", sales_header + rows)
+    result = run_command("c.csv c.csv --sales sales.csv --out out")
+    expect result.exit_code == 0
+    expect result.stderr
+      == "who-owns: warning: Elm sells and then buys on 2024-01-01, so check who gets what it bought\n"
+  })
+}
