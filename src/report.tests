@@ -232,3 +232,22 @@ fn is_order_telling(inputs: Inputs) -> Bool {
 test "many generated inputs have a song that's sold just before the rest of a catalog" {
   expect List.filled_by(200, seed => random_inputs(seed)).count(is_order_telling) >= 10
 }
+
+// agreed.csv has a register's columns, and shows every sale.
+test "sales change nothing in registers that already show them, or else there's a warning" {
+  inputs = random_inputs(each(0..200))
+  current = results_of(inputs)["agreed.csv"]
+  again = results_of(Inputs { ..inputs, first: current, second: current })
+  unsold = results_of(Inputs { ..inputs, first: current, second: current, sales: [] })
+  expect again["payable.csv"] == unsold["payable.csv"]
+      and again["agreed.csv"] == unsold["agreed.csv"]
+    or has_warning(inputs.sales)
+}
+
+// Every song and publisher is known here, so no warning is about a name.
+fn has_warning(rows: [Row]) -> Bool {
+  claims = songs.flat_map(song => publishers.map(name => "{song},{name},1,all,US,,"))
+  known =
+    input.read_register("song,publisher,share,rights,territories,from,to\n" + claims.join("\n"))
+  not input.sale_warnings(sales_in(rows), known, known).is_empty()
+}
