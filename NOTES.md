@@ -3,6 +3,7 @@
 ## Open questions
 - **Is the 100% limit for each kind of right?** The spec says "for a territory and date". A song is normally owned in full once for each kind of right, so each kind is totaled apart, and too much of one doesn't hold the earnings of another.
 - **Does a sale cover a claim that begins after it?** It may be a stale name, or a song that the seller signed later. It stays with the seller, as recorded. The buyer gets the share that the seller had on the day of the sale, for as long as the register shows it without a break.
+- **What if a publisher sells and then buys on one day?** Say that Elm sells its catalog to Oak, and on a later row buys Ash's. A register that already shows Elm with Ash's songs from that day has them moved on to Oak, who is paid if both registers do. A chain that's listed backwards stops at Elm, and a swap of two catalogs leaves both with one publisher. These get a warning, and the run goes on. The alternative is to refuse them, which would also refuse a catalog that's sold with one song sold back.
 - **Can earnings be negative?** The spec doesn't say who bears a refund on a disputed share, so a negative amount is refused.
 
 ## Rules that must always hold
@@ -23,7 +24,7 @@
 - A sale changes nothing before its date, so a register that backdates the buyer is in conflict for those days.
 - Sales happen in order of date, and those on one day in the order listed.
 - A seller can't sell to itself, or sell the same thing to two buyers on one day. It may sell a song and then, on a later row, the rest of its catalog.
-- A sale gets a warning if neither register has its song, or if its seller is in neither register and bought nothing. The run goes on.
+- A sale gets a warning if neither register has its song, or if its seller is in neither register and bought nothing. So does a purchase of something that its buyer sold on an earlier row of the same day. The run goes on.
 - Spaces of any kind around a cell, even no-break ones, are dropped. Case matters in songs and publishers, but not in headers, rights or territories.
 - The countries are those of ISO 3166-1, and XK for Kosovo. Any other code, such as UK, is refused.
 - A share or an amount with too many decimal places is refused, even if they are zeros, and never rounded. So is a file whose shares or amounts add up to more than 64 bits can hold.

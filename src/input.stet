@@ -132,7 +132,35 @@ pub fn sale_warnings(listed: [Sale], first: Register, second: Register) -> Set<T
     }
   }
 
+  warnings.union(order_warnings(listed))
+}
+
+// If a publisher buys on a later row than it sells, on one day, the rows may be a chain that's
+// listed backwards. And if they aren't, a register that already shows the purchase has it sold on.
+fn order_warnings(listed: [Sale]) -> Set<Text> {
+  var warnings = Set<Text>(), sold = Map<(DayNumber, Text), Map<Text?, List<Region>>>()
+  for sale in listed {
+    if sold.get((sale.day, sale.buyer)) is some(by_song) and is_among(sale, by_song) {
+      date = Date.from_day_number(sale.day)
+      warnings.add("{sale.buyer} sells and then buys on {date}, so check who gets what it bought")
+    }
+
+    edit by_song = sold.get_or_insert((sale.day, sale.seller), Map())
+    by_song.get_or_insert(sale.song, []).push(sale.region())
+  }
+
   warnings
+}
+
+// True if some of what's sold is in these regions. Those under none are of every song.
+fn is_among(sale: Sale, by_song: Map<Text?, List<Region>>) -> Bool {
+  if sale.song is none {
+    return by_song.any((_, regions) => regions.any(region => region.overlaps(sale.region())))
+  }
+
+  [sale.song, none].any(song => {
+    by_song.get(song) is some(regions) and regions.any(region => region.overlaps(sale.region()))
+  })
 }
 
 pub data Earnings { by_song: Map<Text, List<Earning>> = Map(), total: Money = 0 }

@@ -76,6 +76,17 @@ test "a sale gets no warning if just one register has its seller and its song" {
   expect sale_warnings(listed, other, other).size == 2
 }
 
+test "buying after selling gets a warning just if it's the same thing on the same day" {
+  (catalog, song) = ("2024-01-01,Elm,Oak,,sync,US", "2024-01-01,Elm,Oak,Rain,sync,US")
+  (sold, bought) = (each(catalog, song), each(catalog, song).replace("Elm,Oak", "Ash,Elm"))
+  expect order_warnings(sales_of([sold, bought])).size == 1
+  expect order_warnings(sales_of([bought, sold])).is_empty()
+
+  (same, other) = each(("01-01", "01-02"), ("sync", "print"), ("US", "GB"), (",Elm", ",Fir"))
+  expect order_warnings(sales_of([sold, bought.replace(same, other)])).is_empty()
+  expect order_warnings(sales_of([song, "2024-01-01,Ash,Elm,Dust,sync,US"])).is_empty()
+}
+
 fn earnings_mistake(rows: Str) -> Text {
   _ = read_earnings("song,right,country,date,amount\n" + rows) catch e { return e.message }
   "none"
