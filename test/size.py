@@ -1,5 +1,5 @@
 #!/usr/bin/env python3
-"""Runs the built program on a large catalog, and on one song with very many claims."""
+"""Runs the built program on large catalogs, and on one song with very many claims."""
 import csv
 import os
 import random
@@ -29,7 +29,7 @@ def cents(name):
         return sum(int(row["amount"].replace(".", "")) for row in csv.DictReader(file))
 
 
-def run(out, first, second, sales, songs, line_count):
+def run(out, first, second, sales, songs, line_count, timeout=None):
     write("a.csv", REGISTER, first)
     write("b.csv", REGISTER, second)
     write("sales.csv", SALES, sales)
@@ -38,7 +38,7 @@ def run(out, first, second, sales, songs, line_count):
         f"{rng.randrange(20)}.{rng.randrange(100):02}" for _ in range(line_count)))
     start = time.time()
     subprocess.run([os.environ["PROGRAM"], "a.csv", "b.csv", "--sales", "sales.csv",
-                    "--earnings", "earnings.csv", "--out", out], check=True)
+                    "--earnings", "earnings.csv", "--out", out], check=True, timeout=timeout)
     print(f"{out} took {time.time() - start:.1f} s", flush=True)
     paid, held = cents(f"{out}/payable.csv"), cents(f"{out}/held.csv")
     assert paid > 0 and held > 0 and paid + held == cents("earnings.csv")
@@ -70,5 +70,15 @@ def tangled_song():
     run("tangle", common + [claim() for _ in range(50)], common, sales, 1, 100_000)
 
 
+def itemized_sale():
+    """This takes about a second, but minutes if each row of the sale is followed for each song."""
+    register = [f"S{song},Seller,90,all,WORLD,," for song in range(SONGS)]
+    sales = [f"2020-01-01,Seller,Buyer{at % 2},,{right},{country}"
+             for at, country in enumerate(COUNTRIES)
+             for right in ["performance", "mechanical", "sync", "print"]]
+    run("itemized", register, register, sales, SONGS, SONGS, timeout=20 * max(SONGS / 100_000, 1))
+
+
 large_catalog()
 tangled_song()
+itemized_sale()
