@@ -206,3 +206,16 @@ test "a number with an exponent is refused" {
   expect earnings_mistake("T1,sync,US,2024-01-01,{each("1e3", "1.2E3", "1.23457E+11")}")
     .starts_with("amount: ")
 }
+
+// The time for each song grows with the square of the sales that reach it.
+test "a deal is read as one sale for each buyer, however it's divided into rows" (seed: u64) {
+  var rows = List<Text>()
+  for (buyer, country) in [("Elm", "US"), ("Elm", "CA"), ("Oak", "GB"), ("Oak", "IE")] {
+    for right in Right.all { rows.push("2024-01-01,Ash,{buyer},,{right},{country}") }
+  }
+
+  var rng = random.new(seed)
+  rng.shuffle(edit rows)
+  expect sales_of(rows.map(row => row[..])).sorted_by(sale => sale.buyer[..])
+    == sales_of(["2024-01-01,Ash,Elm,,all,US CA", "2024-01-01,Ash,Oak,,all,GB IE"])
+}
