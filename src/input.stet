@@ -3,6 +3,7 @@
 import time { Date, DayNumber }
 import ./claims { Claim, Percent, Share }
 import ./money { Money }
+import ./pieces { Labeled }
 import ./records { Record, each_record }
 import ./regions { Period, Region, Spot, first_day, last_day, lies_in }
 import ./rights { Right, Rights }
@@ -106,7 +107,20 @@ pub fn read_sales(text: Str) -> List<Sale> {
     listed.push(sale)
   })
 
-  listed
+  listed.chunks_by(sale => (sale.day, sale.seller[..], sale.song)).flat_map(deal => join_rows(deal))
+}
+
+// Joins each buyer's rows of a deal, so that a row for each right and country isn't followed
+// through every song. The rows have one day, seller and song, and no two buyers' overlap, so their
+// order doesn't matter.
+fn join_rows(deal: [Sale]) -> List<Sale> {
+  parts = pieces.join(deal.map(sale => Labeled { label: sale.buyer, region: sale.region() }))
+  parts.map(part => Sale {
+    ..deal[0],
+    buyer: part.label,
+    rights: part.region.rights,
+    territories: part.region.territories,
+  })
 }
 
 // A sale with a misspelled seller or song moves nothing, and so would leave the seller being paid.

@@ -1,6 +1,7 @@
 // Compares all four result files with the model's answers, on generated inputs.
 import csv
 import random
+import time
 import ./model {
   Inputs, Point, Row, applies, cents_due, cents_in, countries, dates, kinds, publishers, share_in,
 }
@@ -210,8 +211,31 @@ test "sales are refused just if something is sold twice on one day" {
   if is_refused {
     expect sales_in(rows) fails Mistake { .. }
   } else {
-    expect sales_in(rows).size == rows.size
+    read_back = sales_in(rows).map(sale => {
+      date = time.Date.from_day_number(sale.day).text()
+      deal: Row = [date, sale.seller, sale.buyer, sale.song else ""]
+      deal + [sale.rights.text(), sale.territories.text()]
+    })
+
+    for right in kinds {
+      for country in countries {
+        expect deals_of(read_back, right, country) == deals_of(rows, right, country)
+      }
+    }
   }
+}
+
+// The date, seller, buyer and song of each sale of this right and country, in order. Repeating a
+// sale at once moves nothing.
+fn deals_of(rows: [Row], right: Text, country: Text) -> List<Row> {
+  var deals = List<Row>()
+  for row in rows {
+    point = Point { song: row[3], right, country, date: row[0] }
+    if applies([row[4], row[5], "", ""], point) { deals.push(copy row[..4]) }
+  }
+
+  deals.dedup()
+  deals
 }
 
 // True if some owner would change if each seller's catalog were sold before its songs on a day.
