@@ -219,3 +219,12 @@ test "a deal is read as one sale for each buyer, however it's divided into rows"
   expect sales_of(rows.map(row => row[..])).sorted_by(sale => sale.buyer[..])
     == sales_of(["2024-01-01,Ash,Elm,,all,US CA", "2024-01-01,Ash,Oak,,all,GB IE"])
 }
+
+test "a row with too few or too many cells is refused, unless it's empty" {
+  expect earnings_mistake(each("T1,sync,US,2024-01-01", "T1,sync,US,2024-01-01,1,000"))
+    == "a row has a different number of cells than the header, on line 2"
+  expect earnings_mistake(each("  ", ",,", ",,,,,,")) == "none"
+  expect read_register(",,\n\nsong\n") fails Mistake {
+    message: "there's no column named publisher, on line 3",
+  }
+}
