@@ -52,7 +52,7 @@ A conflict gives the share that's held, and then the first register's shares aga
 
 The exit code is 0 even if there are conflicts. It's 1 for a mistake in a file, which is reported with its line, 2 for a bad command line or an unreadable file, and 3 if the results can't be written.
 
-A million songs, with eight million claims and ten million lines of earnings, took 45 seconds and 2 GB. Each line of earnings is checked against all of its song's claims, so 100,000 lines for one song with 40,000 claims took 15 seconds.
+A million songs, with eight million claims and ten million lines of earnings, took 45 seconds and 2 GB. Each line of earnings is checked against all of its song's claims, so 100,000 lines for one song with 40,000 claims took 15 seconds. If a sale has a row for each country or right, keep those rows together, since hundreds of scattered ones slow down every song in the catalog.
 
 ## What's proved
 These hold for any registers, sales and earnings, from the claims as they're recorded to each song's rows in the four result files. src/rules.stet states them, and `tabulate`, in src/report.stet, claims them. A publisher's share is the one that it has after the sales.
@@ -73,11 +73,12 @@ Of what a claim covers (`ClaimRow.region`, in src/input.stet, and src/rights.ste
 
 A run writes files only by one call of `save`, in src/main.stet.
 
-**Where the proofs stop.** They begin once the files have been read into claims, sales and earnings, and end at rows that are not yet text. They're about runs that finish, so they don't rule out a crash.
+**Where the proofs stop.** They begin once the files have been read into claims, sales and earnings, and end at rows that are not yet text. They're about runs that finish, so they don't rule out a crash. And they take each sale at its word: it moves all of the seller's share, even if both registers show that the seller kept some, or bought it later that day.
 
 ## What's only tested or checked
-- **Tested against a plain model,** on generated files: all four result files as text, which covers reading the inputs and writing the rows. Beyond the proofs, that tests a conflict's `held_share`, how the rest of the held money is divided among conflicts and rounding, and which sales are refused for selling one thing twice. The same files test the conflicts' numbers and order.
-- **Tested by examples:** splitting a cell into words, which right or country a word stands for, refusing bad files, the warnings, and that pieces are joined into few rows. Damaged files test that a run doesn't crash.
+- **Tested against a plain model,** on generated files: all four result files as text, which covers reading the inputs, joining the rows of one sale and writing the results. Beyond the proofs, that tests a conflict's `held_share`, how the rest of the held money is divided among conflicts and rounding, and which sales are refused for selling one thing twice. The same files test the conflicts' numbers and order.
+- **Tested on other generated files:** the order of the columns, other columns and spaces change nothing. Sales change nothing in registers that already show them, or else there's a warning.
+- **Tested by examples:** splitting a cell into words, which right or country a word stands for, refusing bad files and repeated options, the warnings, and that pieces are joined into few rows. Damaged files test that a run doesn't crash.
 - **Tested by simulation,** of crashes, disk failures and two runs at once: the results appear whole or not at all. That they never replace other files is tested by examples.
 - **Checked on every run,** before anything is saved: the payable and held rows add up to the earnings file's total.
 
