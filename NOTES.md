@@ -1,14 +1,8 @@
 # Notes
 
 ## Open questions
-- **Is the 100% limit for each kind of right?** The spec says "for a territory and date". A song is normally owned in full once for each kind of right, so each kind is totaled apart, and too much of one doesn't hold the earnings of another.
-- **Does a sale cover a claim that begins after it?** It may be a stale name, or a song that the seller signed later. It stays with the seller, as recorded. The buyer gets the share that the seller had on the day of the sale, for as long as the register shows it without a break. So if both registers' claims begin after a sale and name the seller, the seller is paid, with no warning.
 - **What if a publisher sells and then buys on one day?** Say that Elm sells its catalog to Oak, and on a later row buys Ash's. A register that already shows Elm with Ash's songs from that day has them moved on to Oak, who is paid if both registers do. A chain that's listed backwards stops at Elm, and a swap of two catalogs leaves both with one publisher. These get a warning, and the run goes on. The alternative is to refuse them, which would also refuse a catalog that's sold with one song sold back.
-- **Should a sale that moves nothing get a warning?** It gets none if its names are known. A song that Ash sells to Elm, and a year later to Oak, is paid to Elm. A warning would also be given for every sale that both registers already show.
 - **Can part of a share be sold?** A sale has no share, and moves all of the seller's. If both registers say that Ash kept 40% and Elm got 60%, listing that sale pays Elm 100%. Such a sale has to be left out of the list. The alternative is a share column, or holding what a seller is shown to have kept.
-- **Is a repeated row a mistake?** A publisher's overlapping claims in one register add up, even if the rows are identical, since it may have one for each writer. So a 50% row that's repeated in both registers is paid 100%. Repeated lines of earnings add up too.
-- **Who gets the fractions of a cent?** They're held as `rounding`, and aren't carried to the next run. A song that's split 50/50 and earns a cent in each run never pays anyone.
-- **Can earnings be negative?** The spec doesn't say who bears a refund on a disputed share, so a negative amount is refused.
 
 ## Rules that must always hold
 1. No publisher is paid more than the smaller of its two recorded shares, once sales have been followed.
@@ -20,18 +14,24 @@
 7. The results are written whole or not at all, and never over other files.
 
 ## Other rules
+- The 100% limit is for each kind of right. Each kind is totaled apart, so too much of one doesn't hold the earnings of another.
+- Repeated rows add up. That goes for lines of earnings, and for a publisher's overlapping claims in one register, even identical ones. So a 50% row that's repeated in both registers is paid 100%.
 - A single share over 100% isn't an input error. It holds the earnings, like any other total over 100%.
 - A song that only one register has is in conflict wherever it's claimed.
 - The share held for differing shares is the fuller register's total, less the agreed shares.
 - A sale moves all of the seller's share, including a claim that starts on the day of the sale.
+- A claim that begins after a sale stays with the seller. The buyer gets the share that the seller had on the day of the sale, for as long as the register shows it without a break.
 - A sale changes nothing before its date, so a register that backdates the buyer is in conflict for those days.
 - Sales happen in order of date, and those on one day in the order listed.
 - A seller can't sell to itself, or sell the same thing to two buyers on one day. It may sell a song and then, on a later row, the rest of its catalog.
 - A sale gets a warning if neither register has its song, or if its seller is in neither register and bought nothing. So does a purchase of something that its buyer sold on an earlier row of the same day. The run goes on.
+- A sale that moves nothing gets no warning if its names are known. So a song that Ash sells to Elm, and a year later to Oak, is paid to Elm.
 - Spaces of any kind around a cell, even no-break ones, are dropped. Case matters in songs and publishers, but not in headers, rights or territories. Names that only look alike, such as two encodings of é, are different names.
 - Empty rows are skipped. A column that's needed can't be there twice, and an option can't be given twice.
 - The countries are those of ISO 3166-1, and XK for Kosovo. Any other code, such as UK, is refused.
 - A share or an amount with too many decimal places is refused, even if they are zeros, and never rounded. So is a file whose shares or amounts add up to more than 64 bits can hold.
+- Negative earnings are refused.
+- Fractions of a cent are held as `rounding`, and aren't carried to the next run.
 - Amounts of 0.00 get no row.
 - Conflicts are numbered afresh in each run, in order of song and then date.
 - An empty `--out` folder is replaced by a new one, which doesn't keep its group. It can't be `.` or a link.
