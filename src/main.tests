@@ -238,22 +238,46 @@ test "a no-break space after a title doesn't hide a total over 100%" with scenar
   })
 }
 
-// Elm's new share starts on the day that it sold its old catalog, so it's taken to have been sold.
-test "a publisher that sells and then buys on one day gets a warning" with scenarios {
+const register_header = "song,publisher,share,rights,territories,from,to\n"
+const earnings_header = "song,right,country,date,amount\n"
+
+// Runs the tool on files that have these rows.
+fn run_on(first: [Str], second: [Str], sold: [Str], earned: [Str]) -> CommandResult {
+  write_file("a.csv", register_header + first.join("\n"))
+  write_file("b.csv", register_header + second.join("\n"))
+  write_file("s.csv", sales_header + sold.join("\n"))
+  write_file("e.csv", earnings_header + earned.join("\n"))
+  run_command("a.csv b.csv --sales s.csv --earnings e.csv --out out")
+}
+
+const rain_earned = "Rain,performance,US,2024-03-01,1000.00"
+
+// Elm's new share starts on the day that it sold its old catalog, so Oak would be paid for it.
+test "a publisher that sells and then buys on one day is refused" with scenarios {
   with_tool(() => {
-    write_file(
-      "c.csv",
-      """
-        song,publisher,share,rights,territories,from,to
-        Rain,Ash,100,all,WORLD,,2023-12-31
-        Rain,Elm,100,all,WORLD,2024-01-01,
-        """,
-    )
-    rows = "2024-01-01,Elm,Oak,,all,WORLD\n2024-01-01,Ash,Elm,,all,WORLD"
-    write_file("sales.csv", sales_header + rows)
-    result = run_command("c.csv c.csv --sales sales.csv --out out")
-    expect result.exit_code == 0
-    expect result.stderr
-      == "who-owns: warning: Elm sells and then buys on 2024-01-01, so check who gets what it bought\n"
+    register = ["Rain,Ash,100,all,WORLD,,2023-06-30", "Rain,Elm,100,all,WORLD,2023-07-01,"]
+    sold = ["2023-07-01,Elm,Oak,,all,WORLD", "2023-07-01,Ash,Elm,,all,WORLD"]
+    expect run_on(register, register, sold, [rain_earned])
+      == refusal(1, "s.csv: Elm sells and then buys the same thing on one day, on line 3")
+    expect read_file("out/agreed.csv") is none
+  })
+}
+
+test "a publisher may sell one song and then buy another on one day" with scenarios {
+  with_tool(() => {
+    stale = ["Rain,Ash,100,all,WORLD,,", "Dust,Elm,100,all,WORLD,,"]
+    current = [
+      "Rain,Ash,100,all,WORLD,,2023-06-30",
+      "Rain,Elm,100,all,WORLD,2023-07-01,",
+      "Dust,Elm,100,all,WORLD,,2023-06-30",
+      "Dust,Oak,100,all,WORLD,2023-07-01,",
+    ]
+    sold = ["2023-07-01,Elm,Oak,Dust,all,WORLD", "2023-07-01,Ash,Elm,Rain,all,WORLD"]
+    expect run_on(stale, current, sold, [rain_earned, "Dust,performance,US,2024-03-01,50.00"])
+      == CommandResult {
+        stdout: "2 songs, 0 conflicts\nearned 1050.00 = payable 1050.00 + held 0.00\n",
+      }
+
+    expect rows_of("payable.csv") == ["Dust,Oak,50.00", "Rain,Elm,1000.00"]
   })
 }
