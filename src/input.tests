@@ -76,15 +76,18 @@ test "a sale gets no warning if just one register has its seller and its song" {
   expect sale_warnings(listed, other, other).size == 2
 }
 
-test "buying after selling gets a warning just if it's the same thing on the same day" {
+test "buying after selling is refused just if it's the same thing on the same day" {
   (catalog, song) = ("2024-01-01,Elm,Oak,,sync,US", "2024-01-01,Elm,Oak,Rain,sync,US")
   (sold, bought) = (each(catalog, song), each(catalog, song).replace("Elm,Oak", "Ash,Elm"))
-  expect order_warnings(sales_of([sold, bought])).size == 1
-  expect order_warnings(sales_of([bought, sold])).is_empty()
+  expect sales_of([sold, bought]) fails Mistake {
+    message: "Elm sells and then buys the same thing on one day, on line 3",
+  }
+
+  expect sales_of([bought, sold]).size == 2
 
   (same, other) = each(("01-01", "01-02"), ("sync", "print"), ("US", "GB"), (",Elm", ",Fir"))
-  expect order_warnings(sales_of([sold, bought.replace(same, other)])).is_empty()
-  expect order_warnings(sales_of([song, "2024-01-01,Ash,Elm,Dust,sync,US"])).is_empty()
+  expect sales_of([sold, bought.replace(same, other)]).size == 2
+  expect sales_of([song, "2024-01-01,Ash,Elm,Dust,sync,US"]).size == 2
 }
 
 fn earnings_mistake(rows: Str) -> Text {

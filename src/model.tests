@@ -40,8 +40,20 @@ pub fn is_sold_twice(earlier: Row, later: Row) -> Bool {
   earlier[..2] == later[..2]
     and earlier[2] != later[2]
     and (earlier[3] == "" or earlier[3] == later[3])
-    and kinds.any(right => includes(earlier[4], right) and includes(later[4], right))
-    and countries.any(country => includes(earlier[5], country) and includes(later[5], country))
+    and have_common_scope(earlier, later)
+}
+
+// True if a publisher buys some of what it sold earlier on the same day.
+pub fn is_bought_after_selling(earlier: Row, later: Row) -> Bool {
+  earlier[0] == later[0]
+    and earlier[1] == later[2]
+    and (earlier[3] == "" or later[3] == "" or earlier[3] == later[3])
+    and have_common_scope(earlier, later)
+}
+
+fn have_common_scope(one: Row, other: Row) -> Bool {
+  kinds.any(right => includes(one[4], right) and includes(other[4], right))
+    and countries.any(country => includes(one[5], country) and includes(other[5], country))
 }
 
 // Returns each publisher's share in one register, after the sales.

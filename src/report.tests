@@ -5,7 +5,6 @@ import time
 import ./model {
   Inputs, Point, Row, applies, cents_due, cents_in, countries, dates, kinds, publishers, share_in,
 }
-import ./records { Mistake }
 
 const songs: List<Text> = ["Rain", "Dust"]
 
@@ -57,7 +56,8 @@ fn random_sales(edit rng: random.Rng) -> List<Row> {
   sales
 }
 
-// The registers have most rows in common, or they would seldom agree on anything.
+// The registers have most rows in common, or they would seldom agree on anything. The sales are any
+// that the program accepts.
 fn random_inputs(seed: Int) -> Inputs {
   var rng = random.new(u64(seed))
   common = random_claims(edit rng, 8)
@@ -65,7 +65,7 @@ fn random_inputs(seed: Int) -> Inputs {
   second = random_claims(edit rng, 2) + common
   var sales = List<Row>()
   for sale in random_sales(edit rng) {
-    if not sales.any(earlier => model.is_sold_twice(earlier, sale)) { sales.push(sale) }
+    if mistake_in(sales + [sale]) is none { sales.push(sale) }
   }
 
   var earnings = List<Row>()
@@ -84,6 +84,11 @@ fn table_text(header: Str, rows: [Row]) -> Text {
 
 fn sales_in(rows: [Row]) -> List<sales.Sale> {
   input.read_sales(table_text("date,seller,buyer,song,rights,territories", rows))
+}
+
+fn mistake_in(rows: [Row]) -> Text? {
+  _ = sales_in(rows) catch e { return e.message }
+  none
 }
 
 // Returns each result file's rows, without its header.
@@ -204,23 +209,36 @@ test "the order of a register's rows, and of the earnings, changes nothing" {
   expect results_of(reversed) == results_of(inputs)
 }
 
-test "sales are refused just if something is sold twice on one day" {
-  var rng = random.new(u64(each(0..200)))
-  rows = random_sales(edit rng)
-  is_refused = any at, row in rows { rows[..at].any(earlier => model.is_sold_twice(earlier, row)) }
-  if is_refused {
-    expect sales_in(rows) fails Mistake { .. }
-  } else {
-    read_back = sales_in(rows).map(sale => {
-      date = time.Date.from_day_number(sale.day).text()
-      deal: Row = [date, sale.seller, sale.buyer, sale.song else ""]
-      deal + [sale.rights.text(), sale.territories.text()]
-    })
+// What's wrong with the first row that clashes with an earlier one.
+fn first_clash(rows: [Row]) -> Text? {
+  for at, row in rows {
+    if rows[..at].any(earlier => model.is_sold_twice(earlier, row)) {
+      return "the seller has already sold this to another buyer on the same day, on line {at + 2}"
+    }
 
-    for right in kinds {
-      for country in countries {
-        expect deals_of(read_back, right, country) == deals_of(rows, right, country)
-      }
+    if rows[..at].any(earlier => model.is_bought_after_selling(earlier, row)) {
+      return "{row[2]} sells and then buys the same thing on one day, on line {at + 2}"
+    }
+  }
+
+  none
+}
+
+test "sales are refused just if something is sold twice, or sold and then bought, on one day" {
+  var rng = random.new(u64(each(0..1000)))
+  rows = random_sales(edit rng)
+  expect mistake_in(rows) == first_clash(rows)
+  if first_clash(rows) is not none { return }
+
+  read_back = sales_in(rows).map(sale => {
+    date = time.Date.from_day_number(sale.day).text()
+    deal: Row = [date, sale.seller, sale.buyer, sale.song else ""]
+    deal + [sale.rights.text(), sale.territories.text()]
+  })
+
+  for right in kinds {
+    for country in countries {
+      expect deals_of(read_back, right, country) == deals_of(rows, right, country)
     }
   }
 }
@@ -258,20 +276,11 @@ test "many generated inputs have a song that's sold just before the rest of a ca
 }
 
 // agreed.csv has a register's columns, and shows every sale.
-test "sales change nothing in registers that already show them, or else there's a warning" {
+test "sales change nothing in registers that already show them" {
   inputs = random_inputs(each(0..200))
   current = results_of(inputs)["agreed.csv"]
   again = results_of(Inputs { ..inputs, first: current, second: current })
   unsold = results_of(Inputs { ..inputs, first: current, second: current, sales: [] })
   expect again["payable.csv"] == unsold["payable.csv"]
-      and again["agreed.csv"] == unsold["agreed.csv"]
-    or has_warning(inputs.sales)
-}
-
-// Every song and publisher is known here, so no warning is about a name.
-fn has_warning(rows: [Row]) -> Bool {
-  claims = songs.flat_map(song => publishers.map(name => "{song},{name},1,all,US,,"))
-  known =
-    input.read_register("song,publisher,share,rights,territories,from,to\n" + claims.join("\n"))
-  not input.sale_warnings(sales_in(rows), known, known).is_empty()
+  expect again["agreed.csv"] == unsold["agreed.csv"]
 }
