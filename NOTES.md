@@ -1,7 +1,6 @@
 # Notes
 
 ## Open questions
-- **What if a publisher sells and then buys on one day?** Say that Elm sells its catalog to Oak, and on a later row buys Ash's. A register that already shows Elm with Ash's songs from that day has them moved on to Oak, who is paid if both registers do. A chain that's listed backwards stops at Elm, and a swap of two catalogs leaves both with one publisher. These get a warning, and the run goes on. The alternative is to refuse them, which would also refuse a catalog that's sold with one song sold back.
 - **Can part of a share be sold?** A sale has no share, and moves all of the seller's. If both registers say that Ash kept 40% and Elm got 60%, listing that sale pays Elm 100%. Such a sale has to be left out of the list. The alternative is a share column, or holding what a seller is shown to have kept.
 
 ## Rules that must always hold
@@ -24,7 +23,8 @@
 - A sale changes nothing before its date, so a register that backdates the buyer is in conflict for those days.
 - Sales happen in order of date, and those on one day in the order listed.
 - A seller can't sell to itself, or sell the same thing to two buyers on one day. It may sell a song and then, on a later row, the rest of its catalog.
-- A sale gets a warning if neither register has its song, or if its seller is in neither register and bought nothing. So does a purchase of something that its buyer sold on an earlier row of the same day. The run goes on.
+- A publisher can't buy any of what it sold on an earlier row of the same day: the same song, or either one a catalog, with a right and a country in common. That's so whatever the registers say, and even for a swap of catalogs or one song that's sold back.
+- A sale gets a warning if neither register has its song, or if its seller is in neither register and bought nothing. The run goes on.
 - A sale that moves nothing gets no warning if its names are known. So a song that Ash sells to Elm, and a year later to Oak, is paid to Elm.
 - Spaces of any kind around a cell, even no-break ones, are dropped. Case matters in songs and publishers, but not in headers, rights or territories. Names that only look alike, such as two encodings of é, are different names.
 - Empty rows are skipped. A column that's needed can't be there twice, and an option can't be given twice.

@@ -30,6 +30,11 @@ Each file is UTF-8 CSV with a header. Every column below has to be there, in any
 - **A sale** gives the seller's share to the buyer from its date on, in both registers. A blank `song` means the seller's whole catalog.
 - **An amount** has up to two decimal places. All are in one currency.
 
+### Selling and then buying on one day
+A list of sales is refused if a publisher sells something and then, on a later row with the same date, buys any of the same songs, rights and countries. A catalog counts as every song. The message names the publisher and the line of the first such purchase.
+- If the sales are a chain, put them in the order that they happened: Ash to Elm, and then Elm to Oak.
+- Or else list the deals song by song. If Elm sold its old catalog to Oak and then bought Ash's, give each of those songs its own row.
+
 ## What it writes
 | File | A row for each |
 |-|-|
@@ -73,11 +78,11 @@ Of what a claim covers (`ClaimRow.region`, in src/input.stet, and src/rights.ste
 
 A run writes files only by one call of `save`, in src/main.stet.
 
-**Where the proofs stop.** They begin once the files have been read into claims, sales and earnings, and end at rows that are not yet text. They're about runs that finish, so they don't rule out a crash. And they take each sale at its word: it moves all of the seller's share, even if both registers show that the seller kept some, or bought it later that day.
+**Where the proofs stop.** They begin once the files have been read into claims, sales and earnings, and end at rows that are not yet text. They're about runs that finish, so they don't rule out a crash. And they take each sale at its word: it moves all of the seller's share, even if both registers show that the seller kept some.
 
 ## What's only tested or checked
-- **Tested against a plain model,** on generated files: all four result files as text, which covers reading the inputs, joining the rows of one sale and writing the results. Beyond the proofs, that tests a conflict's `held_share`, how the rest of the held money is divided among conflicts and rounding, and which sales are refused for selling one thing twice. The same files test the conflicts' numbers and order.
-- **Tested on other generated files:** the order of the columns, other columns and spaces change nothing. Sales change nothing in registers that already show them, or else there's a warning.
+- **Tested against a plain model,** on generated files: all four result files as text, which covers reading the inputs, joining the rows of one sale and writing the results. Beyond the proofs, that tests a conflict's `held_share`, how the rest of the held money is divided among conflicts and rounding, and which sales are refused for selling one thing twice, or for selling and then buying it. The same files test the conflicts' numbers and order.
+- **Tested on other generated files:** the order of the columns, other columns and spaces change nothing. Sales change nothing in registers that already show them.
 - **Tested by examples:** splitting a cell into words, which right or country a word stands for, refusing bad files and repeated options, the warnings, and that pieces are joined into few rows. Damaged files test that a run doesn't crash.
 - **Tested by simulation,** of crashes, disk failures and two runs at once: the results appear whole or not at all. That they never replace other files is tested by examples.
 - **Checked on every run,** before anything is saved: the payable and held rows add up to the earnings file's total.

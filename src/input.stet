@@ -88,26 +88,51 @@ fn read_sale(record: Record) -> Sale {
   }
 }
 
+// What one publisher has sold on one day. The sales under none are of every song.
+type SalesBySong = Map<Text?, List<Sale>>
+
 pub fn read_sales(text: Str) -> List<Sale> {
-  var listed = List<Sale>(), same_day = Map<(DayNumber, Text, Text?), List<Sale>>()
+  var listed = List<Sale>(), sold = Map<(DayNumber, Text), SalesBySong>()
   each_record(text, "date seller buyer song rights territories", record => {
     sale = read_sale(record)
-    (seller, buyer, song) = (sale.seller, sale.buyer, sale.song)
-
-    // A song may be sold just before the rest of a catalog. Otherwise, two buyers of one thing on
-    // one day are a mistake, and the order of the rows shouldn't decide who is paid.
-    for subject in [song, none] {
-      earlier = same_day.get((sale.day, seller, subject)) else continue
-      if earlier.any(other => other.buyer != buyer and other.region().overlaps(sale.region())) {
-        fail record.mistake("the seller has already sold this to another buyer on the same day")
-      }
+    if sold.get((sale.day, sale.seller)) is some(earlier) and has_other_buyer(sale, earlier) {
+      fail record.mistake("the seller has already sold this to another buyer on the same day")
     }
 
-    same_day.get_or_insert((sale.day, seller, song), []).push(sale)
+    // If a publisher buys on a later row than it sells, the rows may be a chain that's listed
+    // backwards. And if they aren't, a register that already shows the purchase has it sold on.
+    if sold.get((sale.day, sale.buyer)) is some(earlier) and is_among(sale, earlier) {
+      fail record.mistake("{sale.buyer} sells and then buys the same thing on one day")
+    }
+
+    edit by_song = sold.get_or_insert((sale.day, sale.seller), Map())
+    by_song.get_or_insert(sale.song, []).push(sale)
     listed.push(sale)
   })
 
   listed.chunks_by(sale => (sale.day, sale.seller[..], sale.song)).flat_map(deal => join_rows(deal))
+}
+
+// A song may be sold just before the rest of a catalog. Otherwise, two buyers of one thing on one
+// day are a mistake, and the order of the rows shouldn't decide who is paid.
+fn has_other_buyer(sale: Sale, earlier: SalesBySong) -> Bool {
+  [sale.song, none].any(song => {
+    earlier.get(song) is some(others)
+      and others.any(other => other.buyer != sale.buyer and other.region().overlaps(sale.region()))
+  })
+}
+
+// True if some of what's sold is in one of the earlier sales.
+fn is_among(sale: Sale, earlier: SalesBySong) -> Bool {
+  if sale.song is none {
+    return earlier.any((_, others) => overlaps_any(sale, others))
+  }
+
+  [sale.song, none].any(song => earlier.get(song) is some(others) and overlaps_any(sale, others))
+}
+
+fn overlaps_any(sale: Sale, others: [Sale]) -> Bool {
+  others.any(other => other.region().overlaps(sale.region()))
 }
 
 // Joins each buyer's rows of a deal, so that a row for each right and country isn't followed
@@ -146,35 +171,7 @@ pub fn sale_warnings(listed: [Sale], first: Register, second: Register) -> Set<T
     }
   }
 
-  warnings.union(order_warnings(listed))
-}
-
-// If a publisher buys on a later row than it sells, on one day, the rows may be a chain that's
-// listed backwards. And if they aren't, a register that already shows the purchase has it sold on.
-fn order_warnings(listed: [Sale]) -> Set<Text> {
-  var warnings = Set<Text>(), sold = Map<(DayNumber, Text), Map<Text?, List<Region>>>()
-  for sale in listed {
-    if sold.get((sale.day, sale.buyer)) is some(by_song) and is_among(sale, by_song) {
-      date = Date.from_day_number(sale.day)
-      warnings.add("{sale.buyer} sells and then buys on {date}, so check who gets what it bought")
-    }
-
-    edit by_song = sold.get_or_insert((sale.day, sale.seller), Map())
-    by_song.get_or_insert(sale.song, []).push(sale.region())
-  }
-
   warnings
-}
-
-// True if some of what's sold is in these regions. Those under none are of every song.
-fn is_among(sale: Sale, by_song: Map<Text?, List<Region>>) -> Bool {
-  if sale.song is none {
-    return by_song.any((_, regions) => regions.any(region => region.overlaps(sale.region())))
-  }
-
-  [sale.song, none].any(song => {
-    by_song.get(song) is some(regions) and regions.any(region => region.overlaps(sale.region()))
-  })
 }
 
 pub data Earnings { by_song: Map<Text, List<Earning>> = Map(), total: Money = 0 }
