@@ -281,3 +281,109 @@ test "a publisher may sell one song and then buy another on one day" with scenar
     expect rows_of("payable.csv") == ["Dust,Oak,50.00", "Rain,Elm,1000.00"]
   })
 }
+
+const ash_to_elm = "2023-07-01,Ash,Elm,,all,WORLD"
+
+const partly_sold: [Str] = [
+  "Rain,Ash,100,all,WORLD,,2023-06-30",
+  "Rain,Ash,40,all,WORLD,2023-07-01,",
+  "Rain,Elm,60,all,WORLD,2023-07-01,",
+]
+
+test "a seller is paid the part that both registers show it kept" with scenarios {
+  with_tool(() => {
+    earned = "Rain,performance,US,2024-03-01,1000.01"
+    expect run_on(partly_sold, partly_sold, [ash_to_elm], [earned]) == CommandResult {
+      stdout: "1 song, 0 conflicts\nearned 1000.01 = payable 1000.00 + held 0.01\n",
+    }
+
+    expect rows_of("payable.csv") == ["Rain,Ash,400.00", "Rain,Elm,600.00"]
+  })
+}
+
+test "a part that just one register shows as kept is held" with scenarios {
+  with_tool(() => {
+    expect run_on(partly_sold, ["Rain,Ash,100,all,WORLD,,"], [ash_to_elm], [rain_earned])
+      == CommandResult {
+        stdout: "1 song, 1 conflict\nearned 1000.00 = payable 600.00 + held 400.00\n",
+      }
+
+    expect rows_of("payable.csv") == ["Rain,Elm,600.00"]
+    expect rows_of("conflicts.csv")
+      == ["1,Rain,shares differ,40,all,WORLD,2023-07-01,,Ash 40% vs 0% | Elm 60% vs 100%"]
+  })
+}
+
+test "a part that's kept in one country doesn't stop the sale elsewhere" with scenarios {
+  with_tool(() => {
+    first = [
+      "Rain,Ash,40,all,US,2023-07-01,",
+      "Rain,Elm,60,all,US,2023-07-01,",
+      "Rain,Ash,100,all,WORLD except US,,",
+      "Dust,Ash,100,all,WORLD,,",
+    ]
+    second = [
+      "Rain,Ash,40,all,US,2023-07-01,",
+      "Rain,Elm,60,all,US,2023-07-01,",
+      "Rain,Ash,100,all,WORLD except US,,2023-06-30",
+      "Rain,Elm,100,all,WORLD except US,2023-07-01,",
+      "Dust,Ash,100,all,WORLD,,2023-06-30",
+      "Dust,Elm,100,all,WORLD,2023-07-01,",
+    ]
+    earned = [
+      "Rain,performance,US,2024-03-01,100.01",
+      "Rain,performance,GB,2024-03-01,10.01",
+      "Dust,sync,US,2024-03-01,5.01",
+    ]
+    expect run_on(first, second, [ash_to_elm], earned) == CommandResult {
+      stdout: "2 songs, 0 conflicts\nearned 115.03 = payable 115.02 + held 0.01\n",
+    }
+
+    expect rows_of("payable.csv") == ["Dust,Elm,5.01", "Rain,Ash,40.00", "Rain,Elm,70.01"]
+  })
+}
+
+test "nothing is kept unless both the seller's and the buyer's shares change" with scenarios {
+  with_tool(() => {
+    first = [
+      "Rain,Ash,50,all,WORLD,,2023-06-30",
+      "Rain,Ash,50,all,WORLD,2023-07-01,",
+      "Rain,Yew,50,all,WORLD,,2023-06-30",
+      "Rain,Elm,50,all,WORLD,2023-07-01,",
+      "Dust,Ash,100,all,WORLD,,2023-06-30",
+      "Dust,Ash,70,all,WORLD,2023-07-01,",
+      "Dust,Yew,30,all,WORLD,2023-07-01,",
+    ]
+    second = [
+      "Rain,Ash,50,all,WORLD,,2023-06-30",
+      "Rain,Yew,50,all,WORLD,,2023-06-30",
+      "Rain,Elm,100,all,WORLD,2023-07-01,",
+      "Dust,Ash,100,all,WORLD,,2023-06-30",
+      "Dust,Elm,70,all,WORLD,2023-07-01,",
+      "Dust,Yew,30,all,WORLD,2023-07-01,",
+    ]
+    earned = ["Rain,performance,US,2024-03-01,100.01", "Dust,performance,US,2024-03-01,100.00"]
+    expect run_on(first, second, [ash_to_elm], earned) == CommandResult {
+      stdout: "2 songs, 0 conflicts\nearned 200.01 = payable 200.01 + held 0.00\n",
+    }
+
+    expect rows_of("payable.csv") == ["Dust,Elm,70.00", "Dust,Yew,30.00", "Rain,Elm,100.01"]
+  })
+}
+
+test "a later sale moves the part that was kept" with scenarios {
+  with_tool(() => {
+    current = [
+      "Rain,Ash,100,all,WORLD,,2023-06-30",
+      "Rain,Ash,40,all,WORLD,2023-07-01,2023-12-31",
+      "Rain,Oak,40,all,WORLD,2024-01-01,",
+      "Rain,Elm,60,all,WORLD,2023-07-01,",
+    ]
+    sold = [ash_to_elm, "2024-01-01,Ash,Oak,Rain,all,WORLD"]
+    expect run_on(partly_sold, current, sold, [rain_earned]) == CommandResult {
+      stdout: "1 song, 0 conflicts\nearned 1000.00 = payable 1000.00 + held 0.00\n",
+    }
+
+    expect rows_of("payable.csv") == ["Rain,Elm,600.00", "Rain,Oak,400.00"]
+  })
+}
