@@ -56,25 +56,32 @@ fn have_common_scope(one: Row, other: Row) -> Bool {
     and countries.any(country => includes(one[5], country) and includes(other[5], country))
 }
 
+// A publisher's share on each of the dates, by a register's own rows.
+fn daily_shares(register: [Row], name: Text, point: Point) -> List<Int> {
+  dates.map(date => {
+    there = Point { ..point, date }
+    register
+      .filter(row => row[0] == point.song and row[1] == name and applies(row[3..], there))
+      .sum(row => share_in(row[2]))
+  })
+}
+
+// True if the buyer's share rises on the sale's date, and the seller's changes to more than 0.
+pub fn shows_part_kept(register: [Row], sale: Row, point: Point) -> Bool {
+  day = dates.find(sale[0]) else panic("that's one of the dates")
+  seller = daily_shares(register, sale[1], point)
+  buyer = daily_shares(register, sale[2], point)
+  buyer[day] > buyer[day - 1] and seller[day] != seller[day - 1] and seller[day] > 0
+}
+
 // Returns each publisher's share in one register, after the sales.
 fn shares_at(register: [Row], sales: [Row], point: Point) -> List<Int> {
-  var daily = Map.of(
-    publishers,
-    name => (
-      name,
-      dates.map(date => {
-        there = Point { ..point, date }
-        register
-          .filter(row => row[0] == point.song and row[1] == name and applies(row[3..], there))
-          .sum(row => share_in(row[2]))
-      }),
-    ),
-  )
-
+  var daily = Map.of(publishers, name => (name, daily_shares(register, name, point)))
   for sale_day, date in dates {
     for sale in sales {
       if sale[0] != date or (sale[3] != "" and sale[3] != point.song) { continue }
       if not includes(sale[4], point.right) or not includes(sale[5], point.country) { continue }
+      if shows_part_kept(register, sale, point) { continue }
       before = daily[sale[1]]
       for day in sale_day..dates.size {
         moved = before[sale_day..day + 1].min() else panic("there's a day")

@@ -56,13 +56,26 @@ fn random_sales(edit rng: random.Rng) -> List<Row> {
   sales
 }
 
+// Claims that change the buyer's share, and maybe the seller's, on the day of a sale.
+fn random_changes(edit rng: random.Rng, sale: Row) -> List<Row> {
+  (song, day) = (pick(edit rng, songs), dates.find(sale[0]) else panic("that's one of the dates"))
+  (until, from) = (["", dates[day - 1]], [sale[0], ""])
+  var changes: List<Row> = [[song, sale[2], "10"] + random_scope(edit rng) + from]
+  for period in [until, from] {
+    owner: Row = [song, sale[1], pick(edit rng, ["0", "10", "10", "25"])]
+    changes.push(owner + random_scope(edit rng) + period)
+  }
+
+  changes
+}
+
 // The registers have most rows in common, or they would seldom agree on anything. The sales are any
 // that the program accepts.
 fn random_inputs(seed: Int) -> Inputs {
   var rng = random.new(u64(seed))
   common = random_claims(edit rng, 8)
-  first = common + random_claims(edit rng, 2)
-  second = random_claims(edit rng, 2) + common
+  var first = common + random_claims(edit rng, 2)
+  var second = random_claims(edit rng, 2) + common
   var sales = List<Row>()
   for sale in random_sales(edit rng) {
     if mistake_in(sales + [sale]) is none { sales.push(sale) }
@@ -73,6 +86,13 @@ fn random_inputs(seed: Int) -> Inputs {
     amount = pick(edit rng, ["0", "0.01", "0.07", "1", "999.99"])
     place: Row = [pick(edit rng, songs), pick(edit rng, kinds), pick(edit rng, countries)]
     earnings.push(place + [pick(edit rng, dates), amount])
+  }
+
+  for sale in sales {
+    if rng.below(4) != 0 { continue }
+    changes = random_changes(edit rng, sale)
+    if rng.below(4) != 0 { first.extend(changes) }
+    if rng.below(4) != 0 { second.extend(changes) }
   }
 
   Inputs { first, second, sales, earnings }
@@ -273,6 +293,21 @@ fn is_order_telling(inputs: Inputs) -> Bool {
 // The tests above would still pass if a change to the generator lost these cases.
 test "many generated inputs have a song that's sold just before the rest of a catalog" {
   expect List.filled_by(200, seed => random_inputs(seed)).count(is_order_telling) >= 10
+}
+
+// True if the register shows that a seller kept a part of something that it sold.
+fn has_partial_sale(register: [Row], sales: [Row]) -> Bool {
+  sales.any(sale => songs.any(song => kinds.any(right => countries.any(country => {
+    point = Point { song, right, country, date: sale[0] }
+    (sale[3] == "" or sale[3] == song)
+      and applies([sale[4], sale[5], "", ""], point)
+      and model.shows_part_kept(register, sale, point)
+  }))))
+}
+
+test "many generated inputs have a seller that kept a part" {
+  inputs = List.filled_by(200, seed => random_inputs(seed))
+  expect inputs.count(each => has_partial_sale(each.first, each.sales)) >= 50
 }
 
 // agreed.csv has a register's columns, and shows every sale.

@@ -27,6 +27,16 @@ pub spec fn Sale.reaches(self, spot: Spot) -> Bool {
   spot.day >= @day and @rights.has(spot.right) and @territories.has(spot.country)
 }
 
+// True if a register's own rows show that the seller kept a part of the spot's right and country.
+// The spot's day doesn't matter. `first_day` stands for "since always", so nothing changes on it.
+spec fn Sale.is_partial(self, recorded: [Claim], spot: Spot) -> Bool {
+  if @day == first_day { return false }
+  (before, after) = (Spot { ..spot, day: @day - 1 }, Spot { ..spot, day: @day })
+  recorded_share(recorded, @buyer, after) > recorded_share(recorded, @buyer, before)
+    and recorded_share(recorded, @seller, after) != recorded_share(recorded, @seller, before)
+    and recorded_share(recorded, @seller, after) > 0
+}
+
 // The least that the seller has on any day from the sale's to the spot's.
 spec fn Sale.moved_share(self, entries: [Claim], spot: Spot) -> Int {
   decreases spot.day - first_day
@@ -211,11 +221,12 @@ pub spec fn share_after(
     + last.gain(publisher, sold_share(last, earlier, title, entries, spot))
 }
 
-// The least that the earlier sales left the seller on any day from the sale's to the spot's.
+// The least that the earlier sales left the seller on any day from the sale's to the spot's, or
+// nothing if the register shows that the seller kept a part.
 spec fn sold_share(sale: Sale, earlier: [Sale], title: Str, entries: [Claim], spot: Spot) -> Int {
   decreases (earlier.size, spot.day - first_day + 1)
 
-  if not (sale.is_of(title) and sale.reaches(spot)) { return 0 }
+  if not sale.applies_to(title, entries, spot) { return 0 }
   held = share_after(earlier, title, entries, sale.seller, spot)
   if spot.day == sale.day { return held }
   min(held, sold_share(sale, earlier, title, entries, Spot { ..spot, day: spot.day - 1 }))
@@ -230,6 +241,10 @@ pub spec fn has_followed(sales: [Sale], title: Str, recorded: [Claim], now: [Cla
 }
 
 spec fn Sale.is_of(self, title: Str) -> Bool { @song is none or @song == title }
+
+spec fn Sale.applies_to(self, title: Str, recorded: [Claim], spot: Spot) -> Bool {
+  @is_of(title) and @reaches(spot) and not @is_partial(recorded, spot)
+}
 
 // Rising positions in a list of sales, by a song's title or a seller's name.
 type Index = Map<Text, List<Size>>
@@ -269,16 +284,17 @@ pub fn History.follow(self, title: Str, take entries: List<Claim>) -> List<Claim
     recorded_total(result, spot) == recorded_total(old entries, spot)
   }
 
-  // Only a buyer gains and only a seller loses, and only where and when its sale reaches.
+  // Only a buyer gains and only a seller loses, only where and when its sale reaches, and never
+  // where the register shows that the seller kept a part.
   claim every spot: Spot {
     every publisher: Text {
       (recorded_share(result, publisher, spot) <= recorded_share(old entries, publisher, spot)
           or any sale in @sales {
-            sale.buyer == publisher and sale.is_of(title) and sale.reaches(spot)
+            sale.buyer == publisher and sale.applies_to(title, old entries, spot)
           })
         and (recorded_share(result, publisher, spot) >= recorded_share(old entries, publisher, spot)
           or any sale in @sales {
-            sale.seller == publisher and sale.is_of(title) and sale.reaches(spot)
+            sale.seller == publisher and sale.applies_to(title, old entries, spot)
           })
     }
   }

@@ -55,6 +55,23 @@ test "a register that already shows a sale is left as it is" {
   expect History([sale(10, "Ash", "Elm")]).follow("Rain", entries) == entries
 }
 
+test "a sale of some of a share leaves each side with what the register gives it" {
+  (buyer_had, sold, kept) = (each(0, 10), each(1, 30), each(1, 30))
+  var entries: List<Claim> = [
+    owns("Elm", Share(buyer_had)),
+    owns("Ash", Share(kept), region(first: 10)),
+    owns("Elm", Share(sold), region(first: 10)),
+  ]
+
+  // Some registers list only current claims.
+  if each(true, false) {
+    entries.push(owns("Ash", Share(sold + kept), region(last: 9)))
+  }
+
+  day = each(9, 10, 11, 1000)
+  expect owners_on(day, entries, [sale(10, "Ash", "Elm")]) == owners_on(day, entries, [])
+}
+
 type Publisher = ash | elm | oak
 
 test "a sale moves shares only from seller to buyer, and only where it applies" (
@@ -76,7 +93,14 @@ test "a sale moves shares only from seller to buyer, and only where it applies" 
     expect after.total == before.total
     expect after.share("oak") == before.share("oak")
     expect after.share("ash") <= before.share("ash")
-    if not deal.region().covers(place) {
+    (eve, start) = (
+      Owners.at(entries, Spot { ..place, day: day - 1 }),
+      Owners.at(entries, Spot { ..place, day }),
+    )
+    is_part_kept = start.share("elm") > eve.share("elm")
+      and start.share("ash") != eve.share("ash")
+      and start.share("ash") > 0
+    if is_part_kept or not deal.region().covers(place) {
       expect after.share("ash") == before.share("ash")
     } else if place.day == day {
       expect after.share("ash") == 0
