@@ -1,14 +1,14 @@
 # Notes
 
 ## Open questions
-- **Can part of a share be sold?** A sale has no share, and moves all of the seller's. If both registers say that Ash kept 40% and Elm got 60%, listing that sale pays Elm 100%. Such a sale has to be left out of the list. The alternative is a share column, or holding what a seller is shown to have kept.
+None.
 
 ## Rules that must always hold
 1. No publisher is paid more than the smaller of its two recorded shares, once sales have been followed.
 2. If either register totals over 100% for a right, a country and a date, all of those earnings are held.
 3. Paid and held cents equal the earnings exactly, and no amount is negative.
 4. Only what's in doubt is held: a publisher gets all of its agreed share of a song, short of less than a cent.
-5. A sale moves shares from the seller to the buyer from its date on. It never creates or loses a share, or touches anyone else's.
+5. A sale moves shares from the seller to the buyer from its date on. It never creates or loses a share, or touches anyone else's. It moves nothing where the register shows that its seller kept a part, as README.md defines that.
 6. Every disagreement is described in exactly one conflict, and nothing else is called one.
 7. The results are written whole or not at all, and never over other files.
 
@@ -18,7 +18,8 @@
 - A single share over 100% isn't an input error. It holds the earnings, like any other total over 100%.
 - A song that only one register has is in conflict wherever it's claimed.
 - The share held for differing shares is the fuller register's total, less the agreed shares.
-- A sale moves all of the seller's share, including a claim that starts on the day of the sale.
+- Unless the register shows that the seller kept a part, a sale moves all of the seller's share, including a claim that starts on the day of the sale.
+- A sale dated 0000-01-01 has no day before it, so no register shows that its seller kept a part.
 - A claim that begins after a sale stays with the seller. The buyer gets the share that the seller had on the day of the sale, for as long as the register shows it without a break.
 - A sale changes nothing before its date, so a register that backdates the buyer is in conflict for those days.
 - Sales happen in order of date, and those on one day in the order listed.

@@ -27,8 +27,19 @@ Each file is UTF-8 CSV with a header. Every column below has to be there, in any
 - **Rights** are `all`, or some of `performance mechanical sync print`.
 - **Territories** are ISO country codes, as in `US CA`, `WORLD` or `WORLD except US CA`.
 - **Dates** look like `2024-03-01`. `from` and `to` are both included, and a blank one is open.
-- **A sale** gives the seller's share to the buyer from its date on, in both registers. A blank `song` means the seller's whole catalog.
+- **A sale** gives the seller's share to the buyer from its date on, in both registers, unless one shows that the seller kept a part. A blank `song` means the seller's whole catalog.
 - **An amount** has up to two decimal places. All are in one currency.
+
+### When the seller kept a part
+For a song, a right and a country, a register **shows that the seller kept a part** if both of these happen between the day before the sale and the sale's date:
+- The buyer's share rises.
+- The seller's share changes, to something above 0. A change from 0 counts, since some registers list only current claims.
+
+These are the shares that the register's own rows add up to, before any sale is followed. Where a register shows that, the sale moves nothing in it, on any date. The sale is still followed for other songs, rights and countries, and the other register is judged for itself. A later sale moves the kept part like any other share.
+
+Say that Ash sells to Elm, and one register goes from Ash 100% to Ash 40% and Elm 60% on that date. If the other does too, Ash is paid 40% and Elm 60%. If the other still has Ash at 100%, Elm is paid 60%, and 40% is held for the conflict `Ash 40% vs 0% | Elm 60% vs 100%`.
+
+**A partial sale that the registers don't show on its date still moves everything,** with no warning. That happens if they date the change a day early or late, if they still give the kept part under an earlier owner's name, or if the buyer sold its part on the same day and so never appears.
 
 ### Selling and then buying on one day
 A list of sales is refused if a publisher sells something and then, on a later row with the same date, buys any of the same songs, rights and countries. A catalog counts as every song. The message names the publisher and the line of the first such purchase.
@@ -70,7 +81,7 @@ These hold for any registers, sales and earnings, from the claims as they're rec
 - Money that's held for a conflict names one of its own song's, and looking for that conflict can't stop the run (`conflict_at`, in src/settlement.stet).
 
 Of sales (`History`, in src/sales.stet):
-- They're taken in order of date, and on one day in the order listed. Each gives the buyer the least that the seller has had since the day of the sale.
+- They're taken in order of date, and on one day in the order listed. Each gives the buyer the least that the seller has had since the day of the sale, or nothing where the register shows that the seller kept a part.
 - They never create or lose a share. Only a buyer gains and only a seller loses, and only in that sale's songs, rights and countries, from its date on.
 
 Of what a claim covers (`ClaimRow.region`, in src/input.stet, and src/rights.stet and src/territories.stet):
@@ -78,11 +89,11 @@ Of what a claim covers (`ClaimRow.region`, in src/input.stet, and src/rights.ste
 
 A run writes files only by one call of `save`, in src/main.stet.
 
-**Where the proofs stop.** They begin once the files have been read into claims, sales and earnings, and end at rows that are not yet text. They're about runs that finish, so they don't rule out a crash. And they take each sale at its word: it moves all of the seller's share, even if both registers show that the seller kept some.
+**Where the proofs stop.** They begin once the files have been read into claims, sales and earnings, and end at rows that are not yet text. They're about runs that finish, so they don't rule out a crash. And they know of a kept part only by the rule above, so they allow a partial sale that isn't shown on its date to move everything.
 
 ## What's only tested or checked
 - **Tested against a plain model,** on generated files: all four result files as text, which covers reading the inputs, joining the rows of one sale and writing the results. Beyond the proofs, that tests a conflict's `held_share`, how the rest of the held money is divided among conflicts and rounding, and which sales are refused for selling one thing twice, or for selling and then buying it. The same files test the conflicts' numbers and order.
-- **Tested on other generated files:** the order of the columns, other columns and spaces change nothing. Sales change nothing in registers that already show them.
+- **Tested on other generated files:** the order of the columns, other columns and spaces change nothing. Sales change nothing in registers that already show them, apart from a partial sale that isn't shown on its date.
 - **Tested by examples:** splitting a cell into words, which right or country a word stands for, refusing bad files and repeated options, the warnings, and that pieces are joined into few rows. Damaged files test that a run doesn't crash.
 - **Tested by simulation,** of crashes, disk failures and two runs at once: the results appear whole or not at all. That they never replace other files is tested by examples.
 - **Checked on every run,** before anything is saved: the payable and held rows add up to the earnings file's total.

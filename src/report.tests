@@ -4,6 +4,7 @@ import random
 import time
 import ./model {
   Inputs, Point, Row, applies, cents_due, cents_in, countries, dates, kinds, publishers, share_in,
+  shows_part_kept,
 }
 
 const songs: List<Text> = ["Rain", "Dust"]
@@ -295,26 +296,38 @@ test "many generated inputs have a song that's sold just before the rest of a ca
   expect List.filled_by(200, seed => random_inputs(seed)).count(is_order_telling) >= 10
 }
 
-// True if the register shows that a seller kept a part of something that it sold.
-fn has_partial_sale(register: [Row], sales: [Row]) -> Bool {
-  sales.any(sale => songs.any(song => kinds.any(right => countries.any(country => {
+// True if this holds of some song, right and country that the sale covers.
+fn is_anywhere_in(sale: Row, holds: fn(Point) -> Bool) -> Bool {
+  songs.any(song => kinds.any(right => countries.any(country => {
     point = Point { song, right, country, date: sale[0] }
     (sale[3] == "" or sale[3] == song)
       and applies([sale[4], sale[5], "", ""], point)
-      and model.shows_part_kept(register, sale, point)
-  }))))
+      and holds(point)
+  })))
+}
+
+fn has_partial_sale(inputs: Inputs) -> Bool {
+  inputs.sales.any(
+    sale => is_anywhere_in(sale, point => shows_part_kept(inputs.first, sale, point))
+  )
 }
 
 test "many generated inputs have a seller that kept a part" {
-  inputs = List.filled_by(200, seed => random_inputs(seed))
-  expect inputs.count(each => has_partial_sale(each.first, each.sales)) >= 50
+  expect List.filled_by(200, seed => random_inputs(seed)).count(has_partial_sale) >= 50
 }
 
-// agreed.csv has a register's columns, and shows every sale.
+// agreed.csv has a register's columns, and shows every sale but some partial ones. It may not show
+// the buyer's share rising, say if that was sold on the same day.
 test "sales change nothing in registers that already show them" {
-  inputs = random_inputs(each(0..200))
+  inputs = random_inputs(each(0..400))
   current = results_of(inputs)["agreed.csv"]
-  again = results_of(Inputs { ..inputs, first: current, second: current })
+  shown = inputs.sales.filter(sale => not is_anywhere_in(sale, point => {
+    shows_part_kept(inputs.first, sale, point)
+      and shows_part_kept(inputs.second, sale, point)
+      and not shows_part_kept(current, sale, point)
+  }))
+
+  again = results_of(Inputs { ..inputs, first: current, second: current, sales: shown })
   unsold = results_of(Inputs { ..inputs, first: current, second: current, sales: [] })
   expect again["payable.csv"] == unsold["payable.csv"]
   expect again["agreed.csv"] == unsold["agreed.csv"]

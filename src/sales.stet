@@ -5,7 +5,7 @@ part proofs/sales
 import time { DayNumber }
 import ./claims { Claim, Share, has_same_shares, recorded_share, recorded_total }
 import ./comparison { Owners }
-import ./pieces { Labeled, Piece, Timeline, count_at, label_count, total_count_at }
+import ./pieces { Labeled, Piece, Timeline, count_at, is_covered, label_count, total_count_at }
 import ./regions { Period, Region, Spot, first_day, lies_in }
 import ./rights { Rights }
 import ./territories { Territories }
@@ -37,6 +37,46 @@ spec fn Sale.is_partial(self, recorded: [Claim], spot: Spot) -> Bool {
     and recorded_share(recorded, @seller, after) > 0
 }
 
+// Finds the rights and countries where the sale is partial. Each region has every day.
+fn Sale.partial_regions(self, recorded: [Claim]) -> List<Region> {
+  claim every spot: Spot { is_covered(spot, result) == @is_partial(recorded, spot) }
+
+  // The buyer's share can only rise where one of its claims begins.
+  may_rise = recorded.any(entry => entry.publisher == @buyer and entry.region.period.first == @day)
+  if @day == first_day or not may_rise { return [] }
+
+  parties = recorded.filter(entry => @is_party_to(entry))
+  scopes = parties.map(entry => Region { ..entry.region, period: Period {} })
+  var partial = List<Region>()
+  timelines = pieces.cut(scopes)
+  for done, timeline in timelines {
+    invariant every spot: Spot {
+      is_covered(spot, partial)
+        == (total_count_at(timelines[..done], spot) > 0 and @is_partial(recorded, spot))
+    }
+
+    for at, piece in timeline.pieces {
+      invariant every spot: Spot {
+        is_covered(spot, partial)
+          == (total_count_at(timelines[..done], spot) + count_at(timeline.pieces[..at], spot) > 0
+            and @is_partial(recorded, spot))
+      }
+
+      proof partial_throughout(self, recorded, piece)
+      before = Owners.at(parties, Spot { ..piece.sample, day: @day - 1 })
+      after = Owners.at(parties, Spot { ..piece.sample, day: @day })
+      if @shows_part_kept(before, after) { partial.push(piece.region) }
+    }
+  }
+
+  partial
+}
+
+fn Sale.shows_part_kept(self, before: Owners, after: Owners) -> Bool {
+  kept = after.share(@seller)
+  after.share(@buyer) > before.share(@buyer) and kept != before.share(@seller) and kept > 0
+}
+
 // The least that the seller has on any day from the sale's to the spot's.
 spec fn Sale.moved_share(self, entries: [Claim], spot: Spot) -> Int {
   decreases spot.day - first_day
@@ -57,8 +97,9 @@ spec fn Sale.gain(self, publisher: Str, moved: Int) -> Int {
 }
 
 // Gives the buyer the share that the seller had on the day of the sale, for as long as the seller's
-// claims keep it up. Whatever the seller gains later wasn't there to be sold.
-fn Sale.apply(self, edit entries: List<Claim>) {
+// claims keep it up. Whatever the seller gains later wasn't there to be sold. Nothing moves where
+// the register's own rows, `recorded`, show that the seller kept a part.
+fn Sale.apply(self, recorded: [Claim], edit entries: List<Claim>) {
   claim every spot: Spot {
     recorded_total(entries, spot) == recorded_total(old entries, spot)
   }
@@ -66,8 +107,7 @@ fn Sale.apply(self, edit entries: List<Claim>) {
   claim every spot: Spot {
     every publisher: Text {
       recorded_share(entries, publisher, spot)
-        == recorded_share(old entries, publisher, spot)
-          + @gain(publisher, @moved_share(old entries, spot))
+        == @share_due(old entries, @is_partial(recorded, spot), publisher, spot)
     }
   }
 
@@ -83,11 +123,11 @@ fn Sale.apply(self, edit entries: List<Claim>) {
     }
   }
 
-  entries.append(@transfer(affected))
+  entries.append(@transfer(affected, @partial_regions(recorded)))
 }
 
 // Does the same for some claims that are all the seller's.
-fn Sale.transfer(self, affected: [Claim]) -> List<Claim> {
+fn Sale.transfer(self, affected: [Claim], partial: [Region]) -> List<Claim> {
   proved require every entry in affected { entry.publisher == @seller }
   claim every spot: Spot {
     recorded_total(result, spot) == recorded_total(affected, spot)
@@ -95,28 +135,30 @@ fn Sale.transfer(self, affected: [Claim]) -> List<Claim> {
 
   claim every spot: Spot {
     every publisher: Text {
-      recorded_share(result, publisher, spot) == @share_due(affected, publisher, spot)
+      recorded_share(result, publisher, spot)
+        == @share_due(affected, is_covered(spot, partial), publisher, spot)
     }
   }
 
-  regions = affected.map(entry => entry.region) + [@region()]
+  regions = affected.map(entry => entry.region) + [@region()] + partial
   timelines = pieces.cut(regions)
   var divided = List<Part>()
   for done, timeline in timelines {
     invariant every spot: Spot {
-      is_divided(self, affected, divided, spot, total_count_at(timelines[..done], spot))
+      is_divided(self, affected, partial, divided, spot, total_count_at(timelines[..done], spot))
     }
 
     prove every spot: Spot { total_count_at(timelines[..done + 1], spot) <= 1 }
-    proof uniform_for_sale(self, affected, timeline)
-    @divide(affected, timeline, edit divided)
+    proof uniform_for_sale(self, affected, partial, timeline)
+    @divide(affected, partial, timeline, edit divided)
   }
 
   prove pieces.has_no_repeats(divided)
   prove every spot: Spot { parts_total(divided, spot) == recorded_total(affected, spot) }
   prove every spot: Spot {
     every publisher: Text {
-      parts_share(divided, publisher, spot) == @share_due(affected, publisher, spot)
+      parts_share(divided, publisher, spot)
+        == @share_due(affected, is_covered(spot, partial), publisher, spot)
     }
   }
 
@@ -130,11 +172,18 @@ fn Sale.transfer(self, affected: [Claim]) -> List<Claim> {
 type Part = Labeled<(Text, Share)>
 
 // Adds the buyer's and the seller's parts of each piece.
-fn Sale.divide(self, affected: [Claim], timeline: Timeline, edit divided: List<Part>) {
+fn Sale.divide(
+  self,
+  affected: [Claim],
+  partial: [Region],
+  timeline: Timeline,
+  edit divided: List<Part>,
+) {
   proved require every entry in affected { entry.publisher == @seller }
   proved require is_cut_for(self, affected, timeline)
+  proved require every piece in timeline.pieces { pieces.is_uniform(piece, partial) }
   claim every spot: Spot {
-    adds_parts(self, affected, old divided, divided, spot, count_at(timeline.pieces, spot))
+    adds_parts(self, affected, partial, old divided, divided, spot, count_at(timeline.pieces, spot))
   }
 
   region = @region()
@@ -143,7 +192,15 @@ fn Sale.divide(self, affected: [Claim], timeline: Timeline, edit divided: List<P
     invariant at == timeline.pieces.size
       or is_sold_before(self, affected, timeline.pieces[at], sold.units)
     invariant every spot: Spot {
-      adds_parts(self, affected, old divided, divided, spot, count_at(timeline.pieces[..at], spot))
+      adds_parts(
+        self,
+        affected,
+        partial,
+        old divided,
+        divided,
+        spot,
+        count_at(timeline.pieces[..at], spot),
+      )
     }
 
     recorded = Owners.at(affected, piece.sample).total
@@ -163,7 +220,8 @@ fn Sale.divide(self, affected: [Claim], timeline: Timeline, edit divided: List<P
       sold_in_piece(self, affected, piece, earlier, spot)
     }
 
-    @add_parts(piece.region, sold, recorded - sold, edit divided)
+    moved: Share = if partial.any(each => each.covers(piece.sample)) { 0 } else { sold }
+    @add_parts(piece.region, moved, recorded - moved, edit divided)
   }
 }
 
@@ -199,6 +257,10 @@ fn Sale.add_parts(self, region: Region, sold: Share, kept: Share, edit divided: 
 
   if sold > 0 { divided.push(Labeled { label: (@buyer, sold), region }) }
   if kept > 0 { divided.push(Labeled { label: (@seller, kept), region }) }
+}
+
+fn Sale.is_party_to(self, entry: Claim) -> Bool {
+  entry.publisher == @seller or entry.publisher == @buyer
 }
 
 fn Sale.affects(self, entry: Claim) -> Bool {
@@ -299,6 +361,7 @@ pub fn History.follow(self, title: Str, take entries: List<Claim>) -> List<Claim
     }
   }
 
+  recorded = copy entries
   var from = 0
   while @next_sale(title, entries, from) is some(at) {
     // The entries are what all the sales before `from` leave, including those that were skipped.
@@ -306,7 +369,7 @@ pub fn History.follow(self, title: Str, take entries: List<Claim>) -> List<Claim
 
     proof skip_sales(@sales, from, at, title, old entries, entries)
     spec before = entries
-    @sales[at].apply(edit entries)
+    @sales[at].apply(recorded, edit entries)
     proof follow_sale(@sales[..at + 1], title, old entries, before, entries)
     from = at + 1
   }

@@ -72,6 +72,39 @@ test "a sale of some of a share leaves each side with what the register gives it
   expect owners_on(day, entries, [sale(10, "Ash", "Elm")]) == owners_on(day, entries, [])
 }
 
+test "a partial sale that the register doesn't show on its date moves everything" {
+  (ash_to_elm, elm_to_oak) = (sale(10, "Ash", "Elm"), sale(10, "Elm", "Oak"))
+  from_day = each(9, 10, 11)
+  before = owns("Ash", 100, region(last: from_day - 1))
+  (kept, after) = (owns("Ash", 40, region(first: from_day)), region(first: from_day))
+  expect owners_on(20, [before, kept, owns("Elm", 60, after)], [ash_to_elm])
+    == if from_day == 10 { "Ash 40 Elm 60" } else { "Elm 100" }
+
+  // Elm's share never rises here, since it sold that on at once.
+  expect owners_on(20, [before, kept, owns("Oak", 60, after)], [ash_to_elm, elm_to_oak])
+    == "Oak 100"
+}
+
+test "a kept part is judged by the register's own rows, and not by what earlier sales left" {
+  sales = [sale(5, "Oak", "Ash"), sale(10, "Ash", "Elm")]
+  (until, from) = (region(last: 9), region(first: 10))
+  expect owners_on(
+    20,
+    [owns("Oak", 100, until), owns("Oak", 40, from), owns("Elm", 60, from)],
+    sales,
+  ) == "Elm 100"
+  expect owners_on(
+    20,
+    [owns("Oak", 40, until), owns("Ash", 40, from), owns("Elm", 60, from)],
+    sales,
+  ) == "Ash 40 Elm 60"
+}
+
+test "no share changes on the first possible date, which has no day before it" {
+  expect owners_on(0, [owns("Ash", 40), owns("Elm", 60)], [sale(first_day, "Ash", "Elm")])
+    == "Elm 100"
+}
+
 type Publisher = ash | elm | oak
 
 test "a sale moves shares only from seller to buyer, and only where it applies" (

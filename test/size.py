@@ -79,6 +79,23 @@ def itemized_sale():
     run("itemized", register, register, sales, SONGS, SONGS, timeout=20 * max(SONGS / 100_000, 1))
 
 
+def partial_sale():
+    """One register shows that the seller kept a part of every song, in a few countries."""
+    stale = [f"S{song},Seller,100,all,WORLD,," for song in range(SONGS)]
+    current = []
+    for song in range(SONGS):
+        countries = " ".join(rng.sample(COUNTRIES, 3))
+        current += [f"S{song},Seller,100,all,WORLD except {countries},,",
+                    f"S{song},Seller,100,all,{countries},,2019-12-31",
+                    f"S{song},Seller,40,all,{countries},2020-01-01,",
+                    f"S{song},Buyer,60,all,{countries},2020-01-01,"]
+    run("partial", current, stale, ["2020-01-01,Seller,Buyer,,all,WORLD"], SONGS, SONGS)
+    with open("partial/conflicts.csv") as file:
+        shares = [row["shares"] for row in csv.DictReader(file)]
+    assert shares == ["Buyer 60% vs 100% | Seller 40% vs 0%"] * SONGS
+
+
 large_catalog()
 tangled_song()
 itemized_sale()
+partial_sale()

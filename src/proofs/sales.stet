@@ -1,8 +1,15 @@
 // Why working on pieces moves the right share at every spot.
 part of sales
 
-spec fn Sale.share_due(self, entries: [Claim], publisher: Str, spot: Spot) -> Int {
-  recorded_share(entries, publisher, spot) + @gain(publisher, @moved_share(entries, spot))
+spec fn Sale.share_due(
+  self,
+  entries: [Claim],
+  is_partial: Bool,
+  publisher: Str,
+  spot: Spot,
+) -> Int {
+  moved = if is_partial { 0 } else { @moved_share(entries, spot) }
+  recorded_share(entries, publisher, spot) + @gain(publisher, moved)
 }
 
 spec fn parts_total(parts: [Part], spot: Spot) -> Int {
@@ -36,6 +43,7 @@ proof fn same_parts(one: [Part], other: [Part]) {
 spec fn adds_parts(
   sale: Sale,
   affected: [Claim],
+  partial: [Region],
   before: [Part],
   after: [Part],
   spot: Spot,
@@ -47,15 +55,26 @@ spec fn adds_parts(
       and every publisher: Text {
         parts_share(after, publisher, spot)
           == parts_share(before, publisher, spot)
-            + if times == 1 { sale.share_due(affected, publisher, spot) } else { 0 }
+            + if times == 1 {
+              sale.share_due(affected, is_covered(spot, partial), publisher, spot)
+            } else {
+              0
+            }
       }
       and every label: (Text, Share) {
         label_count(after, label, spot) <= label_count(before, label, spot) + times
       })
 }
 
-spec fn is_divided(sale: Sale, affected: [Claim], parts: [Part], spot: Spot, times: Int) -> Bool {
-  adds_parts(sale, affected, [], parts, spot, times)
+spec fn is_divided(
+  sale: Sale,
+  affected: [Claim],
+  partial: [Region],
+  parts: [Part],
+  spot: Spot,
+  times: Int,
+) -> Bool {
+  adds_parts(sale, affected, partial, [], parts, spot, times)
 }
 
 // True if neither the sale nor the claims tell the piece's spots apart.
@@ -85,13 +104,14 @@ spec fn is_cut_for(sale: Sale, affected: [Claim], timeline: Timeline) -> Bool {
     and (timeline.pieces.size == 0 or is_sold_before(sale, affected, timeline.pieces[0], 0))
 }
 
-proof fn uniform_for_sale(sale: Sale, affected: [Claim], timeline: Timeline) {
-  spec regions = affected.map(entry => entry.region) + [sale.region()]
+proof fn uniform_for_sale(sale: Sale, affected: [Claim], partial: [Region], timeline: Timeline) {
+  spec regions = affected.map(entry => entry.region) + [sale.region()] + partial
 
   require every piece in timeline.pieces { pieces.is_uniform(piece, regions) }
   require pieces.starts_first(timeline, regions)
 
   claim is_cut_for(sale, affected, timeline)
+  claim every piece in timeline.pieces { pieces.is_uniform(piece, partial) }
 
   prove regions[affected.size] == sale.region()
   prove every piece in timeline.pieces { is_even(sale, affected, piece) } by {
@@ -145,6 +165,34 @@ proof fn same_share_same_move(sale: Sale, one: [Claim], other: [Claim], spot: Sp
   }
 }
 
+proof fn partial_throughout(sale: Sale, recorded: [Claim], piece: Piece) {
+  spec parties = recorded.filter(entry => sale.is_party_to(entry))
+
+  require pieces.is_uniform(piece, parties.map(entry => Region {
+    ..entry.region,
+    period: Period {},
+  }))
+
+  claim every spot: Spot {
+    if lies_in(spot, piece.region) {
+      sale.is_partial(recorded, spot) == sale.is_partial(parties, piece.sample)
+    }
+  } by {
+    if lies_in(spot, piece.region) and sale.day > first_day {
+      claims.covered_alike(
+        parties,
+        Spot { ..spot, day: sale.day },
+        Spot { ..piece.sample, day: sale.day },
+      )
+      claims.covered_alike(
+        parties,
+        Spot { ..spot, day: sale.day - 1 },
+        Spot { ..piece.sample, day: sale.day - 1 },
+      )
+    }
+  }
+}
+
 spec fn positions_of(index: Index, name: Str) -> [Size] {
   if index.get(name) is some(found) { found } else { [] }
 }
@@ -187,7 +235,7 @@ proof fn sold_is_moved(
   require has_followed(earlier, title, recorded, now)
   decreases spot.day - first_day
   claim sold_share(sale, earlier, title, recorded, spot)
-    == if sale.is_of(title) { sale.moved_share(now, spot) } else { 0 }
+    == if sale.applies_to(title, recorded, spot) { sale.moved_share(now, spot) } else { 0 }
 
   if spot.day > sale.day {
     sold_is_moved(sale, earlier, title, recorded, now, Spot { ..spot, day: spot.day - 1 })
@@ -210,7 +258,7 @@ proof fn follow_sale(
     every publisher: Text {
       recorded_share(after, publisher, spot)
         == if sale.is_of(title) {
-          sale.share_due(before, publisher, spot)
+          sale.share_due(before, sale.is_partial(recorded, spot), publisher, spot)
         } else {
           recorded_share(before, publisher, spot)
         }
@@ -221,7 +269,7 @@ proof fn follow_sale(
 
   prove every spot: Spot {
     sold_share(sale, sales[..sales.size - 1], title, recorded, spot)
-      == if sale.is_of(title) { sale.moved_share(before, spot) } else { 0 }
+      == if sale.applies_to(title, recorded, spot) { sale.moved_share(before, spot) } else { 0 }
   } by {
     sold_is_moved(sale, sales[..sales.size - 1], title, recorded, before, spot)
   }
