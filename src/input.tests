@@ -142,6 +142,11 @@ fn FileKind.read(self, columns: Columns) -> Contents {
   }
 }
 
+fn FileKind.mistake_in(self, columns: Columns) -> Text {
+  _ = @read(columns) catch e { return e.message }
+  "none"
+}
+
 // There are few of these, so that they're often repeated.
 const other_headings: List<Text> = ["name", "Name", "id", "", "a,b", "two\nlines"]
 
@@ -179,6 +184,22 @@ test "no kind of space around a heading or a cell changes what's read" {
   padded =
     kind.columns().map(((heading, cell)) => ("{space}{heading} {space}", "{space} {cell}{space}"))
   expect kind.read(padded) == kind.read(kind.columns())
+}
+
+test "no cell may be blank, except a claim's dates and a sale's song" {
+  kind = each(FileKind.all)
+  var columns = kind.columns()
+  at = each(0..columns.size)
+  heading = columns[at].0
+  columns[at].1 = each("", " ", "\t\u{a0}")
+  mistake = kind.mistake_in(columns)
+  if heading == "from" or heading == "to" or (kind is :sales and heading == "song") {
+    expect mistake == "none"
+  } else if ["song", "publisher", "seller", "buyer"].has(heading) {
+    expect mistake == "{heading}: can't be blank, on line 2"
+  } else {
+    expect mistake.starts_with("{heading}: ")
+  }
 }
 
 test "1.500, which is fifteen hundred in much of Europe, isn't read as 1.50" {

@@ -282,6 +282,15 @@ test "a publisher may sell one song and then buy another on one day" with scenar
   })
 }
 
+test "a sale to a buyer with no name is refused" with scenarios {
+  with_tool(() => {
+    register = ["Rain,Ash,100,all,WORLD,,"]
+    expect run_on(register, register, ["2023-07-01,Ash,,,all,WORLD"], [rain_earned])
+      == refusal(1, "s.csv: buyer: can't be blank, on line 2")
+    expect read_file("out/agreed.csv") is none
+  })
+}
+
 const ash_to_elm = "2023-07-01,Ash,Elm,,all,WORLD"
 
 const partly_sold: [Str] = [
