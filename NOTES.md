@@ -11,6 +11,7 @@ None.
 5. A sale moves shares from the seller to the buyer from its date on. It never creates or loses a share, or touches anyone else's. It moves nothing where the register shows that its seller kept a part, as README.md defines that.
 6. Every disagreement is described in exactly one conflict, and nothing else is called one.
 7. The results are written whole or not at all, and never over other files.
+8. No song, publisher, seller or buyer is blank, except a sale's song.
 
 ## Other rules
 - The 100% limit is for each kind of right. Each kind is totaled apart, so too much of one doesn't hold the earnings of another.

@@ -22,7 +22,7 @@ Each file is UTF-8 CSV with a header. Every column below has to be there, in any
 | Sales | `date,seller,buyer,song,rights,territories` |
 | Earnings | `song,right,country,date,amount` |
 
-- **Songs and publishers** have to be spelled the same everywhere, so ids are safer than names.
+- **Songs and publishers** have to be spelled the same everywhere, so ids are safer than names. They can't be blank, except for a sale's `song`.
 - **A share** is a percentage with up to four decimal places, such as `33.3333`.
 - **Rights** are `all`, or some of `performance mechanical sync print`.
 - **Territories** are ISO country codes, as in `US CA`, `WORLD` or `WORLD except US CA`.
@@ -94,7 +94,7 @@ A run writes files only by one call of `save`, in src/main.stet.
 ## What's only tested or checked
 - **Tested against a plain model,** on generated files: all four result files as text, which covers reading the inputs, joining the rows of one sale and writing the results. Beyond the proofs, that tests a conflict's `held_share`, how the rest of the held money is divided among conflicts and rounding, and which sales are refused for selling one thing twice, or for selling and then buying it. The same files test the conflicts' numbers and order.
 - **Tested on other generated files:** the order of the columns, other columns and spaces change nothing. Sales change nothing in registers that already show them, apart from a partial sale that isn't shown on its date.
-- **Tested by examples:** splitting a cell into words, which right or country a word stands for, refusing bad files and repeated options, the warnings, and that pieces are joined into few rows. Damaged files test that a run doesn't crash.
+- **Tested by examples:** splitting a cell into words, which right or country a word stands for, refusing bad files and repeated options, a blank cell in each column of each file, the warnings, and that pieces are joined into few rows. Damaged files test that a run doesn't crash.
 - **Tested by simulation,** of crashes, disk failures and two runs at once: the results appear whole or not at all. That they never replace other files is tested by examples.
 - **Checked on every run,** before anything is saved: the payable and held rows add up to the earnings file's total.
 

@@ -10,7 +10,10 @@ pub const whole: Share = 100
 
 pub fn share_text(share: Percent) -> Text { share.text().without_trailing_zeros() }
 
-pub data Claim { publisher: Text, share: Share, region: Region }
+// A song's or a publisher's.
+pub type Name = Text where not it.is_empty()
+
+pub data Claim { publisher: Name, share: Share, region: Region }
 
 // One song's claims in each register.
 pub data Song { first: List<Claim> = [], second: List<Claim> = [] }

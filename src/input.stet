@@ -1,7 +1,7 @@
 // Reads the CSV files. One mistake refuses a whole file, since leaving out a row could release
 // money that it would have held.
 import time { Date, DayNumber }
-import ./claims { Claim, Percent, Share }
+import ./claims { Claim, Name, Percent, Share }
 import ./money { Money }
 import ./pieces { Labeled }
 import ./records { Record, each_record }
@@ -12,8 +12,8 @@ import ./settlement { Earning }
 import ./territories { Country, Territories }
 
 data ClaimRow {
-  song: Text,
-  publisher: Text,
+  song: Name,
+  publisher: Name,
   share: Share,
   rights: Rights,
   territories: Territories,
@@ -57,7 +57,7 @@ fn ClaimRow.region(self) -> Region? {
 }
 
 // Each song's claims.
-pub type Register = Map<Text, List<Claim>>
+pub type Register = Map<Name, List<Claim>>
 
 pub fn read_register(text: Str) -> Register {
   var register = Register(), total: Percent = 0
@@ -174,7 +174,7 @@ pub fn sale_warnings(listed: [Sale], first: Register, second: Register) -> Set<T
   warnings
 }
 
-pub data Earnings { by_song: Map<Text, List<Earning>> = Map(), total: Money = 0 }
+pub data Earnings { by_song: Map<Name, List<Earning>> = Map(), total: Money = 0 }
 
 pub fn read_earnings(text: Str) -> Earnings {
   var earnings = Earnings {}

@@ -3,6 +3,7 @@
 import csv
 import time { Date }
 import unicode
+import ./claims { Name }
 
 pub data Mistake { message: Text }
 
@@ -24,9 +25,8 @@ fn Record.cell(self, column: Str) -> Str {
 
 pub fn Record.is_blank(self, column: Str) -> Bool { @cell(column).is_empty() }
 
-pub fn Record.name(self, column: Str) -> Text {
-  if @is_blank(column) { fail @mistake("{column}: can't be blank") }
-  @cell(column)
+pub fn Record.name(self, column: Str) -> Name {
+  Name.of(@cell(column)) else fail @mistake("{column}: can't be blank")
 }
 
 pub fn Record.value<T: FromText>(self, column: Str) -> T {

@@ -1,7 +1,7 @@
 // Builds the result files, a song at a time.
 part proofs/report
 
-import ./claims { Share, Song }
+import ./claims { Name, Share, Song }
 import ./input { Earnings, Register }
 import ./money { Amount, Money, cents_for, total_cents }
 import ./pieces { Labeled, label_count }
@@ -22,7 +22,7 @@ pub fn build(
   history: History,
   earnings: Earnings?,
 ) -> Report {
-  none_earned = Map<Text, List<Earning>>()
+  none_earned = Map<Name, List<Earning>>()
   Tables { agreed, conflicts, payable, held, song_count, paid_total, held_total } =
     tabulate(first, second, history, earnings?.by_song else none_earned)
   var summary = song_count.with_noun("song", "songs")
@@ -65,7 +65,7 @@ spec fn facts_of(
   first: Register,
   second: Register,
   history: History,
-  earned: Map<Text, List<Earning>>,
+  earned: Map<Name, List<Earning>>,
 ) -> Facts {
   Facts {
     title,
@@ -80,7 +80,7 @@ fn tabulate(
   take first: Register,
   take second: Register,
   history: History,
-  earned: Map<Text, List<Earning>>,
+  earned: Map<Name, List<Earning>>,
 ) -> Tables {
   // Every song's rows keep the rules, even if no input has that song.
   claim every title: Text {

@@ -3,7 +3,7 @@
 part proofs/sales
 
 import time { DayNumber }
-import ./claims { Claim, Share, has_same_shares, recorded_share, recorded_total }
+import ./claims { Claim, Name, Share, has_same_shares, recorded_share, recorded_total }
 import ./comparison { Owners }
 import ./pieces { Labeled, Piece, Timeline, count_at, is_covered, label_count, total_count_at }
 import ./regions { Period, Region, Spot, first_day, lies_in }
@@ -12,9 +12,9 @@ import ./territories { Territories }
 
 pub data Sale {
   day: DayNumber,  // the first day whose earnings are the buyer's
-  seller: Text,
-  buyer: Text,
-  song: Text?,  // none for the seller's whole catalog
+  seller: Name,
+  buyer: Name,
+  song: Name?,  // none for the seller's whole catalog
   rights: Rights,
   territories: Territories,
 } where seller != buyer
@@ -169,7 +169,7 @@ fn Sale.transfer(self, affected: [Claim], partial: [Region]) -> List<Claim> {
 }
 
 // A publisher's share of a region.
-type Part = Labeled<(Text, Share)>
+type Part = Labeled<(Name, Share)>
 
 // Adds the buyer's and the seller's parts of each piece.
 fn Sale.divide(
@@ -249,7 +249,7 @@ fn Sale.add_parts(self, region: Region, sold: Share, kept: Share, edit divided: 
   }
 
   claim every spot: Spot {
-    every label: (Text, Share) {
+    every label: (Name, Share) {
       label_count(divided, label, spot)
         <= label_count(old divided, label, spot) + Int(lies_in(spot, region))
     }

@@ -61,7 +61,7 @@ spec fn adds_parts(
               0
             }
       }
-      and every label: (Text, Share) {
+      and every label: (Name, Share) {
         label_count(after, label, spot) <= label_count(before, label, spot) + times
       })
 }
