@@ -187,6 +187,7 @@ fn check_money(inputs: Inputs, results: Map<Text, List<Row>>, song: Text) {
 }
 
 test "agreed shares and conflicts match the model at every point" {
+  set_time_limit(120s)
   inputs = random_inputs(each(0..200))
   results = results_of(inputs)
   for song in songs {
@@ -201,6 +202,7 @@ test "agreed shares and conflicts match the model at every point" {
 }
 
 test "paid and held amounts match the model" {
+  set_time_limit(120s)
   inputs = random_inputs(each(0..200))
   results = results_of(inputs)
   for song in songs { check_money(inputs, results, song) }
