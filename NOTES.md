@@ -12,6 +12,9 @@ None.
 6. Every disagreement is described in exactly one conflict, and nothing else is called one.
 7. The results are written whole or not at all, and never over other files.
 8. No song, publisher, seller or buyer is blank, except a sale's song.
+9. No cent is paid twice. A rerun of the same inputs with the new paid.csv has nothing due, and the same overpaid, whatever the names.
+10. For every publisher, paid plus due less overpaid is exactly its payable total, and nothing is due to one that has already had that much.
+11. Several earnings files give the results of one file with all their lines, and `--paid` changes nothing in the other four files or the first two printed lines.
 
 ## Other rules
 - The 100% limit is for each kind of right. Each kind is totaled apart, so too much of one doesn't hold the earnings of another.
@@ -29,12 +32,15 @@ None.
 - A sale gets a warning if neither register has its song, or if its seller is in neither register and bought nothing. The run goes on.
 - A sale that moves nothing gets no warning if its names are known. So a song that Ash sells to Elm, and a year later to Oak, is paid to Elm.
 - Spaces of any kind around a cell, even no-break ones, are dropped. Case matters in songs and publishers, but not in headers, rights or territories. Names that only look alike, such as two encodings of é, are different names.
-- Empty rows are skipped. A column that's needed can't be there twice, and an option can't be given twice.
+- Empty rows are skipped. A column that's needed can't be there twice, and no option but `--earnings` can be given twice.
+- One earnings file can't be given twice, even under two names, such as `jan.csv` and `./jan.csv`.
 - The countries are those of ISO 3166-1, and XK for Kosovo. Any other code, such as UK, is refused.
-- A share or an amount with too many decimal places is refused, even if they are zeros, and never rounded. So is a file whose shares or amounts add up to more than 64 bits can hold.
+- A share or an amount with too many decimal places is refused, even if they are zeros, and never rounded. So is a register whose shares add up to more than 64 bits can hold, and so are earnings that do, over all their files. The paid file's total has no limit, so that a run's paid.csv is never too large for the next.
 - Negative earnings are refused.
-- Fractions of a cent are held as `rounding`, and aren't carried to the next run.
+- Fractions of a cent are held as `rounding`. They're paid once a run's earnings for the song bring them to a whole cent.
+- Only the sum of a song and publisher's rows in the paid file is judged, so a refund may come before its payment. A song with no earnings has earned 0.00. The first bad sum in the file is reported, without a line.
 - Amounts of 0.00 get no row.
 - Conflicts are numbered afresh in each run, in order of song and then date.
 - An empty `--out` folder is replaced by a new one, which doesn't keep its group. It can't be `.` or a link.
-- In the results, a name that a spreadsheet would run as a formula gets a `'` before it.
+- In the results, a name that a spreadsheet would run as a formula gets a `'` before it. A name such as `'=Ash` or `'39` gets a second one.
+- A name in the paid file loses a `'` only if it's written just as the results would write it. So `'39` and `''39` are both the name `'39`. No other file's names lose one.
