@@ -176,8 +176,8 @@ pub fn sale_warnings(listed: [Sale], first: Register, second: Register) -> Set<T
 
 pub data Earnings { by_song: Map<Name, List<Earning>> = Map(), total: Money = 0 }
 
-pub fn read_earnings(text: Str) -> Earnings {
-  var earnings = Earnings {}
+// Adds a file's lines to those of the files before it.
+pub fn add_earnings(edit earnings: Earnings, text: Str) {
   each_record(text, "song right country date amount", record => {
     spot = Spot {
       right: record.value<Right>("right"),
@@ -190,6 +190,4 @@ pub fn read_earnings(text: Str) -> Earnings {
       else fail record.mistake("the amounts are too large to add up")
     earnings.by_song.get_or_insert(record.name("song"), []).push(Earning { spot, amount })
   })
-
-  earnings
 }

@@ -90,6 +90,12 @@ test "buying after selling is refused just if it's the same thing on the same da
   expect sales_of([song, "2024-01-01,Ash,Elm,Dust,sync,US"]).size == 2
 }
 
+fn read_earnings(text: Str) -> Earnings {
+  var earnings = Earnings {}
+  add_earnings(edit earnings, text)
+  earnings
+}
+
 fn earnings_mistake(rows: Str) -> Text {
   _ = read_earnings("song,right,country,date,amount\n" + rows) catch e { return e.message }
   "none"

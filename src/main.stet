@@ -3,17 +3,18 @@ import cli
 import file_trees
 import io
 import system
-import ./input
+import ./input { Earnings }
 import ./records { Mistake }
 import ./report { Report }
 import ./sales { History, Sale }
 
 // Reconciles two ownership registers. Pays the shares that they agree on, and holds the rest.
 data Options {
-  first: cli.File,  // a register, with the columns song,publisher,share,rights,territories,from,to
+  first: cli.File,   // a register, with the columns song,publisher,share,rights,territories,from,to
   second: cli.File,  // the other register
   sales: cli.File?,  // catalog sales, with the columns date,seller,buyer,song,rights,territories
-  earnings: cli.File?,  // earnings to divide, with the columns song,right,country,date,amount
+  // earnings to divide, with the columns song,right,country,date,amount. Repeat it for each file
+  earnings: List<cli.File>,
   out: cli.File,  // a new or empty folder for the results
 }
 
@@ -32,6 +33,7 @@ claim never uses files except [files.read, save]
 claim before save(_, _) { not save called }
 
 const bad_input: u8 = 1
+const bad_command: u8 = 2
 const cannot_read: u8 = 2
 const cannot_write: u8 = 3
 
@@ -43,6 +45,29 @@ fn load<T: Owned>(file: cli.File, parse: fn(Str) -> T fails Mistake) -> T {
   parse(text) catch e {
     fail Failure { exit_code: bad_input, message: "{file.text()}: {e.message}" }
   }
+}
+
+fn is_same_file(one: cli.File, other: cli.File) -> Bool {
+  if one.text() == other.text() { return true }
+  io.is_same_file(one.path(), other.path()) catch e {
+    fail Failure { exit_code: cannot_read, message: e.unquoted() }
+  }
+}
+
+// A file that was counted twice would be paid twice, however its name is spelled.
+fn refuse_repeats(files: [cli.File]) {
+  for at, file in files {
+    if files[..at].any(earlier => is_same_file(earlier, file)) {
+      fail Failure { exit_code: bad_command, message: "--earnings names {file.text()} twice" }
+    }
+  }
+}
+
+fn load_earnings(files: [cli.File]) -> Earnings? {
+  if files.is_empty() { return none }
+  var earnings = Earnings {}
+  for file in files { load(file, text => input.add_earnings(edit earnings, text)) }
+  earnings
 }
 
 // The folder appears whole or not at all, so files from two runs can never be mixed.
@@ -61,10 +86,11 @@ fn save(folder: cli.File, results: Report) {
 }
 
 fn run(options: Options) {
+  refuse_repeats(options.earnings)
   first = load(options.first, input.read_register)
   second = load(options.second, input.read_register)
   sold = if options.sales is some(file) { load(file, input.read_sales) } else { List<Sale>() }
-  earned = if options.earnings is some(file) { load(file, input.read_earnings) } else { none }
+  earned = load_earnings(options.earnings)
   for warning in input.sale_warnings(sold, first, second) {
     Log.line("who-owns: warning: {system.unquoted_line(warning)}")
   }

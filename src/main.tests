@@ -221,8 +221,7 @@ test "an option that's given twice is refused, so no file is left out" with scen
   with_tool(() => {
     write_file("sales.csv", sales_header + "2023-07-01,Elm,Oak,,all,US CA")
     write_file("later.csv", sales_header + "2024-01-01,Ash,Oak,,all,WORLD")
-    write_file("april.csv", "song,right,country,date,amount\nRain,sync,GB,2024-04-01,7")
-    (option, again) = each(("--earnings", "april.csv"), ("--sales", "later.csv"), ("--out", "new"))
+    (option, again) = each(("--sales", "later.csv"), ("--out", "new"))
     once = "a.csv b.csv --sales sales.csv --earnings earnings.csv --out out"
     expect run_command("{once} {option} {again}")
       == refusal(2, "{option} was given twice (see --help)")
@@ -394,5 +393,48 @@ test "a later sale moves the part that was kept" with scenarios {
     }
 
     expect rows_of("payable.csv") == ["Rain,Elm,600.00", "Rain,Oak,400.00"]
+  })
+}
+
+// Each line alone would leave Ash and Elm half a cent.
+test "several earnings files give the results of one with all their lines" with scenarios {
+  with_tool(() => {
+    late = "Rain,sync,GB,2024-04-01,0.01"
+    write_file("all.csv", "{earnings}\n{late}")
+    write_file("none.csv", earnings_header)
+    write_file("april.csv", "amount,date,country,right,song\n0.01,2024-04-01,GB,sync,Rain")
+    several = "--earnings earnings.csv --earnings none.csv --earnings april.csv"
+    expect run_command("a.csv b.csv {several} --out out")
+      == run_command("a.csv b.csv --earnings all.csv --out one")
+    for name in ["agreed.csv", "conflicts.csv", "payable.csv", "held.csv"] {
+      expect read_file("out/{name}") == read_file("one/{name}")
+    }
+
+    expect rows_of("payable.csv") == ["Rain,Ash,70.01", "Rain,Elm,50.01"]
+  })
+}
+
+test "a mistake in a later earnings file is reported with its own file and line" with scenarios {
+  with_tool(() => {
+    (amount, message) = each(
+      ("-1", "amount: can't be negative"),
+      ("92233720368547758.07", "the amounts are too large to add up"),
+    )
+    write_file("april.csv", earnings_header + "Rain,sync,GB,2024-04-01,{amount}")
+    expect run_command("a.csv b.csv --earnings earnings.csv --earnings april.csv --out out")
+      == refusal(1, "april.csv: {message}, on line 2")
+    expect read_file("out/agreed.csv") is none
+  })
+}
+
+test "one earnings file can't be given twice, even under another name" with scenarios {
+  with_tool(() => {
+    write_file("april.csv", earnings_header + rain_earned)
+    (name, again) =
+      each(("april.csv", "april.csv"), ("april.csv", "./april.csv"), ("gone.csv", "gone.csv"))
+    files = "--earnings {name} --earnings earnings.csv --earnings {again}"
+    expect run_command("a.csv b.csv {files} --out out")
+      == refusal(2, "--earnings names {again} twice")
+    expect read_file("out/agreed.csv") is none
   })
 }

@@ -112,6 +112,12 @@ fn mistake_in(rows: [Row]) -> Text? {
   none
 }
 
+fn earnings_in(rows: [Row]) -> Earnings {
+  var earnings = Earnings {}
+  input.add_earnings(edit earnings, table_text("song,right,country,date,amount", rows))
+  earnings
+}
+
 // Returns each result file's rows, without its header.
 fn results_of(inputs: Inputs) -> Map<Text, List<Row>> {
   header = "song,publisher,share,rights,territories,from,to"
@@ -119,7 +125,7 @@ fn results_of(inputs: Inputs) -> Map<Text, List<Row>> {
     input.read_register(table_text(header, inputs.first)),
     input.read_register(table_text(header, inputs.second)),
     History(sales_in(inputs.sales)),
-    input.read_earnings(table_text("song,right,country,date,amount", inputs.earnings)),
+    earnings_in(inputs.earnings),
   )
 
   var results = Map<Text, List<Row>>()
