@@ -42,5 +42,5 @@ None.
 - Amounts of 0.00 get no row.
 - Conflicts are numbered afresh in each run, in order of song and then date.
 - An empty `--out` folder is replaced by a new one, which doesn't keep its group. It can't be `.` or a link.
-- In the results, a name that a spreadsheet would run as a formula gets a `'` before it. A name such as `'=Ash` or `'39` gets a second one.
-- A name in the paid file loses a `'` only if it's written just as the results would write it. So `'39` and `''39` are both the name `'39`. No other file's names lose one.
+- In the results, a name that a spreadsheet would run as a formula gets a `'` before it. A name such as `'=Ash` or `'80s` gets a second one.
+- A name in the paid file loses a `'` only if it's written just as the results would write it. So `'80s` and `''80s` are both the name `'80s`. No other file's names lose one.

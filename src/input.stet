@@ -4,9 +4,10 @@ import time { Date, DayNumber }
 import ./claims { Claim, Name, Percent, Share }
 import ./money { Money }
 import ./pieces { Labeled }
-import ./records { Record, each_record }
+import ./records { Mistake, Record, each_record }
 import ./regions { Period, Region, Spot, first_day, last_day, lies_in }
 import ./rights { Right, Rights }
+import ./rows { Entry, PayableRow }
 import ./sales { Sale }
 import ./settlement { Earning }
 import ./territories { Country, Territories }
@@ -190,4 +191,46 @@ pub fn add_earnings(edit earnings: Earnings, text: Str) {
       else fail record.mistake("the amounts are too large to add up")
     earnings.by_song.get_or_insert(record.name("song"), []).push(Earning { spot, amount })
   })
+}
+
+// The cents that each song has paid each publisher. They're wide so that no order of payments and
+// refunds can overflow.
+type PaidSums = Map<(Text, Text), i128>
+
+// Returns one entry for each song and publisher whose rows don't add up to 0.
+pub fn read_paid(text: Str, earnings: Earnings) -> List<Entry> {
+  var sums = PaidSums()
+  each_record(text, "song publisher amount", record => {
+    pair = (record.marked_name("song"), record.marked_name("publisher"))
+    sums.get_or_insert(pair, 0) += record.signed_number<Money>("amount").units
+  })
+
+  checked_entries(sums, earnings)
+}
+
+fn checked_entries(sums: PaidSums, earnings: Earnings) -> List<Entry> {
+  var entries = List<Entry>(), earned_by_song = Map<Text, Money>()
+  for (song, publisher), cents in sums {
+    earned = earned_by_song.get_or_insert_by(song, () => earnings.of_song(song))
+    if cents < 0 {
+      fail Mistake { message: "{publisher} has refunded more than it was paid for {song}" }
+    }
+
+    if cents > earned.units {
+      fail Mistake {
+        message: "{publisher} has been paid more for {song} than the {earned} that it earned. "
+          + "Is an earnings file missing?",
+      }
+    }
+
+    if cents > 0 {
+      entries.push((song, PayableRow { publisher, amount: Money.units(Int(cents)) }))
+    }
+  }
+
+  entries
+}
+
+fn Earnings.of_song(self, song: Str) -> Money {
+  (@by_song.get(song) else []).sum(line => line.amount)
 }

@@ -1,6 +1,8 @@
 import csv
 import random
-import ./records { Mistake }
+import unicode
+import ./rows { payable_columns }
+import ./sheets { Sheet }
 import ./samples { owns, region }
 
 const register_header = "song,publisher,share,rights,territories,from,to\n"
@@ -127,6 +129,7 @@ table FileKind | header: Str                                       | row: Str {
   register     | "song,publisher,share,rights,territories,from,to" | "T1,A B,12.5,sync,US CA,2024-01-01,"
   sales        | "date,seller,buyer,song,rights,territories"       | "2024-01-01,A B,Elm,,all,WORLD"
   earnings     | "song,right,country,date,amount"                  | "T1,sync,US,2024-01-01,1.25"
+  paid         | "song,publisher,amount"                           | "T1,'=A B,1.25"
 }
 
 fn FileKind.columns(self) -> Columns {
@@ -134,7 +137,7 @@ fn FileKind.columns(self) -> Columns {
   List.filled_by(headings.size, at => (Text(headings[at]), Text(cells[at])))
 }
 
-type Contents = register(Register) | sales(List<Sale>) | earnings(Earnings)
+type Contents = register(Register) | sales(List<Sale>) | earnings(Earnings) | paid(List<Entry>)
 
 fn FileKind.read(self, columns: Columns) -> Contents {
   var writer = csv.Writer.for_programs(',')
@@ -145,6 +148,7 @@ fn FileKind.read(self, columns: Columns) -> Contents {
     :register => :register(read_register(text))
     :sales => :sales(read_sales(text))
     :earnings => :earnings(read_earnings(text))
+    :paid => :paid(read_paid(text, ten_earned_by("T1")))
   }
 }
 
@@ -257,4 +261,114 @@ test "a row with too few or too many cells is refused, unless it's empty" {
   expect read_register(",,\n\nsong\n") fails Mistake {
     message: "there's no column named publisher, on line 3",
   }
+}
+
+fn ten_earned_by(song: Name) -> Earnings {
+  lines = [Earning { spot: samples.spot(), amount: 4 }, Earning { spot: samples.spot(), amount: 6 }]
+  Earnings { by_song: Map.of_pairs([(song, lines), ("Other", lines)]), total: 20 }
+}
+
+fn paid_in(rows: [Str]) -> List<Entry> {
+  read_paid("song,publisher,amount\n" + rows.join("\n"), ten_earned_by("Rain"))
+}
+
+fn paid_mistake(rows: [Str]) -> Text {
+  _ = paid_in(rows) catch e { return e.message }
+  "none"
+}
+
+fn entry(song: Str, publisher: Str, amount: money.Amount) -> Entry {
+  (song, PayableRow { publisher, amount })
+}
+
+test "payments and refunds add up in any order, and only their sum is judged" {
+  expect paid_in([]).is_empty()
+  expect paid_in(["Gone,Oak,8", "Gone,Oak,-8.00"]).is_empty()
+  expect paid_in(["Rain,Ash,-3", "Rain,Elm,10", "Rain,Ash,12.50", "Rain,Ash,0.5"])
+    == [entry("Rain", "Ash", 10), entry("Rain", "Elm", 10)]
+
+  (most, back) = ("Rain,Ash,92233720368547758.07", "Rain,Ash,-92233720368547758.07")
+  expect paid_in([most, most, "Rain,Ash,1", back, back]) == [entry("Rain", "Ash", 1)]
+}
+
+test "a sum below 0, or above what its song earned, is refused" {
+  expect paid_mistake(["Rain,Elm,5", "Rain,Ash,1", "Rain,Ash,-1.01"])
+    == "Ash has refunded more than it was paid for Rain"
+
+  (song, amount, earned) =
+    each(("Rain", "10", "10.00"), ("Rain", "92233720368547758.07", "10.00"), ("Gone", "0", "0.00"))
+  expect paid_mistake(["{song},Ash,{amount}", "{song},Ash,0.01"])
+    == "Ash has been paid more for {song} than the {earned} that it earned. "
+      + "Is an earnings file missing?"
+}
+
+test "a paid amount is as strict as an earned one, apart from its sign" {
+  expect paid_in(["Rain,Ash,{each("1.500", "-1.500", "-1e2", "(1.00)", "--1")}"]) fails Mistake {
+    message: "amount: must be a number with at most 2 decimal places, on line 2",
+  }
+}
+
+test "a name in the paid file loses just the marks that the results would give it" {
+  (cell, publisher) = each(
+    ("'=Ash", "=Ash"),
+    ("=Ash", "=Ash"),
+    (" '-Ology ", "-Ology"),
+    ("''=Ash", "'=Ash"),
+    ("Ash;'@Elm", "Ash;@Elm"),
+    ("'Til", "'Til"),
+    ("'39", "'39"),
+    ("'80s", "'80s"),
+    ("''80s", "'80s"),
+    ("'True", "'True"),
+    ("'", "'"),
+  )
+  expect paid_in(["Rain,{cell},1"]) == [entry("Rain", publisher, 1)]
+}
+
+fn check_read_back(song: Name, publisher: Name) {
+  var sheet = Sheet<PayableRow>.new(payable_columns)
+  sheet.add(song, [PayableRow { publisher, amount: 1 }])
+  expect read_paid(sheet.into_text(), ten_earned_by(song)) == [entry(song, publisher, 1)]
+}
+
+const name_pieces: List<Text> = [
+  "",
+  "'",
+  "=",
+  "-",
+  "+",
+  "@",
+  "＝",
+  "5",
+  "A",
+  "true",
+  ",",
+  ";",
+  "\"",
+  " ",
+  "\t",
+  "\n",
+  "\r",
+  "\u{feff}",
+]
+
+test "any short name that the results write is read back as itself" {
+  for first in name_pieces {
+    for second in name_pieces {
+      for third in name_pieces {
+        name = Name.of(unicode.trim("{first}{second}{third}")) else continue
+        check_read_back(name, "Ash")
+        check_read_back("Rain", name)
+      }
+    }
+  }
+}
+
+test "any song and publisher that the results write are read back" (song: [u8], publisher: [u8]) {
+  check_read_back(name_from(song), name_from(publisher))
+}
+
+fn name_from(choices: [u8]) -> Name {
+  chosen = choices.map(choice => name_pieces[Int(choice) % name_pieces.size])
+  Name.of(unicode.trim(chosen.join(""))) else "Ash"
 }

@@ -15,14 +15,16 @@ data Options {
   sales: cli.File?,  // catalog sales, with the columns date,seller,buyer,song,rights,territories
   // earnings to divide, with the columns song,right,country,date,amount. Repeat it for each file
   earnings: List<cli.File>,
-  out: cli.File,  // a new or empty folder for the results
-}
+  paid: cli.File?,  // what's been paid from those earnings, with the columns song,publisher,amount
+  out: cli.File,    // a new or empty folder for the results
+} where paid is none or not earnings.is_empty(), "--paid needs --earnings"
 
 Options is cli.Cli {
   first as "FIRST",
   second as "SECOND",
   sales as "--sales FILE",
   earnings as "--earnings FILE",
+  paid as "--paid FILE",
   out as "--out FOLDER"
 }
 
@@ -91,6 +93,12 @@ fn run(options: Options) {
   second = load(options.second, input.read_register)
   sold = if options.sales is some(file) { load(file, input.read_sales) } else { List<Sale>() }
   earned = load_earnings(options.earnings)
+  _paid = if options.paid is some(file) and earned is some(earnings) {
+    load(file, text => input.read_paid(text, earnings))
+  } else {
+    none
+  }
+
   for warning in input.sale_warnings(sold, first, second) {
     Log.line("who-owns: warning: {system.unquoted_line(warning)}")
   }

@@ -221,8 +221,8 @@ test "an option that's given twice is refused, so no file is left out" with scen
   with_tool(() => {
     write_file("sales.csv", sales_header + "2023-07-01,Elm,Oak,,all,US CA")
     write_file("later.csv", sales_header + "2024-01-01,Ash,Oak,,all,WORLD")
-    (option, again) = each(("--sales", "later.csv"), ("--out", "new"))
-    once = "a.csv b.csv --sales sales.csv --earnings earnings.csv --out out"
+    (option, again) = each(("--paid", "b.csv"), ("--sales", "later.csv"), ("--out", "new"))
+    once = "a.csv b.csv --sales sales.csv --earnings earnings.csv --paid a.csv --out out"
     expect run_command("{once} {option} {again}")
       == refusal(2, "{option} was given twice (see --help)")
     expect read_file("out/agreed.csv") is none
@@ -435,6 +435,26 @@ test "one earnings file can't be given twice, even under another name" with scen
     files = "--earnings {name} --earnings earnings.csv --earnings {again}"
     expect run_command("a.csv b.csv {files} --out out")
       == refusal(2, "--earnings names {again} twice")
+    expect read_file("out/agreed.csv") is none
+  })
+}
+
+const paid_header = "song,publisher,amount\n"
+
+test "--paid is refused without --earnings" with scenarios {
+  with_tool(() => {
+    write_file("paid.csv", paid_header)
+    expect run_command("a.csv b.csv --paid paid.csv --out out")
+      == refusal(2, "--paid needs --earnings (see --help)")
+    expect read_file("out/agreed.csv") is none
+  })
+}
+
+test "a refund of more than was paid is refused" with scenarios {
+  with_tool(() => {
+    write_file("paid.csv", paid_header + "Rain,Ash,60.00\nDust,Elm,100.00\nDust,Elm,-100.01")
+    expect run_command("a.csv b.csv --earnings earnings.csv --paid paid.csv --out out")
+      == refusal(1, "paid.csv: Elm has refunded more than it was paid for Dust")
     expect read_file("out/agreed.csv") is none
   })
 }

@@ -4,6 +4,7 @@ import csv
 import time { Date }
 import unicode
 import ./claims { Name }
+import ./sheets
 
 pub data Mistake { message: Text }
 
@@ -29,6 +30,9 @@ pub fn Record.name(self, column: Str) -> Name {
   Name.of(@cell(column)) else fail @mistake("{column}: can't be blank")
 }
 
+// Reads a name that may have been copied from the results.
+pub fn Record.marked_name(self, column: Str) -> Name { sheets.without_marks(@name(column)) }
+
 pub fn Record.value<T: FromText>(self, column: Str) -> T {
   T.read(@cell(column)) else fail @mistake("{column}: {T.misfit}")
 }
@@ -41,16 +45,20 @@ pub fn Record.date(self, column: Str) -> Date {
 pub fn Record.number<D: Decimal>(self, column: Str) -> D {
   claim if succeeds { result.units >= 0 }
 
+  number = @signed_number<D>(column)
+  if number.units < 0 { fail @mistake("{column}: can't be negative") }
+  number
+}
+
+pub fn Record.signed_number<D: Decimal>(self, column: Str) -> D {
   cell = @cell(column)
   places = cell.cut('.').1?.size else 0
 
   // Decimal.read would take 1.500, which may mean 1500, and 1.2E+11, which has lost its last
   // digits.
   is_plain = places <= D.places and not cell.has('e') and not cell.has('E')
-  number = (if is_plain { D.read(cell) } else { none })
+  (if is_plain { D.read(cell) } else { none })
     else fail @mistake("{column}: must be a number with at most {D.places} decimal places")
-  if number.units < 0 { fail @mistake("{column}: can't be negative") }
-  number
 }
 
 // Passes each row after the header to `use`. `columns` names the columns that are needed.

@@ -36,6 +36,9 @@ pub PayableRow is Row {
   fn cells(self, title: Str) -> List<Text> { [title, @publisher, @amount.text()] }
 }
 
+// A row of payable.csv or of a paid file, with its song.
+pub type Entry = (Text, PayableRow)
+
 pub type HeldFor = conflict(number: Int, reason: Reason) | unclaimed | rounding
 
 pub data HeldRow { cause: HeldFor, amount: Amount }

@@ -15,10 +15,12 @@ pub spec fn Sheet.rows_of(self, title: Str) -> [R] {
 }
 
 // Names come from other companies' files, so they mustn't run as formulas in a spreadsheet.
+fn new_writer() -> csv.Writer { csv.Writer.for_people(',', line_ending: :lf) }
+
 pub fn Sheet.new(columns: Str) -> Sheet<R> {
   claim every title: Text { result.rows_of(title).is_empty() }
 
-  var writer = csv.Writer.for_people(',', line_ending: :lf)
+  var writer = new_writer()
   writer.write_row(columns.words().map(column => Text(column)))
   Sheet { writer }
 }
@@ -54,3 +56,17 @@ fn Sheet.add_row(edit self, title: Str, row: R) {
 }
 
 pub fn Sheet.into_text(take self) -> Text { @writer.take_text() }
+
+// Takes off the ' marks that a sheet puts in a name. unescape_formula alone would also turn '80s
+// into 80s, which a sheet writes with no mark.
+pub fn without_marks(cell: Str) -> Text {
+  name = csv.unescape_formula(cell)
+  if name == cell or with_marks(name) == cell { name } else { cell }
+}
+
+fn with_marks(name: Str) -> Text {
+  var writer = new_writer()
+  writer.write_row(["song", name])
+  written = csv.rows(writer.take_text(), ',') catch _ { panic("a written row can be read") }
+  written[0][1]
+}
