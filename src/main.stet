@@ -93,7 +93,7 @@ fn run(options: Options) {
   second = load(options.second, input.read_register)
   sold = if options.sales is some(file) { load(file, input.read_sales) } else { List<Sale>() }
   earned = load_earnings(options.earnings)
-  _paid = if options.paid is some(file) and earned is some(earnings) {
+  paid = if options.paid is some(file) and earned is some(earnings) {
     load(file, text => input.read_paid(text, earnings))
   } else {
     none
@@ -103,7 +103,7 @@ fn run(options: Options) {
     Log.line("who-owns: warning: {system.unquoted_line(warning)}")
   }
 
-  results = report.build(first, second, History(sold), earned)
+  results = report.build(first, second, History(sold), earned, paid)
   save(options.out, results)
   Console.print(results.summary)
 }

@@ -458,3 +458,94 @@ test "a refund of more than was paid is refused" with scenarios {
     expect read_file("out/agreed.csv") is none
   })
 }
+
+// Rain is in conflict in a.csv until b.csv corrects it, and s.csv has a sale that's reported late.
+fn with_months(scene: fn()) {
+  dust = "Dust,Ash,50,all,WORLD,,\nDust,Elm,50,all,WORLD,,\n"
+  with_tool(() => {
+    write_file("a.csv", register_header + "Rain,Ash,100,all,WORLD,,\n" + dust)
+    write_file(
+      "b.csv",
+      register_header + "Rain,Ash,60,all,WORLD,,\nRain,Elm,40,all,WORLD,,\n" + dust,
+    )
+    write_file("s.csv", sales_header + "2024-01-01,Ash,Elm,Rain,all,WORLD")
+    january = "Rain,performance,US,2024-01-31,1000.00\nDust,performance,US,2024-01-31,200.01"
+    write_file("jan.csv", earnings_header + january)
+    write_file("feb.csv", earnings_header + "Dust,mechanical,GB,2024-02-29,100.01")
+    write_file("mar.csv", earnings_header + "Dust,performance,US,2024-03-31,400.00")
+    write_file("none.csv", paid_header)
+    scene()
+  })
+}
+
+fn printed(lines: [Str]) -> CommandResult { CommandResult { stdout: lines.join("\n") + "\n" } }
+
+test "on a first run, all that's payable is due, and the other results are as they were"
+    with scenarios {
+  with_months(() => {
+    expect run_command("a.csv b.csv --earnings jan.csv --paid none.csv --out out") == printed([
+      "2 songs, 1 conflict",
+      "earned 1200.01 = payable 800.00 + held 400.01",
+      "payable 800.00 = paid 0.00 + due 800.00 - overpaid 0.00",
+    ])
+    expect read_file("out/payments.csv") == """
+      publisher,payable,paid,due,overpaid
+      Ash,700.00,0.00,700.00,0.00
+      Elm,100.00,0.00,100.00,0.00
+
+      """
+
+    expect run_command("a.csv b.csv --earnings jan.csv --out plain").exit_code == 0
+    expect read_file("plain/payments.csv") is none
+    for name in ["agreed.csv", "conflicts.csv", "payable.csv", "held.csv"] {
+      expect read_file("out/{name}") == read_file("plain/{name}")
+    }
+  })
+}
+
+test "an excess that's now held comes out of the publisher's other songs" with scenarios {
+  with_tool(() => {
+    register = register_header
+      + "-Ology,=Ash,50,all,WORLD,,\n-Ology,'Til,50,all,WORLD,,\nRain,=Ash,100,all,WORLD,,\n"
+    write_file("a.csv", register)
+    write_file("b.csv", register + "Rain,Elm,10,all,WORLD,,")
+    write_file(
+      "e.csv",
+      earnings_header + "-Ology,sync,US,2024-01-31,300.00\nRain,sync,US,2024-01-31,100.00",
+    )
+    write_file(
+      "p.csv",
+      """
+        song,publisher,amount
+        Rain,'=Ash,-30.00
+        '-Ology,'=Ash,50.00
+        '-Ology,'Til,150.00
+        Rain,'=Ash,100.00
+        Rain,Oak,5.00
+        Gone,Oak,8.00
+        Gone,Oak,-8.00
+        """,
+    )
+    expect run_command("a.csv b.csv --earnings e.csv --paid p.csv --out out") == printed([
+      "2 songs, 1 conflict",
+      "earned 400.00 = payable 300.00 + held 100.00",
+      "payable 300.00 = paid 275.00 + due 30.00 - overpaid 5.00",
+    ])
+    expect unquoted_rows_of("payments.csv") == [
+      "'Til,150.00,150.00,0.00,0.00", "'=Ash,150.00,120.00,30.00,0.00", "Oak,0.00,5.00,0.00,5.00",
+    ]
+  })
+}
+
+fn unquoted_rows_of(name: Str) -> List<Text> { rows_of(name).map(row => row.replace("\"", "")) }
+
+test "the printed totals may be too large for 64 bits" with scenarios {
+  with_tool(() => {
+    (most, twice) = ("92233720368547758.07", "184467440737095516.14")
+    write_file("c.csv", register_header + "Rain,Ash,100,all,WORLD,,")
+    write_file("e.csv", earnings_header + "Rain,sync,US,2024-01-31,{most}")
+    write_file("p.csv", paid_header + "Rain,Elm,{most}\nRain,Oak,{most}")
+    expect run_command("c.csv c.csv --earnings e.csv --paid p.csv --out out").stdout.lines()[2]
+      == "payable {most} = paid {twice} + due {most} - overpaid {twice}"
+  })
+}

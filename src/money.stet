@@ -4,6 +4,11 @@ import ./claims { Share }
 pub type Money = Decimal(2)
 pub type Amount = Money where it >= 0
 
+// For a total that may be too large for an Amount.
+pub type Cents = i128 where it >= 0
+
+pub fn cents_text(cents: Cents) -> Text { "{cents / 100}.{Int(cents % 100).zero_pad(2)}" }
+
 // An amount times a share is a whole number of these parts of a cent.
 pub const parts_per_cent = 1_000_000
 

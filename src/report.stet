@@ -3,10 +3,11 @@ part proofs/report
 
 import ./claims { Name, Share, Song }
 import ./input { Earnings, Register }
+import ./ledger { Totals }
 import ./money { Amount, Money, cents_for, total_cents }
 import ./pieces { Labeled, label_count }
 import ./reconciliation { Agreement, Dispute, reconcile }
-import ./rows { AgreedRow, ConflictRow, HeldRow, PayableRow }
+import ./rows { AgreedRow, ConflictRow, Entry, HeldRow, PayableRow }
 import ./regions { Spot, lies_in }
 import ./rules { Facts, held_as_unclaimed, held_in_all, names_its_conflicts, paid_in_all, paid_to }
 import ./sales { History, has_followed }
@@ -21,10 +22,11 @@ pub fn build(
   take second: Register,
   history: History,
   earnings: Earnings?,
+  paid: List<Entry>? = none,
 ) -> Report {
   none_earned = Map<Name, List<Earning>>()
-  Tables { agreed, conflicts, payable, held, song_count, paid_total, held_total } =
-    tabulate(first, second, history, earnings?.by_song else none_earned)
+  Tables { agreed, conflicts, payable, held, entries, song_count, payable_total, held_total } =
+    tabulate(first, second, history, earnings?.by_song else none_earned, paid is not none)
   var summary = song_count.with_noun("song", "songs")
   summary += ", {conflicts.size.with_noun("conflict", "conflicts")}"
   var files: List<File> = [
@@ -33,10 +35,20 @@ pub fn build(
   ]
 
   if earnings is some(given) {
-    if paid_total + held_total != given.total { panic("the rows add up to the earnings") }
+    if payable_total + held_total != given.total { panic("the rows add up to the earnings") }
     files.push(File { name: "payable.csv", text: payable.into_text() })
     files.push(File { name: "held.csv", text: held.into_text() })
-    summary += "\nearned {given.total} = payable {paid_total} + held {held_total}"
+    summary += "\nearned {given.total} = payable {payable_total} + held {held_total}"
+  }
+
+  if entries is some(to_date) and paid is some(so_far) {
+    payments = ledger.payments(to_date, so_far)
+    files.push(File {
+      name: "payments.csv",
+      text: Sheet.of(rows.payment_columns, payments).into_text(),
+    })
+
+    summary += "\n{Totals.of(payments).text()}"
   }
 
   Report { files, summary }
@@ -48,8 +60,9 @@ type Tables {
   conflicts: Sheet<ConflictRow> = Sheet.new(rows.conflict_columns),
   payable: Sheet<PayableRow> = Sheet.new(rows.payable_columns),
   held: Sheet<HeldRow> = Sheet.new(rows.held_columns),
+  entries: List<Entry>?,  // payable's rows again, if they'll be set against a paid file
   song_count: Size,
-  paid_total: Money = 0,
+  payable_total: Money = 0,
   held_total: Money = 0,
 }
 
@@ -81,6 +94,7 @@ fn tabulate(
   take second: Register,
   history: History,
   earned: Map<Name, List<Earning>>,
+  keeps_entries: Bool,
 ) -> Tables {
   // Every song's rows keep the rules, even if no input has that song.
   claim every title: Text {
@@ -88,7 +102,7 @@ fn tabulate(
   }
 
   titles = sorted_once(first.keys() + second.keys() + earned.keys())
-  var tables = Tables { song_count: titles.size }
+  var tables = Tables { entries: if keeps_entries { [] } else { none }, song_count: titles.size }
   for at, title in titles {
     invariant every other: Text {
       if titles[..at].has(other) {
@@ -132,7 +146,8 @@ fn Tables.add(edit self, title: Str, added: SongRows) {
   @conflicts.add(title, added.conflicts)
   @payable.add(title, added.payable)
   @held.add(title, added.held)
-  @paid_total += added.payable.sum(row => row.amount)
+  if edit @entries is some(kept) { kept.append(added.payable.map(row => (Text(title), row))) }
+  @payable_total += added.payable.sum(row => row.amount)
   @held_total += added.held.sum(row => row.amount)
 }
 

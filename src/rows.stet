@@ -1,4 +1,4 @@
-// The rows of the four result files. A row's song is kept beside it, in its sheet.
+// The rows of the result files. A row's song is kept beside it, in its sheet.
 import time { Date, DayNumber }
 import ./claims { Share, share_text }
 import ./money { Amount }
@@ -52,6 +52,20 @@ pub HeldRow is Row {
       :unclaimed => [title, "unclaimed", "", @amount.text()]
       :rounding => [title, "rounding", "", @amount.text()]
     }
+  }
+}
+
+pub data Balance { payable: Amount = 0, paid: Amount = 0 }
+
+pub fn Balance.shortfall(self) -> Amount { max(@payable - @paid, 0) }
+pub fn Balance.excess(self) -> Amount { max(@paid - @payable, 0) }
+
+pub const payment_columns = "publisher payable paid due overpaid"
+
+// payments.csv has no songs, so it's the publisher that's kept beside each row.
+pub Balance is Row {
+  fn cells(self, publisher: Str) -> List<Text> {
+    [publisher, @payable.text(), @paid.text(), @shortfall().text(), @excess().text()]
   }
 }
 

@@ -25,6 +25,12 @@ pub fn Sheet.new(columns: Str) -> Sheet<R> {
   Sheet { writer }
 }
 
+pub fn Sheet.of(columns: Str, rows: [(Text, R)]) -> Sheet<R> {
+  var sheet = Sheet<R>.new(columns)
+  for (title, row) in rows { sheet.add_row(title, row) }
+  sheet
+}
+
 // True if this is `before` with these rows added for one song.
 pub spec fn Sheet.has_gained(self, before: Sheet<R>, title: Str, rows: [R]) -> Bool {
   every other: Text {
