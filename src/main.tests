@@ -85,6 +85,13 @@ test "whatever fails, the results are all there or not there at all" with scenar
   with_tool(() => check_all_or_nothing("a.csv b.csv --earnings earnings.csv --out out"))
 }
 
+test "whatever fails, the account of what's paid is saved with the other results" with scenarios {
+  set_time_limit(120s)
+  with_months(
+    () => check_all_or_nothing("a.csv b.csv --earnings jan.csv --paid none.csv --out out")
+  )
+}
+
 test "a name can't run as a formula in a spreadsheet" with scenarios {
   with_tool(() => {
     write_file("c.csv", first_register.replace("Ash", "=1+1"))
@@ -192,16 +199,19 @@ test "a damaged file is used or refused, and never crashes the program" (
   file_index: u8,
   position: u16,
   new_byte: u8?,
+  has_paid: Bool,
 ) with scenarios {
   with_tool(() => {
     write_file("sales.csv", sales_header + "2023-07-01,Elm,Oak,Rain,all,US CA")
-    name = ["b.csv", "sales.csv", "earnings.csv"][file_index % 3]
+    write_file("paid.csv", paid_header + "Rain,Ash,80.00\nRain,Ash,-5\nRain,'=Fir,1.50")
+    name = ["b.csv", "sales.csv", "earnings.csv", "paid.csv"][file_index % 4]
     var bytes = (read_file(name) else panic("that's an input")).into_bytes()
     at = Int(position) % bytes.size
     if new_byte is some(byte) { bytes[at] = byte } else { bytes.truncate(at) }
     write_file(name, bytes)
 
-    result = run_command("a.csv b.csv --sales sales.csv --earnings earnings.csv --out out")
+    paid = if has_paid or name == "paid.csv" { "--paid paid.csv " } else { "" }
+    result = run_command("a.csv b.csv --sales sales.csv --earnings earnings.csv {paid}--out out")
     if bytes.utf8() is none { expect result.exit_code == 2 } else { expect result.exit_code <= 1 }
     expect (read_file("out/payable.csv") is not none) == (result.exit_code == 0)
   })
@@ -496,7 +506,10 @@ test "on a first run, all that's payable is due, and the other results are as th
       """
 
     expect run_command("a.csv b.csv --earnings jan.csv --out plain").exit_code == 0
-    expect read_file("plain/payments.csv") is none
+    for name in ["payments.csv", "adjustments.csv", "paid.csv"] {
+      expect read_file("plain/{name}") is none
+    }
+
     for name in ["agreed.csv", "conflicts.csv", "payable.csv", "held.csv"] {
       expect read_file("out/{name}") == read_file("plain/{name}")
     }
@@ -534,6 +547,16 @@ test "an excess that's now held comes out of the publisher's other songs" with s
     expect unquoted_rows_of("payments.csv") == [
       "'Til,150.00,150.00,0.00,0.00", "'=Ash,150.00,120.00,30.00,0.00", "Oak,0.00,5.00,0.00,5.00",
     ]
+    expect unquoted_rows_of("adjustments.csv") == [
+      "'-Ology,'=Ash,150.00,50.00,100.00,0.00",
+      "Rain,'=Ash,0.00,70.00,0.00,70.00",
+      "Rain,Oak,0.00,5.00,0.00,5.00",
+    ]
+    expect unquoted_rows_of("paid.csv")
+      == ["'-Ology,'Til,150.00", "'-Ology,'=Ash,150.00", "Rain,Oak,5.00"]
+
+    rerun = run_command("a.csv b.csv --earnings e.csv --paid out/paid.csv --out again")
+    expect rerun.stdout.lines()[2] == "payable 300.00 = paid 305.00 + due 0.00 - overpaid 5.00"
   })
 }
 
@@ -547,5 +570,53 @@ test "the printed totals may be too large for 64 bits" with scenarios {
     write_file("p.csv", paid_header + "Rain,Elm,{most}\nRain,Oak,{most}")
     expect run_command("c.csv c.csv --earnings e.csv --paid p.csv --out out").stdout.lines()[2]
       == "payable {most} = paid {twice} + due {most} - overpaid {twice}"
+    expect run_command("c.csv c.csv --earnings e.csv --paid out/paid.csv --out again").stdout
+        .lines()[2]
+      == "payable {most} = paid 276701161105643274.21 + due 0.00 - overpaid {twice}"
+  })
+}
+
+test "month after month, corrections are paid and debts are worked off" with scenarios {
+  with_months(() => {
+    expect run_command("a.csv b.csv --earnings jan.csv --paid none.csv --out one").exit_code == 0
+
+    two_months = "b.csv b.csv --earnings jan.csv --earnings feb.csv"
+    earned = "earned 1300.02 = payable 1300.02 + held 0.00"
+    expect run_command("{two_months} --paid one/paid.csv --out two") == printed([
+      "2 songs, 0 conflicts",
+      earned,
+      "payable 1300.02 = paid 800.00 + due 500.02 - overpaid 0.00",
+    ])
+
+    expect run_command("{two_months} --sales s.csv --paid two/paid.csv --out out") == printed([
+      "2 songs, 0 conflicts",
+      earned,
+      "payable 1300.02 = paid 1300.02 + due 600.00 - overpaid 600.00",
+    ])
+    expect rows_of("payments.csv")
+      == ["Ash,150.01,750.01,0.00,600.00", "Elm,1150.01,550.01,600.00,0.00"]
+    expect read_file("out/adjustments.csv") == """
+      song,publisher,payable,paid,credit,debit
+      Rain,Ash,0.00,600.00,0.00,600.00
+      Rain,Elm,1000.00,400.00,600.00,0.00
+
+      """
+    expect read_file("out/paid.csv")
+      == paid_header + "Dust,Ash,150.01\nDust,Elm,150.01\nRain,Ash,600.00\nRain,Elm,1000.00\n"
+
+    march = "--earnings mar.csv --sales s.csv --paid out/paid.csv"
+    expect run_command("{two_months} {march} --out four") == printed([
+      "2 songs, 0 conflicts",
+      "earned 1700.02 = payable 1700.02 + held 0.00",
+      "payable 1700.02 = paid 1900.02 + due 200.00 - overpaid 400.00",
+    ])
+
+    expect run_command("b.csv b.csv --earnings feb.csv {march} --out five") == refusal(
+      1,
+      "out/paid.csv: Ash has been paid more for Rain than the 0.00 that it earned. "
+        + "Is an earnings file missing?",
+    )
+    expect run_command("{two_months} --earnings jan.csv --paid two/paid.csv --out six")
+      == refusal(2, "--earnings names jan.csv twice")
   })
 }

@@ -3,7 +3,7 @@ part proofs/report
 
 import ./claims { Name, Share, Song }
 import ./input { Earnings, Register }
-import ./ledger { Totals }
+import ./ledger { Ledger, Totals }
 import ./money { Amount, Money, cents_for, total_cents }
 import ./pieces { Labeled, label_count }
 import ./reconciliation { Agreement, Dispute, reconcile }
@@ -16,6 +16,10 @@ import ./sheets { Sheet }
 
 pub data File { name: Text, text: Text }
 pub data Report { files: List<File>, summary: Text }
+
+fn File.of<R: sheets.Row + Copy + Owned>(name: Str, columns: Str, listed: [(Text, R)]) -> File {
+  File { name, text: Sheet.of(columns, listed).into_text() }
+}
 
 pub fn build(
   take first: Register,
@@ -42,12 +46,10 @@ pub fn build(
   }
 
   if entries is some(to_date) and paid is some(so_far) {
-    payments = ledger.payments(to_date, so_far)
-    files.push(File {
-      name: "payments.csv",
-      text: Sheet.of(rows.payment_columns, payments).into_text(),
-    })
-
+    Ledger { payments, adjustments, next_paid } = Ledger.of(to_date, so_far)
+    files.push(File.of("payments.csv", rows.payment_columns, payments))
+    files.push(File.of("adjustments.csv", rows.adjustment_columns, adjustments))
+    files.push(File.of("paid.csv", rows.payable_columns, next_paid))
     summary += "\n{Totals.of(payments).text()}"
   }
 

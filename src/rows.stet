@@ -59,6 +59,7 @@ pub data Balance { payable: Amount = 0, paid: Amount = 0 }
 
 pub fn Balance.shortfall(self) -> Amount { max(@payable - @paid, 0) }
 pub fn Balance.excess(self) -> Amount { max(@paid - @payable, 0) }
+pub fn Balance.is_overpaid(self) -> Bool { @paid > @payable }
 
 pub const payment_columns = "publisher payable paid due overpaid"
 
@@ -67,6 +68,14 @@ pub Balance is Row {
   fn cells(self, publisher: Str) -> List<Text> {
     [publisher, @payable.text(), @paid.text(), @shortfall().text(), @excess().text()]
   }
+}
+
+pub data AdjustmentRow { publisher: Text, balance: Balance }
+
+pub const adjustment_columns = "song publisher payable paid credit debit"
+
+pub AdjustmentRow is Row {
+  fn cells(self, title: Str) -> List<Text> { [Text(title)] + @balance.cells(@publisher) }
 }
 
 fn region_cells(region: Region) -> List<Text> {
