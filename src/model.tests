@@ -134,3 +134,48 @@ pub fn cents_due(inputs: Inputs, song: Str, share: fn(Point, Verdict) -> Int) ->
 
   parts / full_share
 }
+
+pub fn dollars(cents: Int) -> Text { Dollars.units(cents).text() }
+
+// Adds up a song and publisher's rows of payable.csv, or of a paid file.
+fn cents_of(rows: [Row], song: Text, name: Text) -> Int {
+  rows.filter(row => row[0] == song and row[1] == name).sum(row => cents_in(row[2]))
+}
+
+pub fn is_paid_refused(paid: [Row], earnings: [Row]) -> Bool {
+  paid.any(row => {
+    cents = cents_of(paid, row[0], row[1])
+    cents < 0 or cents > earnings.filter(line => line[0] == row[0]).sum(line => cents_in(line[4]))
+  })
+}
+
+fn compared(payable: Int, paid: Int) -> Row {
+  (short, over) = if payable > paid { (payable - paid, 0) } else { (0, paid - payable) }
+  [dollars(payable), dollars(paid), dollars(short), dollars(over)]
+}
+
+// The rows of payments.csv, adjustments.csv and paid.csv.
+pub data Account { payments: List<Row> = [], adjustments: List<Row> = [], paid: List<Row> = [] }
+
+pub fn account_of(payable: [Row], paid: [Row]) -> Account {
+  titles = Set.of((payable + paid).map(row => row[0])).keys().sorted()
+  names = Set.of((payable + paid).map(row => row[1])).keys().sorted()
+  var account = Account {}, overpaid = List<Text>()
+  for name in names {
+    owed = titles.sum(song => cents_of(payable, song, name))
+    had = titles.sum(song => cents_of(paid, song, name))
+    if owed > 0 or had > 0 { account.payments.push([name] + compared(owed, had)) }
+    if had > owed { overpaid.push(name) }
+  }
+
+  for song in titles {
+    for name in names {
+      (owed, had) = (cents_of(payable, song, name), cents_of(paid, song, name))
+      if owed != had { account.adjustments.push([song, name] + compared(owed, had)) }
+      next = if overpaid.has(name) { had } else { owed }
+      if next != 0 { account.paid.push([song, name, dollars(next)]) }
+    }
+  }
+
+  account
+}

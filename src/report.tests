@@ -1,4 +1,4 @@
-// Compares all four result files with the model's answers, on generated inputs.
+// Compares all the result files with the model's answers, on generated inputs.
 import csv
 import random
 import time
@@ -6,6 +6,7 @@ import ./model {
   Inputs, Point, Row, applies, cents_due, cents_in, countries, dates, kinds, publishers, share_in,
   shows_part_kept,
 }
+import ./records
 
 const songs: List<Text> = ["Rain", "Dust"]
 
@@ -119,13 +120,19 @@ fn earnings_in(rows: [Row]) -> Earnings {
 }
 
 // Returns each result file's rows, without its header.
-fn results_of(inputs: Inputs) -> Map<Text, List<Row>> {
+fn results_of(inputs: Inputs, paid: List<Row>? = none) -> Map<Text, List<Row>> {
   header = "song,publisher,share,rights,territories,from,to"
+  earnings = earnings_in(inputs.earnings)
   built = build(
     input.read_register(table_text(header, inputs.first)),
     input.read_register(table_text(header, inputs.second)),
     History(sales_in(inputs.sales)),
-    earnings_in(inputs.earnings),
+    earnings,
+    if paid is some(given) {
+      input.read_paid(table_text("song,publisher,amount", given), earnings)
+    } else {
+      none
+    },
   )
 
   var results = Map<Text, List<Row>>()
@@ -339,4 +346,83 @@ test "sales change nothing in registers that already show them" {
   unsold = results_of(Inputs { ..inputs, first: current, second: current, sales: [] })
   expect again["payable.csv"] == unsold["payable.csv"]
   expect again["agreed.csv"] == unsold["agreed.csv"]
+}
+
+// Some of what's payable, and a few payments and refunds. Fir and Gone are in no other input.
+fn random_paid(seed: Int, payable: [Row]) -> List<Row> {
+  var rng = random.new(u64(seed))
+  var paid = payable.filter(_ => rng.below(3) > 0)
+  for _ in 0..rng.below(5) {
+    song = if rng.below(10) == 0 { Text("Gone") } else { pick(edit rng, songs) }
+    name = pick(edit rng, publishers + ["Fir"])
+    amount = pick(edit rng, ["0", "0.01", "0.01", "1", "250", "999.99", "-0.01"])
+    paid.push([song, name, amount])
+    if rng.below(4) == 0 { paid.push([song, name, model.dollars(-cents_in(amount))]) }
+  }
+
+  rng.shuffle(edit paid)
+  paid
+}
+
+test "the account matches the model, and changes no other result" {
+  seed = each(0..300)
+  inputs = random_inputs(seed)
+  var expected = results_of(inputs)
+  paid = random_paid(seed, expected["payable.csv"])
+  if model.is_paid_refused(paid, inputs.earnings) {
+    expect results_of(inputs, paid) fails records.Mistake { .. }
+    return
+  }
+
+  account = model.account_of(expected["payable.csv"], paid)
+  expected["payments.csv"] = account.payments
+  expected["adjustments.csv"] = account.adjustments
+  expected["paid.csv"] = account.paid
+  expect results_of(inputs, paid) == expected
+}
+
+test "many generated paid files are refused, and many leave money both due and overpaid" {
+  var refused = 0, mixed = 0
+  for seed in 0..300 {
+    inputs = random_inputs(seed)
+    payable = results_of(inputs)["payable.csv"]
+    paid = random_paid(seed, payable)
+    if model.is_paid_refused(paid, inputs.earnings) {
+      refused += 1
+      continue
+    }
+
+    payments = model.account_of(payable, paid).payments
+    if payments.any(row => row[3] != "0.00") and payments.any(row => row[4] != "0.00") {
+      mixed += 1
+    }
+  }
+
+  expect refused >= 30 and mixed >= 30
+}
+
+// Each month has more earnings, and other registers and sales. `sent` is the bank's own record.
+test "over many months, a publisher is sent the most that was ever payable to it, and no more" {
+  seed = each(0..50)
+  var earnings = List<Row>(), paid = List<Row>()
+  var sent = Map.of(publishers, name => (name, 0)), most_payable = copy sent
+  for month in 0..5 {
+    latest = random_inputs(seed * 5 + month)
+    earnings.extend(latest.earnings[..6])
+    inputs = Inputs { ..latest, earnings }
+    results = results_of(inputs, paid)
+    for row in results["payments.csv"] { sent[row[0]] += cents_in(row[3]) }
+    for name in publishers {
+      payable = songs.sum(song => cents_under(results["payable.csv"], [song, name]))
+      most_payable[name] = max(most_payable[name], payable)
+    }
+
+    expect sent == most_payable
+
+    paid = results["paid.csv"]
+    rerun = results_of(inputs, paid)
+    expect rerun["payments.csv"].map(row => (row[0], row[3], row[4]))
+      == results["payments.csv"].map(row => (row[0], Text("0.00"), row[4]))
+    expect rerun["paid.csv"] == paid
+  }
 }
