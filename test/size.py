@@ -1,5 +1,5 @@
 #!/usr/bin/env python3
-"""Runs the built program on large catalogs, and on one song with very many claims."""
+"""Runs the built program on large catalogs, one song with very many claims, and two months."""
 import csv
 import os
 import random
@@ -11,6 +11,7 @@ SONGS = int(sys.argv[1]) if len(sys.argv) > 1 else 100_000
 COUNTRIES = "AR AU BE BR CA CH DE DK ES FI FR GB IE IN IT JP KR MX NL NO NZ PL SE US ZA".split()
 REGISTER = "song,publisher,share,rights,territories,from,to"
 SALES = "date,seller,buyer,song,rights,territories"
+EARNINGS = "song,right,country,date,amount"
 rng = random.Random(1)
 
 
@@ -24,16 +25,16 @@ def write(name, header, rows):
         file.writelines(row + "\n" for row in rows)
 
 
-def cents(name):
+def cents(name, column="amount"):
     with open(name) as file:
-        return sum(int(row["amount"].replace(".", "")) for row in csv.DictReader(file))
+        return sum(int(row[column].replace(".", "")) for row in csv.DictReader(file))
 
 
 def run(out, first, second, sales, songs, line_count, timeout=None):
     write("a.csv", REGISTER, first)
     write("b.csv", REGISTER, second)
     write("sales.csv", SALES, sales)
-    write("earnings.csv", "song,right,country,date,amount", (
+    write("earnings.csv", EARNINGS, (
         f"S{rng.randrange(songs)},performance,{rng.choice(COUNTRIES)},{some_date()},"
         f"{rng.randrange(20)}.{rng.randrange(100):02}" for _ in range(line_count)))
     start = time.time()
@@ -95,7 +96,34 @@ def partial_sale():
     assert shares == ["Buyer 60% vs 100% | Seller 40% vs 0%"] * SONGS
 
 
+def two_months():
+    """Pays 600,000 rows, and then corrects a tenth of the songs. A third of the names need a '."""
+    def register(is_corrected):
+        return (f"S{song},{'=' * (at % 3 == 0)}P{(song + at + (is_corrected and song % 10 == 0)) % 997},"
+                "16,all,WORLD,," for song in range(SONGS) for at in range(6))
+
+    def pay(out, claims, months, paid):
+        start = time.time()
+        earnings = [f"--earnings={month}" for month in months]
+        subprocess.run([os.environ["PROGRAM"], claims, claims, *earnings, "--paid", paid, "--out", out],
+                       check=True, timeout=60 * max(SONGS / 100_000, 1))
+        print(f"{out} took {time.time() - start:.1f} s", flush=True)
+        return cents(f"{out}/payments.csv", "due"), cents(f"{out}/payments.csv", "overpaid")
+
+    write("a.csv", REGISTER, register(False))
+    write("b.csv", REGISTER, register(True))
+    write("none.csv", "song,publisher,amount", [])
+    write("jan.csv", EARNINGS, (f"S{song},sync,US,2024-01-31,100.01" for song in range(SONGS)))
+    write("feb.csv", EARNINGS, (f"S{song},sync,US,2024-02-29,0.07" for song in range(SONGS)))
+    assert pay("january", "a.csv", ["jan.csv"], "none.csv") == (SONGS * 9600, 0)
+    due, overpaid = pay("february", "b.csv", ["jan.csv", "feb.csv"], "january/paid.csv")
+    assert overpaid > 0 and due - overpaid == SONGS * 6
+    assert cents("february/paid.csv") == SONGS * 9600 + due
+    assert pay("rerun", "b.csv", ["jan.csv", "feb.csv"], "february/paid.csv") == (0, overpaid)
+
+
 large_catalog()
 tangled_song()
 itemized_sale()
 partial_sale()
+two_months()
