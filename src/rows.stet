@@ -57,8 +57,18 @@ pub HeldRow is Row {
 
 pub data Balance { payable: Amount = 0, paid: Amount = 0 }
 
-pub fn Balance.shortfall(self) -> Amount { max(@payable - @paid, 0) }
-pub fn Balance.excess(self) -> Amount { max(@paid - @payable, 0) }
+pub fn Balance.shortfall(self) -> Amount {
+  claim result.units == if @paid >= @payable { 0 } else { @payable.units - @paid.units }
+
+  max(@payable - @paid, 0)
+}
+
+pub fn Balance.excess(self) -> Amount {
+  claim @paid.units + @shortfall().units - result.units == @payable.units
+
+  max(@paid - @payable, 0)
+}
+
 pub fn Balance.is_overpaid(self) -> Bool { @paid > @payable }
 
 pub const payment_columns = "publisher payable paid due overpaid"
