@@ -2,6 +2,7 @@
 // money that it would have held.
 import time { Date, DayNumber }
 import ./claims { Claim, Name, Percent, Share }
+import ./ledger_rules { cents_on }
 import ./money { Money }
 import ./pieces { Labeled }
 import ./records { Mistake, Record, each_record }
@@ -209,8 +210,17 @@ pub fn read_paid(text: Str, earnings: Earnings) -> List<Entry> {
 }
 
 fn checked_entries(sums: PaidSums, earnings: Earnings) -> List<Entry> {
+  // The file is refused just if a sum is below 0, or above all that its song earned.
+  claim succeeds == every pair, cents in sums { 0 <= cents <= earnings.cents_of(pair.0) }
+
+  claim if succeeds {
+    every pair: (Text, Text) { cents_on(result, pair.0, pair.1) == (sums.get(pair) else 0) }
+  }
+
   var entries = List<Entry>(), earned_by_song = Map<Text, Money>()
   for (song, publisher), cents in sums {
+    invariant every title, total in earned_by_song { total.units == earnings.cents_of(title) }
+
     earned = earned_by_song.get_or_insert_by(song, () => earnings.of_song(song))
     if cents < 0 {
       fail Mistake { message: "{publisher} has refunded more than it was paid for {song}" }
@@ -229,6 +239,10 @@ fn checked_entries(sums: PaidSums, earnings: Earnings) -> List<Entry> {
   }
 
   entries
+}
+
+spec fn Earnings.cents_of(self, song: Str) -> Int {
+  (@by_song.get(song) else []).sum(line => line.amount.units)
 }
 
 fn Earnings.of_song(self, song: Str) -> Money {

@@ -67,6 +67,7 @@ type Tables {
   payable_total: Money = 0,
   held_total: Money = 0,
 }
+  claim if @entries is some(kept) { kept == @payable.all_rows() }
 
 spec fn Tables.is_right(self, facts: Facts) -> Bool {
   facts.is_paid_by(@payable.rows_of(facts.title), @held.rows_of(facts.title))

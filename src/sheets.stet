@@ -10,6 +10,8 @@ pub type Sheet<R: Row + Copy + Owned> {
   rows: ProofOnly<List<(Text, R)>> = proof_only([]),
 }
 
+pub spec fn Sheet.all_rows(self) -> [(Text, R)] { @rows }
+
 pub spec fn Sheet.rows_of(self, title: Str) -> [R] {
   @rows.filter(entry => entry.0 == title).map(entry => entry.1)
 }
@@ -19,6 +21,7 @@ fn new_writer() -> csv.Writer { csv.Writer.for_people(',', line_ending: :lf) }
 
 pub fn Sheet.new(columns: Str) -> Sheet<R> {
   claim every title: Text { result.rows_of(title).is_empty() }
+  claim result.all_rows().is_empty()
 
   var writer = new_writer()
   writer.write_row(columns.words().map(column => Text(column)))
@@ -26,6 +29,8 @@ pub fn Sheet.new(columns: Str) -> Sheet<R> {
 }
 
 pub fn Sheet.of(columns: Str, rows: [(Text, R)]) -> Sheet<R> {
+  claim result.all_rows() == rows
+
   var sheet = Sheet<R>.new(columns)
   for (title, row) in rows { sheet.add_row(title, row) }
   sheet
@@ -40,9 +45,11 @@ pub spec fn Sheet.has_gained(self, before: Sheet<R>, title: Str, rows: [R]) -> B
 
 pub fn Sheet.add(edit self, title: Str, rows: [R]) {
   claim @has_gained(old self, title, rows)
+  claim @all_rows() == (old self).all_rows() + rows.map(row => (Text(title), row))
 
   for at, row in rows {
     invariant @has_gained(old self, title, rows[..at])
+    invariant @all_rows() == (old self).all_rows() + rows[..at].map(row => (Text(title), row))
 
     @add_row(title, row)
   }
