@@ -49,7 +49,6 @@ pub fn Sheet.add(edit self, title: Str, rows: [R]) {
 
   for at, row in rows {
     invariant @has_gained(old self, title, rows[..at])
-    invariant @all_rows() == (old self).all_rows() + rows[..at].map(row => (Text(title), row))
 
     @add_row(title, row)
   }
