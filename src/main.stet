@@ -10,13 +10,12 @@ import ./sales { History, Sale }
 
 // Reconciles two ownership registers. Pays the shares that they agree on, and holds the rest.
 data Options {
-  first: cli.File,   // a register, with the columns song,publisher,share,rights,territories,from,to
+  first: cli.File,  // a register, with the columns song,publisher,share,rights,territories,from,to
   second: cli.File,  // the other register
   sales: cli.File?,  // catalog sales, with the columns date,seller,buyer,song,rights,territories
-  // earnings to divide, with the columns song,right,country,date,amount. Repeat it for each file
-  earnings: List<cli.File>,
+  earnings: List<cli.File>,  // earnings to divide, with the columns song,right,country,date,amount
   paid: cli.File?,  // what's been paid from those earnings, with the columns song,publisher,amount
-  out: cli.File,    // a new or empty folder for the results
+  out: cli.File,  // a new or empty folder for the results
 } where paid is none or not earnings.is_empty(), "--paid needs --earnings"
 
 Options is cli.Cli {
