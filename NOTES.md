@@ -1,7 +1,7 @@
 # Notes
 
 ## Open questions
-None.
+- Should there be a way past the paid file's limit when earnings are really corrected downward? If a song's earnings are restated to less than one publisher has had for it, every run is refused, as for a missing month. For now, the way on is to move that payment by hand to another song that earned enough. That changes nobody's due or overpaid.
 
 ## Rules that must always hold
 1. No publisher is paid more than the smaller of its two recorded shares, once sales have been followed.

@@ -1,6 +1,6 @@
 # Who Owns This Song
 
-`who-owns` reconciles two registers of who owns which songs. It follows catalog sales, finds the shares that both registers agree on, and describes each conflict. Given earnings, it says what to pay each publisher and what to hold.
+`who-owns` reconciles two registers of who owns which songs. It follows catalog sales, finds the shares that both registers agree on, and describes each conflict. Given earnings, it says what to pay each publisher and what to hold. Given what's been paid from them too, it says what's still due.
 
     stet build
     tmp/main example/society.csv example/publishers.csv \
@@ -11,7 +11,52 @@ prints
     2 songs, 2 conflicts
     earned 1430.01 = payable 1130.00 + held 300.01
 
-`--sales` and `--earnings` are optional, and each takes one file. `--out` has to be a new or empty folder.
+`--sales`, `--earnings` and `--paid` are optional. `--earnings` may be given several times, with a different file each time, and the results are those of one file with all their lines. `--paid` needs `--earnings`. `--out` has to be a new or empty folder.
+
+## Paying month after month
+Give each run **all the earnings to date,** and the last run's paid.csv. Then send each publisher what payments.csv says is `due`. These runs use the files in example/months, with the program on your PATH as `who-owns`.
+
+**January.** Nothing has been paid, so none.csv has only its header. The registers disagree on 40% of Rain, and that's held.
+
+    who-owns a.csv b.csv --earnings jan.csv --paid none.csv --out one
+
+    2 songs, 1 conflict
+    earned 1200.01 = payable 800.00 + held 400.01
+    payable 800.00 = paid 0.00 + due 800.00 - overpaid 0.00
+
+Send Ash 700.00 and Elm 100.00.
+
+**February.** The first register has been corrected to match b.csv. That releases the 400.00, and January's cent of rounding is paid along with February's.
+
+    who-owns b.csv b.csv --earnings jan.csv --earnings feb.csv --paid one/paid.csv --out two
+
+    2 songs, 0 conflicts
+    earned 1300.02 = payable 1300.02 + held 0.00
+    payable 1300.02 = paid 800.00 + due 500.02 - overpaid 0.00
+
+Send Ash 50.01 and Elm 450.01.
+
+**A correction.** It turns out that Ash sold Rain to Elm on the first of January.
+
+    who-owns b.csv b.csv --sales sales.csv --earnings jan.csv --earnings feb.csv \
+      --paid two/paid.csv --out three
+
+    2 songs, 0 conflicts
+    earned 1300.02 = payable 1300.02 + held 0.00
+    payable 1300.02 = paid 1300.02 + due 600.00 - overpaid 600.00
+
+| File | Rows |
+|-|-|
+| payments.csv | `Ash,150.01,750.01,0.00,600.00` `Elm,1150.01,550.01,600.00,0.00` |
+| adjustments.csv | `Rain,Ash,0.00,600.00,0.00,600.00` `Rain,Elm,1000.00,400.00,600.00,0.00` |
+| paid.csv | `Dust,Ash,150.01` `Dust,Elm,150.01` `Rain,Ash,600.00` `Rain,Elm,1000.00` |
+
+Send Elm 600.00 now, since one publisher's debt never delays another's money. Ash is sent nothing until its songs have earned back the 600.00. If it sends the money back instead, add `Rain,Ash,-600.00` to the paid file.
+
+### What a run can't notice
+- **A missing month can go unnoticed.** It's only caught if one publisher has been paid more for a song than the whole song earned in the run. Otherwise too little is due, and publishers may be called overpaid. So check the `earned` total against your own books. A copy of a month's file is counted again, too.
+- **The paid file is taken on trust.** paid.csv supposes that all that's due was sent, so only use it once that's so. And an older paid.csv makes the money that was sent since then due again.
+- **A publisher whose name changes is a new publisher,** and all of its money is due again. Change its name in the paid file as well.
 
 ## What it reads
 Each file is UTF-8 CSV with a header. Every column below has to be there, in any order, and others are ignored.
@@ -21,6 +66,7 @@ Each file is UTF-8 CSV with a header. Every column below has to be there, in any
 | A register | `song,publisher,share,rights,territories,from,to` |
 | Sales | `date,seller,buyer,song,rights,territories` |
 | Earnings | `song,right,country,date,amount` |
+| Paid | `song,publisher,amount` |
 
 - **Songs and publishers** have to be spelled the same everywhere, so ids are safer than names. They can't be blank, except for a sale's `song`.
 - **A share** is a percentage with up to four decimal places, such as `33.3333`.
@@ -29,6 +75,7 @@ Each file is UTF-8 CSV with a header. Every column below has to be there, in any
 - **Dates** look like `2024-03-01`. `from` and `to` are both included, and a blank one is open.
 - **A sale** gives the seller's share to the buyer from its date on, in both registers, unless one shows that the seller kept a part. A blank `song` means the seller's whole catalog.
 - **An amount** has up to two decimal places. All are in one currency.
+- **The paid file's rows** for one song and publisher add up, and a negative amount is a refund. The file is refused if such a sum is below 0, or above all that the song earned in this run. The publisher needn't be in either register, and a sale never moves a past payment. The `'` that the results put before a name like `=Ash` is no part of the name, but `'Til` keeps its own.
 
 ### When the seller kept a part
 For a song, a right and a country, a register **shows that the seller kept a part** if both of these happen between the day before the sale and the sale's date:
@@ -53,6 +100,14 @@ A list of sales is refused if a publisher sells something and then, on a later r
 | `conflicts.csv` | stretch of rights, territories and dates with the same dispute |
 | `payable.csv` | song and publisher with something to be paid, if there are earnings |
 | `held.csv` | song and reason for holding money, if there are earnings |
+| `payments.csv` | publisher with anything payable or paid, if there's a paid file |
+| `adjustments.csv` | song and publisher whose payable and paid differ, if there's a paid file |
+| `paid.csv` | song and publisher in the next run's `--paid`, if there's a paid file |
+
+`--paid` changes nothing in the first four, so payable.csv is the total to date. No amount is negative.
+- **payments.csv** has `publisher,payable,paid,due,overpaid`, in order of publisher. Payable and paid are totals over all songs, so an excess on one song comes out of the publisher's others, even if it's only now held for a conflict. The third printed line has this file's totals.
+- **adjustments.csv** has `song,publisher,payable,paid,credit,debit`, in order of song and then publisher. A shortfall is the credit, and an excess is the debit.
+- **paid.csv** is in the same order. An overpaid publisher keeps its sums from `--paid`, and every other has its rows of payable.csv.
 
 A conflict gives the share that's held, and then the first register's shares against the second's:
 
@@ -66,12 +121,12 @@ A conflict gives the share that's held, and then the first register's shares aga
 | `unclaimed` | even the fuller register totals under 100%, or neither has the song |
 | `rounding` | fractions of a cent are left, after each amount has been added up for the song and rounded down |
 
-The exit code is 0 even if there are conflicts. It's 1 for a mistake in a file, which is reported with its line, 2 for a bad command line or an unreadable file, and 3 if the results can't be written.
+The exit code is 0 even if there are conflicts. It's 1 for a mistake in a file, which is reported with its line, or for a paid file's sum with its song and publisher. It's 2 for a bad command line or an unreadable file, and 3 if the results can't be written.
 
-A million songs, with eight million claims and ten million lines of earnings, took 45 seconds and 2 GB. Each line of earnings is checked against all of its song's claims, so 100,000 lines for one song with 40,000 claims took 15 seconds. If a sale has a row for each country or right, keep those rows together, since hundreds of scattered ones slow down every song in the catalog.
+A million songs, with eight million claims and ten million lines of earnings, took 45 seconds and 2 GB. A paid file of 600,000 rows adds about a second and 100 MB to a run with as many payable rows. Each line of earnings is checked against all of its song's claims, so 100,000 lines for one song with 40,000 claims took 15 seconds. If a sale has a row for each country or right, keep those rows together, since hundreds of scattered ones slow down every song in the catalog.
 
 ## What's proved
-These hold for any registers, sales and earnings, from the claims as they're recorded to each song's rows in the four result files. src/rules.stet states them, and `tabulate`, in src/report.stet, claims them. A publisher's share is the one that it has after the sales.
+These hold for any registers, sales and earnings, in one file or several, from the claims as they're recorded to each song's rows in the first four result files. "Paid" there means payable to date. src/rules.stet states them, and `tabulate`, in src/report.stet, claims them. A publisher's share is the one that it has after the sales.
 - No publisher is paid more than the smaller of its two shares.
 - Whatever is earned where either register totals over 100% is held.
 - A song's payable and held rows add up to its earnings exactly, and none is negative.
@@ -79,6 +134,13 @@ These hold for any registers, sales and earnings, from the claims as they're rec
 - For each right, country and date, every agreed share is in exactly one row of agreed.csv, and nothing else is there.
 - Every disagreement, and every total over 100%, lies in exactly one conflict, and nothing else lies in any. The conflict has the right reason, and both shares of just the publishers whose money it holds.
 - Money that's held for a conflict names one of its own song's, and looking for that conflict can't stop the run (`conflict_at`, in src/settlement.stet).
+
+Of the account, for any payable rows and any paid sums (`Ledger.of`, in src/ledger.stet, and src/ledger_rules.stet):
+- Each publisher with anything payable or paid has one row of payments.csv, with its two totals. Paid plus due less overpaid is exactly its payable total, and nothing is due to one that has already had that much.
+- Each song and publisher whose payable and paid differ has one row of adjustments.csv, with those amounts, and no other has any.
+- In paid.csv, an overpaid publisher keeps its sums, and every other has what's payable. Each publisher's total there is what it had been paid plus what's due.
+- With those sums as what's been paid, and the same payable rows, nothing is due and the same is overpaid (`rerun_has_nothing_due`). That paid.csv is accepted and read back as those sums, whatever the names, is only tested.
+- Once a paid file's rows are added up, it's refused just if a sum is below 0 or above all that its song earned (`checked_entries`, in src/input.stet).
 
 Of sales (`History`, in src/sales.stet):
 - They're taken in order of date, and on one day in the order listed. Each gives the buyer the least that the seller has had since the day of the sale, or nothing where the register shows that the seller kept a part.
@@ -89,12 +151,12 @@ Of what a claim covers (`ClaimRow.region`, in src/input.stet, and src/rights.ste
 
 A run writes files only by one call of `save`, in src/main.stet.
 
-**Where the proofs stop.** They begin once the files have been read into claims, sales and earnings, and end at rows that are not yet text. They're about runs that finish, so they don't rule out a crash. And they know of a kept part only by the rule above, so they allow a partial sale that isn't shown on its date to move everything.
+**Where the proofs stop.** They begin once the files have been read into claims, sales, earnings and paid sums, and end at rows that are not yet text. They're about runs that finish, so they don't rule out a crash. And they know of a kept part only by the rule above, so they allow a partial sale that isn't shown on its date to move everything.
 
 ## What's only tested or checked
-- **Tested against a plain model,** on generated files: all four result files as text, which covers reading the inputs, joining the rows of one sale and writing the results. Beyond the proofs, that tests a conflict's `held_share`, how the rest of the held money is divided among conflicts and rounding, and which sales are refused for selling one thing twice, or for selling and then buying it. The same files test the conflicts' numbers and order.
-- **Tested on other generated files:** the order of the columns, other columns and spaces change nothing. Sales change nothing in registers that already show them, apart from a partial sale that isn't shown on its date.
-- **Tested by examples:** splitting a cell into words, which right or country a word stands for, refusing bad files and repeated options, a blank cell in each column of each file, the warnings, and that pieces are joined into few rows. Damaged files test that a run doesn't crash.
+- **Tested against a plain model,** on generated files: all seven result files as text, which covers reading the inputs, joining the rows of one sale and writing the results. Beyond the proofs, that tests a conflict's `held_share`, how the rest of the held money is divided among conflicts and rounding, and which sales are refused for selling one thing twice, or for selling and then buying it. The same files test the conflicts' numbers and order, the order of the account's rows, and that `--paid` changes no other file.
+- **Tested on other generated files:** the order of the columns, other columns and spaces change nothing. Sales change nothing in registers that already show them, apart from a partial sale that isn't shown on its date. Over five months of changing registers, a publisher is sent the most that was ever payable to it, and no more. Odd names are read back from paid.csv as they were written.
+- **Tested by examples:** joining several earnings files, the printed lines, splitting a cell into words, which right or country a word stands for, refusing bad files and repeated options, a blank cell in each column of each file, the warnings, and that pieces are joined into few rows. Damaged files test that a run doesn't crash.
 - **Tested by simulation,** of crashes, disk failures and two runs at once: the results appear whole or not at all. That they never replace other files is tested by examples.
 - **Checked on every run,** before anything is saved: the payable and held rows add up to the earnings file's total.
 

@@ -1,5 +1,5 @@
 #!/bin/sh
-# Runs the built program on README.md's example.
+# Runs the built program on README.md's examples.
 set -eu
 
 example=$(dirname "$0")/../example
@@ -31,4 +31,36 @@ Night Bus,over 100%,1,80.00
 Night Bus,unclaimed,,20.00
 Paper Moon Rising,shares differ,2,200.00
 Paper Moon Rising,rounding,,0.01
+END
+
+# README.md's two months and a correction.
+cp "$example"/months/*.csv .
+"$PROGRAM" a.csv b.csv --earnings jan.csv --paid none.csv --out one > summary
+"$PROGRAM" b.csv b.csv --earnings jan.csv --earnings feb.csv --paid one/paid.csv --out two >> summary
+"$PROGRAM" b.csv b.csv --sales sales.csv --earnings jan.csv --earnings feb.csv \
+  --paid two/paid.csv --out three >> summary
+
+diff - summary <<END
+2 songs, 1 conflict
+earned 1200.01 = payable 800.00 + held 400.01
+payable 800.00 = paid 0.00 + due 800.00 - overpaid 0.00
+2 songs, 0 conflicts
+earned 1300.02 = payable 1300.02 + held 0.00
+payable 1300.02 = paid 800.00 + due 500.02 - overpaid 0.00
+2 songs, 0 conflicts
+earned 1300.02 = payable 1300.02 + held 0.00
+payable 1300.02 = paid 1300.02 + due 600.00 - overpaid 600.00
+END
+
+cat one/payments.csv two/payments.csv three/payments.csv > payments
+diff - payments <<END
+publisher,payable,paid,due,overpaid
+Ash,700.00,0.00,700.00,0.00
+Elm,100.00,0.00,100.00,0.00
+publisher,payable,paid,due,overpaid
+Ash,750.01,700.00,50.01,0.00
+Elm,550.01,100.00,450.01,0.00
+publisher,payable,paid,due,overpaid
+Ash,150.01,750.01,0.00,600.00
+Elm,1150.01,550.01,600.00,0.00
 END

@@ -1,0 +1,4 @@
+song,publisher,share,rights,territories,from,to
+Rain,Ash,100,all,WORLD,,
+Dust,Ash,50,all,WORLD,,
+Dust,Elm,50,all,WORLD,,

@@ -1,0 +1,5 @@
+song,publisher,share,rights,territories,from,to
+Rain,Ash,60,all,WORLD,,
+Rain,Elm,40,all,WORLD,,
+Dust,Ash,50,all,WORLD,,
+Dust,Elm,50,all,WORLD,,

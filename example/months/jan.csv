@@ -1,0 +1,3 @@
+song,right,country,date,amount
+Rain,performance,US,2024-01-31,1000.00
+Dust,performance,US,2024-01-31,200.01

@@ -1,0 +1,1 @@
+song,publisher,amount
