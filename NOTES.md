@@ -37,7 +37,7 @@
 - The countries are those of ISO 3166-1, and XK for Kosovo. Any other code, such as UK, is refused.
 - A share or an amount with too many decimal places is refused, even if they are zeros, and never rounded. So is a register whose shares add up to more than 64 bits can hold, and so are earnings that do, over all their files. The paid file's total has no limit, so that a run's paid.csv is never too large for the next.
 - Negative earnings are refused.
-- Fractions of a cent are held as `rounding`. They're paid once a run's earnings for the song bring them to a whole cent.
+- Fractions of a cent are held as `rounding`. Each run rounds a song's earnings from all its files together, so a publisher's fractions are paid once they add up to a cent.
 - Only the sum of a song and publisher's rows in the paid file is judged, so a refund may come before its payment. A song with no earnings has earned 0.00. The first bad sum in the file is reported, without a line.
 - Amounts of 0.00 get no row.
 - Conflicts are numbered afresh in each run, in order of song and then date.

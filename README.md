@@ -123,7 +123,7 @@ A conflict gives the share that's held, and then the first register's shares aga
 
 The exit code is 0 even if there are conflicts. It's 1 for a mistake in a file, which is reported with its line, or for a paid file's sum with its song and publisher. It's 2 for a bad command line or an unreadable file, and 3 if the results can't be written.
 
-A million songs, with eight million claims and ten million lines of earnings, took 45 seconds and 2 GB. A paid file of 600,000 rows adds about a second and 100 MB to a run with as many payable rows. Each line of earnings is checked against all of its song's claims, so 100,000 lines for one song with 40,000 claims took 15 seconds. If a sale has a row for each country or right, keep those rows together, since hundreds of scattered ones slow down every song in the catalog.
+A million songs, with eight million claims and ten million lines of earnings, took 45 seconds and 2 GB. A paid file of 600,000 rows adds about a second and 100 MB to a run with as many payable rows. On the million songs, with five million payable rows, it added 8 seconds and 1 GB. Each line of earnings is checked against all of its song's claims, so 100,000 lines for one song with 40,000 claims took 15 seconds. If a sale has a row for each country or right, keep those rows together, since hundreds of scattered ones slow down every song in the catalog.
 
 ## What's proved
 These hold for any registers, sales and earnings, in one file or several, from the claims as they're recorded to each song's rows in the first four result files. "Paid" there means payable to date. src/rules.stet states them, and `tabulate`, in src/report.stet, claims them. A publisher's share is the one that it has after the sales.
