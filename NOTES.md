@@ -1,7 +1,7 @@
 # Notes
 
 ## Open questions
-- Should there be a way past the paid file's limit when earnings are really corrected downward? If a song's earnings are restated to less than one publisher has had for it, every run is refused, as for a missing month. For now, the way on is to move that payment by hand to another song that earned enough. That changes nobody's due or overpaid.
+- Should `--names` apply to the paid file? The ticket names only the registers and sales. It's applied to the paid file's publishers too, since otherwise listing `Ash Ltd,Ash` would make all that was sent to `Ash Ltd` due again to `Ash`, against rule 9.
 
 ## Rules that must always hold
 1. No publisher is paid more than the smaller of its two recorded shares, once sales have been followed.
@@ -12,9 +12,10 @@
 6. Every disagreement is described in exactly one conflict, and nothing else is called one.
 7. The results are written whole or not at all, and never over other files.
 8. No song, publisher, seller or buyer is blank, except a sale's song.
-9. No cent is paid twice. A rerun of the same inputs with the new paid.csv has nothing due, and the same overpaid, whatever the names.
+9. No cent is paid twice. A rerun of the same inputs with the new paid.csv has nothing due, and the same overpaid, whatever the names. What was paid under a listed spelling counts as paid to its publisher.
 10. For every publisher, paid plus due less overpaid is exactly its payable total, and nothing is due to one that has already had that much.
 11. Several earnings files give the results of one file with all their lines, and `--paid` changes nothing in the other four files or the first two printed lines.
+12. With `--names`, the agreed shares, conflicts, payable and held amounts are just what they'd be if the registers and sales had been corrected by hand.
 
 ## Other rules
 - The 100% limit is for each kind of right. Each kind is totaled apart, so too much of one doesn't hold the earnings of another.
@@ -32,6 +33,8 @@
 - A sale gets a warning if neither register has its song, or if its seller is in neither register and bought nothing. The run goes on.
 - A sale that moves nothing gets no warning if its names are known. So a song that Ash sells to Elm, and a year later to Oak, is paid to Elm.
 - Spaces of any kind around a cell, even no-break ones, are dropped. Case matters in songs and publishers, but not in headers, rights or territories. Names that only look alike, such as two encodings of é, are different names.
+- A listed spelling is replaced as each file is read, so every other rule, warning and message has the publisher's name. It has to match the whole name, and songs are never renamed.
+- A names file is refused if a spelling has two publishers, or if a publisher is a spelling of another. That's so in either order, and even if no other file has those names. The first row that clashes with an earlier one is reported.
 - Empty rows are skipped. A column that's needed can't be there twice, and no option but `--earnings` can be given twice.
 - One earnings file can't be given twice, even under two names, such as `jan.csv` and `./jan.csv`.
 - The countries are those of ISO 3166-1, and XK for Kosovo. Any other code, such as UK, is refused.
@@ -39,8 +42,10 @@
 - Negative earnings are refused.
 - Fractions of a cent are held as `rounding`. Each run rounds a song's earnings from all its files together, so a publisher's fractions are paid once they add up to a cent.
 - Only the sum of a song and publisher's rows in the paid file is judged, so a refund may come before its payment. A song with no earnings has earned 0.00. The first bad sum in the file is reported, without a line.
+- Paid rows under a publisher's several spellings add up before they're judged. So a song that was paid under two spellings, for more in all than it earned, is refused.
+- A paid sum above what its song earned is refused even if the earnings really were corrected downward, since a run can't tell that from a missing month.
 - Amounts of 0.00 get no row.
 - Conflicts are numbered afresh in each run, in order of song and then date.
 - An empty `--out` folder is replaced by a new one, which doesn't keep its group. It can't be `.` or a link.
 - In the results, a name that a spreadsheet would run as a formula gets a `'` before it. A name such as `'=Ash` or `'80s` gets a second one.
-- A name in the paid file loses a `'` only if it's written just as the results would write it. So `'80s` and `''80s` are both the name `'80s`. No other file's names lose one.
+- A name in the paid file loses a `'` only if it's written just as the results would write it. So `'80s` and `''80s` are both the name `'80s`. That comes before it's looked up as a spelling. No other file's names lose one.
