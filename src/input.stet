@@ -11,7 +11,18 @@ import ./rights { Right, Rights }
 import ./rows { Entry, PayableRow }
 import ./sales { Sale }
 import ./settlement { Earning }
+import ./spellings { Spellings }
 import ./territories { Country, Territories }
+
+pub fn read_spellings(text: Str) -> Spellings {
+  var listed = Spellings()
+  each_record(text, "spelling publisher", record => {
+    (spelling, publisher) = (record.name("spelling"), record.name("publisher"))
+    listed.add(spelling, publisher) catch clash { fail record.mistake(clash.message) }
+  })
+
+  listed
+}
 
 data ClaimRow {
   song: Name,

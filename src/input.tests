@@ -130,6 +130,7 @@ table FileKind | header: Str                                       | row: Str {
   sales        | "date,seller,buyer,song,rights,territories"       | "2024-01-01,A B,Elm,,all,WORLD"
   earnings     | "song,right,country,date,amount"                  | "T1,sync,US,2024-01-01,1.25"
   paid         | "song,publisher,amount"                           | "T1,'=A B,1.25"
+  names        | "spelling,publisher"                              | "A B,Ash"
 }
 
 fn FileKind.columns(self) -> Columns {
@@ -137,7 +138,12 @@ fn FileKind.columns(self) -> Columns {
   List.filled_by(headings.size, at => (Text(headings[at]), Text(cells[at])))
 }
 
-type Contents = register(Register) | sales(List<Sale>) | earnings(Earnings) | paid(List<Entry>)
+type Contents =
+  | register(Register)
+  | sales(List<Sale>)
+  | earnings(Earnings)
+  | paid(List<Entry>)
+  | names(Spellings)
 
 fn FileKind.read(self, columns: Columns) -> Contents {
   var writer = csv.Writer.for_programs(',')
@@ -149,6 +155,7 @@ fn FileKind.read(self, columns: Columns) -> Contents {
     :sales => :sales(read_sales(text))
     :earnings => :earnings(read_earnings(text))
     :paid => :paid(read_paid(text, ten_earned_by("T1")))
+    :names => :names(read_spellings(text))
   }
 }
 
@@ -205,7 +212,7 @@ test "no cell may be blank, except a claim's dates and a sale's song" {
   mistake = kind.mistake_in(columns)
   if heading == "from" or heading == "to" or (kind is :sales and heading == "song") {
     expect mistake == "none"
-  } else if ["song", "publisher", "seller", "buyer"].has(heading) {
+  } else if ["song", "publisher", "seller", "buyer", "spelling"].has(heading) {
     expect mistake == "{heading}: can't be blank, on line 2"
   } else {
     expect mistake.starts_with("{heading}: ")
@@ -371,4 +378,36 @@ test "any song and publisher that the results write are read back" (song: [u8], 
 fn name_from(choices: [u8]) -> Name {
   chosen = choices.map(choice => name_pieces[Int(choice) % name_pieces.size])
   Name.of(unicode.trim(chosen.join(""))) else "Ash"
+}
+
+fn spellings_of(rows: [Str]) -> Spellings {
+  read_spellings("spelling,publisher\n" + rows.join("\n"))
+}
+
+fn spellings_mistake(rows: [Str]) -> Text {
+  _ = spellings_of(rows) catch e { return e.message }
+  "none"
+}
+
+test "a spelling has to match the whole name, in the same case" {
+  listed = spellings_of(["Ash Ltd,Ash", "Ash,Ash", "Ash Ltd,Ash", "'=Elm,Elm"])
+  expect listed.publisher_of("Ash Ltd") == "Ash"
+  expect listed.publisher_of("'=Elm") == "Elm"
+
+  other: Name = each("Ash", "ash ltd", "Ltd", "Ash Ltd.", "Ash  Ltd", "=Elm")
+  expect listed.publisher_of(other) == other
+  expect spellings_of([]).publisher_of(other) == other
+}
+
+test "a spelling can't have two publishers" {
+  expect spellings_mistake(["Timber,Ash", "Ash Ltd,Ash", "Timber,Elm"])
+    == "Timber is a spelling of both Ash and Elm, on line 4"
+}
+
+test "a publisher can't be a spelling of another, whichever row comes first" {
+  rows: List<Str> = ["Timber,Ash", each("Ash Ltd,Timber", "Timber,Timber")]
+  expect spellings_mistake(each(rows, rows.reversed()))
+    == "Timber is both a publisher and a spelling of Ash, on line 3"
+  expect spellings_mistake(["Ash,Elm", "Elm,Ash"])
+    == "Ash is both a publisher and a spelling of Elm, on line 3"
 }
