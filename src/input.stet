@@ -15,13 +15,13 @@ import ./spellings { Spellings }
 import ./territories { Country, Territories }
 
 pub fn read_spellings(text: Str) -> Spellings {
-  var listed = Spellings()
+  var names = Spellings()
   each_record(text, "spelling publisher", record => {
     (spelling, publisher) = (record.name("spelling"), record.name("publisher"))
-    listed.add(spelling, publisher) catch clash { fail record.mistake(clash.message) }
+    names.add(spelling, publisher) catch clash { fail record.mistake(clash.message) }
   })
 
-  listed
+  names
 }
 
 data ClaimRow {
@@ -34,10 +34,10 @@ data ClaimRow {
   to: Date?,
 }
 
-fn ClaimRow.of(record: Record) -> ClaimRow {
+fn ClaimRow.of(record: Record, names: Spellings) -> ClaimRow {
   ClaimRow {
     song: record.name("song"),
-    publisher: record.name("publisher"),
+    publisher: names.publisher_of(record.name("publisher")),
     share: record.number<Percent>("share"),
     rights: record.value<Rights>("rights"),
     territories: record.value<Territories>("territories"),
@@ -72,10 +72,10 @@ fn ClaimRow.region(self) -> Region? {
 // Each song's claims.
 pub type Register = Map<Name, List<Claim>>
 
-pub fn read_register(text: Str) -> Register {
+pub fn read_register(text: Str, names: Spellings = Spellings()) -> Register {
   var register = Register(), total: Percent = 0
   each_record(text, "song publisher share rights territories from to", record => {
-    row = ClaimRow.of(record)
+    row = ClaimRow.of(record, names)
     region = row.region() else fail record.mistake("the claim ends before it begins")
 
     // If all the shares add up without overflow, then so does any selection of them.
@@ -88,8 +88,9 @@ pub fn read_register(text: Str) -> Register {
   register
 }
 
-fn read_sale(record: Record) -> Sale {
-  (seller, buyer) = (record.name("seller"), record.name("buyer"))
+fn read_sale(record: Record, names: Spellings) -> Sale {
+  seller = names.publisher_of(record.name("seller"))
+  buyer = names.publisher_of(record.name("buyer"))
   if seller == buyer { fail record.mistake("the seller is also the buyer") }
   Sale {
     day: record.date("date").day_number(),
@@ -104,10 +105,10 @@ fn read_sale(record: Record) -> Sale {
 // What one publisher has sold on one day. The sales under none are of every song.
 type SalesBySong = Map<Text?, List<Sale>>
 
-pub fn read_sales(text: Str) -> List<Sale> {
+pub fn read_sales(text: Str, names: Spellings = Spellings()) -> List<Sale> {
   var listed = List<Sale>(), sold = Map<(DayNumber, Text), SalesBySong>()
   each_record(text, "date seller buyer song rights territories", record => {
-    sale = read_sale(record)
+    sale = read_sale(record, names)
     if sold.get((sale.day, sale.seller)) is some(earlier) and has_other_buyer(sale, earlier) {
       fail record.mistake("the seller has already sold this to another buyer on the same day")
     }

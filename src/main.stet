@@ -7,12 +7,14 @@ import ./input { Earnings }
 import ./records { Mistake }
 import ./report { Report }
 import ./sales { History, Sale }
+import ./spellings { Spellings }
 
 // Reconciles two ownership registers. Pays the shares that they agree on, and holds the rest.
 data Options {
   first: cli.File,  // a register, with the columns song,publisher,share,rights,territories,from,to
   second: cli.File,  // the other register
   sales: cli.File?,  // catalog sales, with the columns date,seller,buyer,song,rights,territories
+  names: cli.File?,  // publishers' other spellings, with the columns spelling,publisher
   earnings: List<cli.File>,  // earnings to divide, with the columns song,right,country,date,amount
   paid: cli.File?,  // what's been paid from those earnings, with the columns song,publisher,amount
   out: cli.File,  // a new or empty folder for the results
@@ -22,6 +24,7 @@ Options is cli.Cli {
   first as "FIRST",
   second as "SECOND",
   sales as "--sales FILE",
+  names as "--names FILE",
   earnings as "--earnings FILE",
   paid as "--paid FILE",
   out as "--out FOLDER"
@@ -88,9 +91,15 @@ fn save(folder: cli.File, results: Report) {
 
 fn run(options: Options) {
   refuse_repeats(options.earnings)
-  first = load(options.first, input.read_register)
-  second = load(options.second, input.read_register)
-  sold = if options.sales is some(file) { load(file, input.read_sales) } else { List<Sale>() }
+  names = if options.names is some(file) { load(file, input.read_spellings) } else { Spellings() }
+  first = load(options.first, text => input.read_register(text, names))
+  second = load(options.second, text => input.read_register(text, names))
+  sold = if options.sales is some(file) {
+    load(file, text => input.read_sales(text, names))
+  } else {
+    List<Sale>()
+  }
+
   earned = load_earnings(options.earnings)
   paid = if options.paid is some(file) and earned is some(earnings) {
     load(file, text => input.read_paid(text, earnings))

@@ -231,8 +231,10 @@ test "an option that's given twice is refused, so no file is left out" with scen
   with_tool(() => {
     write_file("sales.csv", sales_header + "2023-07-01,Elm,Oak,,all,US CA")
     write_file("later.csv", sales_header + "2024-01-01,Ash,Oak,,all,WORLD")
-    (option, again) = each(("--paid", "b.csv"), ("--sales", "later.csv"), ("--out", "new"))
-    once = "a.csv b.csv --sales sales.csv --earnings earnings.csv --paid a.csv --out out"
+    (option, again) =
+      each(("--paid", "b.csv"), ("--sales", "later.csv"), ("--names", "b.csv"), ("--out", "new"))
+    once =
+      "a.csv b.csv --sales sales.csv --names a.csv --earnings earnings.csv --paid a.csv --out out"
     expect run_command("{once} {option} {again}")
       == refusal(2, "{option} was given twice (see --help)")
     expect read_file("out/agreed.csv") is none
@@ -618,5 +620,112 @@ test "month after month, corrections are paid and debts are worked off" with sce
     )
     expect run_command("{two_months} --earnings jan.csv --paid two/paid.csv --out six")
       == refusal(2, "--earnings names jan.csv twice")
+  })
+}
+
+const names_header = "spelling,publisher\n"
+
+// The registers differ only in that b.csv has Ash Ltd for Rain.
+fn with_spellings(scene: fn()) {
+  register =
+    register_header + "Rain,Ash,60,all,WORLD,,\nRain,Elm,40,all,WORLD,,\nDust,Ash,100,all,WORLD,,\n"
+  earned = "Rain,performance,US,2024-01-31,1000.00\nDust,performance,US,2024-01-31,200.00"
+  with_tool(() => {
+    write_file("a.csv", register)
+    write_file("b.csv", register.replace("Rain,Ash", "Rain,Ash Ltd"))
+    write_file("e.csv", earnings_header + earned)
+    write_file("n.csv", names_header + "Ash Ltd,Ash")
+    scene()
+  })
+}
+
+test "a listed spelling is read as its publisher, in either register" with scenarios {
+  with_spellings(() => {
+    registers = each("a.csv b.csv", "b.csv a.csv")
+    expect run_command("{registers} --names n.csv --earnings e.csv --out out")
+      == printed(["2 songs, 0 conflicts", "earned 1200.00 = payable 1200.00 + held 0.00"])
+    expect rows_of("agreed.csv")
+      == ["Dust,Ash,100,all,WORLD,,", "Rain,Ash,60,all,WORLD,,", "Rain,Elm,40,all,WORLD,,"]
+    expect rows_of("payable.csv") == ["Dust,Ash,200.00", "Rain,Ash,600.00", "Rain,Elm,400.00"]
+  })
+}
+
+test "spellings that match no whole name change nothing" with scenarios {
+  with_spellings(() => {
+    write_file("n.csv", names_header + each("", "ash ltd,Ash\nLtd,Ash\nOak Songs,Oak"))
+    expect run_command("a.csv b.csv --names n.csv --earnings e.csv --out out")
+      == printed(["2 songs, 1 conflict", "earned 1200.00 = payable 600.00 + held 600.00"])
+  })
+}
+
+test "a seller and a buyer are read as their publishers, and get no warning" with scenarios {
+  with_spellings(() => {
+    current = "Rain,Ash Ltd,100,all,WORLD,,2023-12-31\nRain,Oak,100,all,WORLD,2024-01-01,"
+    write_file("a.csv", register_header + "Rain,Ash,100,all,WORLD,,")
+    write_file("b.csv", register_header + current)
+    write_file("s.csv", sales_header + "2024-01-01,ASH MUSIC,Oak Songs,,all,WORLD")
+    write_file(
+      "e.csv",
+      earnings_header + "Rain,sync,US,2023-12-31,30.00\nRain,sync,US,2024-01-01,70.00",
+    )
+    write_file(
+      "n.csv",
+      "publisher,note,spelling\nAsh,,Ash Ltd\nAsh,on contracts, ASH MUSIC \nOak,,Oak Songs",
+    )
+    expect run_command("a.csv b.csv --sales s.csv --names n.csv --earnings e.csv --out out")
+      == printed(["1 song, 0 conflicts", "earned 100.00 = payable 100.00 + held 0.00"])
+    expect rows_of("payable.csv") == ["Rain,Ash,30.00", "Rain,Oak,70.00"]
+  })
+}
+
+test "claims under two spellings add up, and songs keep their names" with scenarios {
+  with_spellings(() => {
+    common = register_header
+      + "Rain,Elm,40,all,WORLD,,\nAsh,Ash,50,all,WORLD,,\nAsh,Ash Ltd,50,all,WORLD,,\n"
+      + "Ash Ltd,Elm,100,all,WORLD,,\n"
+    write_file("a.csv", common + "Rain,Ash,30,all,WORLD,,\nRain,Ash Ltd,30,all,WORLD,,")
+    write_file("b.csv", common + "Rain,Ash Ltd,50,all,WORLD,,")
+    write_file(
+      "e.csv",
+      """
+        song,right,country,date,amount
+        Rain,performance,US,2024-01-31,1000.00
+        Ash,print,GB,2024-01-31,0.03
+        Ash Ltd,print,GB,2024-01-31,5.00
+        """,
+    )
+    write_file("n.csv", names_header + "Ash Ltd,Ash\nAsh,Ash\nAsh Ltd,Ash")
+    expect run_command("a.csv b.csv --names n.csv --earnings e.csv --out out")
+      == printed(["3 songs, 1 conflict", "earned 1005.03 = payable 905.03 + held 100.00"])
+    expect rows_of("conflicts.csv") == ["1,Rain,shares differ,10,all,WORLD,,,Ash 60% vs 50%"]
+    expect rows_of("payable.csv")
+      == ["Ash,Ash,0.03", "Ash Ltd,Elm,5.00", "Rain,Ash,500.00", "Rain,Elm,400.00"]
+  })
+}
+
+test "a bad or missing names file writes nothing" with scenarios {
+  with_spellings(() => {
+    (rows, message) = each(
+      (
+        "Timber,Ash\nAsh Ltd,Ash\nTimber,Elm",
+        "Timber is a spelling of both Ash and Elm, on line 4",
+      ),
+      ("Timber,Ash\nAsh Ltd,Timber", "Timber is both a publisher and a spelling of Ash, on line 3"),
+      ("Ash Ltd,", "publisher: can't be blank, on line 2"),
+    )
+    write_file("n.csv", names_header + rows)
+    expect run_command("a.csv b.csv --names n.csv --out out") == refusal(1, "n.csv: {message}")
+    expect run_command("a.csv b.csv --names gone.csv --out out")
+      == refusal(2, "gone.csv: no such file or folder")
+    expect read_file("out/agreed.csv") is none
+  })
+}
+
+test "a sale between two spellings of one publisher is refused" with scenarios {
+  with_spellings(() => {
+    write_file("s.csv", sales_header + "2024-01-01,{each("Ash Ltd,Ash", "Ash,Ash Ltd")},,all,WORLD")
+    expect run_command("a.csv b.csv --sales s.csv --names n.csv --out out")
+      == refusal(1, "s.csv: the seller is also the buyer, on line 2")
+    expect read_file("out/agreed.csv") is none
   })
 }
