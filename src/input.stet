@@ -210,11 +210,12 @@ pub fn add_earnings(edit earnings: Earnings, text: Str) {
 // refunds can overflow.
 type PaidSums = Map<(Text, Text), i128>
 
-// Returns one entry for each song and publisher whose rows don't add up to 0.
-pub fn read_paid(text: Str, earnings: Earnings) -> List<Entry> {
+// Returns one entry for each song and publisher whose rows don't add up to 0. What was paid under
+// a spelling is its publisher's, or it would all be due again.
+pub fn read_paid(text: Str, earnings: Earnings, names: Spellings = Spellings()) -> List<Entry> {
   var sums = PaidSums()
   each_record(text, "song publisher amount", record => {
-    pair = (record.marked_name("song"), record.marked_name("publisher"))
+    pair = (record.marked_name("song"), names.publisher_of(record.marked_name("publisher")))
     sums.get_or_insert(pair, 0) += record.signed_number<Money>("amount").units
   })
 

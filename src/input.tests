@@ -275,8 +275,8 @@ fn ten_earned_by(song: Name) -> Earnings {
   Earnings { by_song: Map.of_pairs([(song, lines), ("Other", lines)]), total: 20 }
 }
 
-fn paid_in(rows: [Str]) -> List<Entry> {
-  read_paid("song,publisher,amount\n" + rows.join("\n"), ten_earned_by("Rain"))
+fn paid_in(rows: [Str], names: Spellings = Spellings()) -> List<Entry> {
+  read_paid("song,publisher,amount\n" + rows.join("\n"), ten_earned_by("Rain"), names)
 }
 
 fn paid_mistake(rows: [Str]) -> Text {
@@ -410,4 +410,14 @@ test "a publisher can't be a spelling of another, whichever row comes first" {
     == "Timber is both a publisher and a spelling of Ash, on line 3"
   expect spellings_mistake(["Ash,Elm", "Elm,Ash"])
     == "Ash is both a publisher and a spelling of Elm, on line 3"
+}
+
+test "paid rows under a publisher's spellings add up before they're judged" {
+  names = spellings_of(["Ash Ltd,Ash", "=Ash,Ash", "Rain,Elm"])
+  expect paid_in(["Rain,Ash Ltd,7", "Rain,Ash,-3", "Rain,'=Ash,1"], names)
+    == [entry("Rain", "Ash", 5)]
+  expect paid_in(["Rain,Ash Ltd,10", "Rain,Ash,0.01"], names) fails Mistake {
+    message: "Ash has been paid more for Rain than the 10.00 that it earned. "
+      + "Is an earnings file missing?",
+  }
 }

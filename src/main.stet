@@ -102,7 +102,7 @@ fn run(options: Options) {
 
   earned = load_earnings(options.earnings)
   paid = if options.paid is some(file) and earned is some(earnings) {
-    load(file, text => input.read_paid(text, earnings))
+    load(file, text => input.read_paid(text, earnings, names))
   } else {
     none
   }

@@ -200,18 +200,22 @@ test "a damaged file is used or refused, and never crashes the program" (
   position: u16,
   new_byte: u8?,
   has_paid: Bool,
+  has_names: Bool,
 ) with scenarios {
   with_tool(() => {
     write_file("sales.csv", sales_header + "2023-07-01,Elm,Oak,Rain,all,US CA")
     write_file("paid.csv", paid_header + "Rain,Ash,80.00\nRain,Ash,-5\nRain,'=Fir,1.50")
-    name = ["b.csv", "sales.csv", "earnings.csv", "paid.csv"][file_index % 4]
+    write_file("names.csv", names_header + "=Fir,Ash\nAsh,Ash\nEl,Oak")
+    name = ["b.csv", "sales.csv", "earnings.csv", "paid.csv", "names.csv"][file_index % 5]
     var bytes = (read_file(name) else panic("that's an input")).into_bytes()
     at = Int(position) % bytes.size
     if new_byte is some(byte) { bytes[at] = byte } else { bytes.truncate(at) }
     write_file(name, bytes)
 
     paid = if has_paid or name == "paid.csv" { "--paid paid.csv " } else { "" }
-    result = run_command("a.csv b.csv --sales sales.csv --earnings earnings.csv {paid}--out out")
+    names = if has_names or name == "names.csv" { "--names names.csv " } else { "" }
+    result =
+      run_command("a.csv b.csv --sales sales.csv --earnings earnings.csv {paid}{names}--out out")
     if bytes.utf8() is none { expect result.exit_code == 2 } else { expect result.exit_code <= 1 }
     expect (read_file("out/payable.csv") is not none) == (result.exit_code == 0)
   })
@@ -727,5 +731,23 @@ test "a sale between two spellings of one publisher is refused" with scenarios {
     expect run_command("a.csv b.csv --sales s.csv --names n.csv --out out")
       == refusal(1, "s.csv: the seller is also the buyer, on line 2")
     expect read_file("out/agreed.csv") is none
+  })
+}
+
+test "what was paid under a spelling isn't due again once that's listed" with scenarios {
+  with_spellings(() => {
+    write_file("none.csv", paid_header)
+    expect run_command("b.csv b.csv --earnings e.csv --paid none.csv --out one").exit_code == 0
+    expect read_file("one/paid.csv")
+      == paid_header + "Dust,Ash,200.00\nRain,Ash Ltd,600.00\nRain,Elm,400.00\n"
+
+    expect run_command("b.csv b.csv --names n.csv --earnings e.csv --paid one/paid.csv --out out")
+      == printed([
+        "2 songs, 0 conflicts",
+        "earned 1200.00 = payable 1200.00 + held 0.00",
+        "payable 1200.00 = paid 1200.00 + due 0.00 - overpaid 0.00",
+      ])
+    expect rows_of("adjustments.csv").is_empty()
+    expect rows_of("paid.csv") == ["Dust,Ash,200.00", "Rain,Ash,600.00", "Rain,Elm,400.00"]
   })
 }
