@@ -135,6 +135,11 @@ pub fn cents_due(inputs: Inputs, song: Str, share: fn(Point, Verdict) -> Int) ->
   parts / full_share
 }
 
+// True if a spelling has two publishers, or a row's publisher is a spelling of some other.
+pub fn is_names_refused(names: [Row]) -> Bool {
+  names.any(row => names.any(other => row.has(other[0]) and other[1] != row[1]))
+}
+
 pub fn dollars(cents: Int) -> Text { Dollars.units(cents).text() }
 
 // Adds up a song and publisher's rows of payable.csv, or of a paid file.

@@ -7,6 +7,7 @@ import ./model {
   shows_part_kept,
 }
 import ./records
+import ./spellings { Spellings }
 
 const songs: List<Text> = ["Rain", "Dust"]
 
@@ -104,12 +105,12 @@ fn table_text(header: Str, rows: [Row]) -> Text {
   "{header}\n" + rows.map(row => row.join(",")).join("\n")
 }
 
-fn sales_in(rows: [Row]) -> List<sales.Sale> {
-  input.read_sales(table_text("date,seller,buyer,song,rights,territories", rows))
+fn sales_in(rows: [Row], names: Spellings = Spellings()) -> List<sales.Sale> {
+  input.read_sales(table_text("date,seller,buyer,song,rights,territories", rows), names)
 }
 
-fn mistake_in(rows: [Row]) -> Text? {
-  _ = sales_in(rows) catch e { return e.message }
+fn mistake_in(rows: [Row], names: Spellings = Spellings()) -> Text? {
+  _ = sales_in(rows, names) catch e { return e.message }
   none
 }
 
@@ -120,16 +121,20 @@ fn earnings_in(rows: [Row]) -> Earnings {
 }
 
 // Returns each result file's rows, without its header.
-fn results_of(inputs: Inputs, paid: List<Row>? = none) -> Map<Text, List<Row>> {
+fn results_of(
+  inputs: Inputs,
+  paid: List<Row>? = none,
+  names: Spellings = Spellings(),
+) -> Map<Text, List<Row>> {
   header = "song,publisher,share,rights,territories,from,to"
   earnings = earnings_in(inputs.earnings)
   built = build(
-    input.read_register(table_text(header, inputs.first)),
-    input.read_register(table_text(header, inputs.second)),
-    History(sales_in(inputs.sales)),
+    input.read_register(table_text(header, inputs.first), names),
+    input.read_register(table_text(header, inputs.second), names),
+    History(sales_in(inputs.sales, names)),
     earnings,
     if paid is some(given) {
-      input.read_paid(table_text("song,publisher,amount", given), earnings)
+      input.read_paid(table_text("song,publisher,amount", given), earnings, names)
     } else {
       none
     },
@@ -424,5 +429,73 @@ test "over many months, a publisher is sent the most that was ever payable to it
     expect rerun["payments.csv"].map(row => (row[0], row[3], row[4]))
       == results["payments.csv"].map(row => (row[0], Text("0.00"), row[4]))
     expect rerun["paid.csv"] == paid
+  }
+}
+
+fn spellings_in(rows: [Row]) -> Spellings {
+  input.read_spellings(table_text("spelling,publisher", rows))
+}
+
+// Two of the spellings are songs' titles too.
+const other_spellings: List<Row> = [
+  ["Ash Ltd", "Ash"],
+  ["Rain", "Ash"],
+  ["ELM", "Elm"],
+  ["Elm", "Elm"],
+  ["Dust", "Oak"],
+]
+
+// Gives each publisher in these columns any one of its spellings.
+fn respelled(edit rng: random.Rng, take rows: List<Row>, columns: [Size]) -> List<Row> {
+  for edit row in rows {
+    for at in columns {
+      others = other_spellings.filter(listed => listed[1] == row[at]).map(listed => listed[0])
+      row[at] = pick(edit rng, others + [row[at]])
+    }
+  }
+
+  rows
+}
+
+test "listed spellings give the results of files that were corrected by hand" {
+  seed = each(0..200)
+  var rng = random.new(u64(seed))
+  corrected = random_inputs(seed)
+  received = Inputs {
+    ..corrected,
+    first: respelled(edit rng, corrected.first, [1]),
+    second: respelled(edit rng, corrected.second, [1]),
+    sales: respelled(edit rng, corrected.sales, [1, 2]),
+  }
+
+  paid = random_paid(seed, results_of(corrected)["payable.csv"])
+  paid_as_received = respelled(edit rng, paid, [1])
+  names = spellings_in(other_spellings)
+  if model.is_paid_refused(paid, corrected.earnings) {
+    expect results_of(received, paid_as_received, names) fails records.Mistake { .. }
+    expect results_of(received, none, names) == results_of(corrected)
+  } else {
+    expect results_of(received, paid_as_received, names) == results_of(corrected, paid)
+  }
+}
+
+test "sales clash under listed spellings just as they would if corrected by hand" {
+  var rng = random.new(u64(each(0..300)))
+  rows = random_sales(edit rng)
+  expect mistake_in(respelled(edit rng, rows, [1, 2]), spellings_in(other_spellings))
+    == first_clash(rows)
+}
+
+test "every short names file is refused or read as the model says" {
+  rows: List<Row> =
+    List.filled_by(each(0..=3), _ => [publishers[each(0..3)], publishers[each(0..3)]])
+  if model.is_names_refused(rows) {
+    expect spellings_in(rows) fails records.Mistake { .. }
+    return
+  }
+
+  for name in publishers {
+    expected = if rows.first_where(row => row[0] == name) is some(row) { row[1] } else { name }
+    expect spellings_in(rows).publisher_of(name) == expected
   }
 }
