@@ -1,6 +1,7 @@
 #!/usr/bin/env python3
-"""Runs the built program on large catalogs, one song with very many claims, and two months."""
+"""Runs the built program on large catalogs, a song with many claims, spellings and two months."""
 import csv
+import filecmp
 import os
 import random
 import subprocess
@@ -58,6 +59,33 @@ def large_catalog():
         if song % 10 == 0:
             sales.append(f"2026-12-30,{publisher},Collector,S{song},all,US CA")
     run("catalog", first, second, sales, SONGS, SONGS * 10)
+
+
+def respelled_catalog():
+    """Runs the files that large_catalog has just written, with 5,000 spellings of its publishers."""
+    def respell(name, columns):
+        with open(name) as file, open(f"respelled-{name}", "w") as respelled:
+            respelled.write(next(file))
+            for line in file:
+                cells = line.split(",")
+                for at in columns:
+                    cells[at] = spell.choice(spellings.get(cells[at], []) + [cells[at]])
+                respelled.write(",".join(cells))
+        return respelled.name
+
+    spell = random.Random(2)
+    endings = ["Ltd", "Limited", "Songs", "Music Publishing", "Music Publishing Company"]
+    spellings = {f"P{n}": [f"P{n} {ending}" for ending in endings] for n in range(1000)}
+    write("names.csv", "spelling,publisher",
+          (f"{spelling},{publisher}" for publisher in spellings for spelling in spellings[publisher]))
+    files = [respell("a.csv", [1]), respell("b.csv", [1]), "--sales", respell("sales.csv", [1, 2])]
+    start = time.time()
+    subprocess.run([os.environ["PROGRAM"], *files, "--names", "names.csv",
+                    "--earnings", "earnings.csv", "--out", "respelled"],
+                   check=True, timeout=60 * max(SONGS / 100_000, 1))
+    print(f"respelled took {time.time() - start:.1f} s", flush=True)
+    for name in ["agreed.csv", "conflicts.csv", "payable.csv", "held.csv"]:
+        assert filecmp.cmp(f"catalog/{name}", f"respelled/{name}", shallow=False)
 
 
 def tangled_song():
@@ -123,6 +151,7 @@ def two_months():
 
 
 large_catalog()
+respelled_catalog()
 tangled_song()
 itemized_sale()
 partial_sale()
