@@ -143,7 +143,7 @@ type Contents =
   | sales(List<Sale>)
   | earnings(Earnings)
   | paid(List<Entry>)
-  | names(Spellings)
+  | names(Name)
 
 fn FileKind.read(self, columns: Columns) -> Contents {
   var writer = csv.Writer.for_programs(',')
@@ -155,7 +155,7 @@ fn FileKind.read(self, columns: Columns) -> Contents {
     :sales => :sales(read_sales(text))
     :earnings => :earnings(read_earnings(text))
     :paid => :paid(read_paid(text, ten_earned_by("T1")))
-    :names => :names(read_spellings(text))
+    :names => :names(read_spellings(text).publisher_of("A B"))
   }
 }
 
