@@ -11,10 +11,31 @@ prints
     2 songs, 2 conflicts
     earned 1430.01 = payable 1130.00 + held 300.01
 
-`--sales`, `--earnings` and `--paid` are optional. `--earnings` may be given several times, with a different file each time, and the results are those of one file with all their lines. `--paid` needs `--earnings`. `--out` has to be a new or empty folder.
+`--sales`, `--names`, `--earnings` and `--paid` are optional. `--earnings` may be given several times, with a different file each time, and the results are those of one file with all their lines. `--paid` needs `--earnings`. `--out` has to be a new or empty folder.
+
+## Listing a publisher's other spellings
+In example/spellings, one register gives 60% of Rain to `Ash`, and the other to `Ash Ltd`. That would be held, but names.csv says that they're one publisher:
+
+    spelling,publisher
+    Ash Ltd,Ash
+    ASH MUSIC,Ash
+
+So, with the program on your PATH as `who-owns`,
+
+    who-owns first.csv second.csv --names names.csv --earnings earnings.csv --out named
+
+prints
+
+    1 song, 0 conflicts
+    earned 1000.00 = payable 1000.00 + held 0.00
+
+- **A listed spelling is read as its publisher** in both registers, in a sale's seller and buyer, and in the paid file. So the results say `Ash`, and what was sent to `Ash Ltd` isn't due again.
+- **It has to match the whole name,** and case matters. Songs are never renamed.
+- **The other rules apply to the names as they're then read.** Claims under two spellings in one register add up, and so do payments. A sale between two spellings of one publisher is refused, as a sale to itself.
+- **The file is refused** if one spelling has two different publishers, or if a row's publisher is listed as a spelling of some other publisher. The message gives that name. A repeated row is fine, and so are `Ash,Ash`, a spelling that's used nowhere, and a file with only its header.
 
 ## Paying month after month
-Give each run **all the earnings to date,** and the last run's paid.csv. Then send each publisher what payments.csv says is `due`. These runs use the files in example/months, with the program on your PATH as `who-owns`.
+Give each run **all the earnings to date,** and the last run's paid.csv. Then send each publisher what payments.csv says is `due`. These runs use the files in example/months.
 
 **January.** Nothing has been paid, so none.csv has only its header. The registers disagree on 40% of Rain, and that's held.
 
@@ -56,7 +77,8 @@ Send Elm 600.00 now, since one publisher's debt never delays another's money. As
 ### What a run can't notice
 - **A missing month can go unnoticed.** It's only caught if one publisher has been paid more for a song than the whole song earned in the run. Otherwise too little is due, and publishers may be called overpaid. So check the `earned` total against your own books. A copy of a month's file is counted again, too.
 - **The paid file is taken on trust.** paid.csv supposes that all that's due was sent, so only use it once that's so. And an older paid.csv makes the money that was sent since then due again.
-- **A publisher whose name changes is a new publisher,** and all of its money is due again. Change its name in the paid file as well.
+- **A publisher whose name changes is a new publisher,** and all of its money is due again. List the old name in `--names`, or change it in the paid file as well.
+- **Leaving out `--names`, or one of its rows, changes names too.** paid.csv says `Ash`, so whatever is then payable to `Ash Ltd` is due again. Give the list to every run. If a row was wrong, take it out, and divide those payments in the paid file by hand.
 
 ## What it reads
 Each file is UTF-8 CSV with a header. Every column below has to be there, in any order, and others are ignored.
@@ -65,10 +87,11 @@ Each file is UTF-8 CSV with a header. Every column below has to be there, in any
 |-|-|
 | A register | `song,publisher,share,rights,territories,from,to` |
 | Sales | `date,seller,buyer,song,rights,territories` |
+| Names | `spelling,publisher` |
 | Earnings | `song,right,country,date,amount` |
 | Paid | `song,publisher,amount` |
 
-- **Songs and publishers** have to be spelled the same everywhere, so ids are safer than names. They can't be blank, except for a sale's `song`.
+- **Songs and publishers** have to be spelled the same everywhere, apart from the spellings in `--names`, so ids are safer than names. No name or spelling can be blank, except for a sale's `song`.
 - **A share** is a percentage with up to four decimal places, such as `33.3333`.
 - **Rights** are `all`, or some of `performance mechanical sync print`.
 - **Territories** are ISO country codes, as in `US CA`, `WORLD` or `WORLD except US CA`.
@@ -123,7 +146,7 @@ A conflict gives the share that's held, and then the first register's shares aga
 
 The exit code is 0 even if there are conflicts. It's 1 for a mistake in a file, which is reported with its line, or for a paid file's sum with its song and publisher. It's 2 for a bad command line or an unreadable file, and 3 if the results can't be written.
 
-A million songs, with eight million claims and ten million lines of earnings, took 45 seconds and 2 GB. A paid file of 600,000 rows adds about a second and 100 MB to a run with as many payable rows. On the million songs, with five million payable rows, it added 8 seconds and 1 GB. Each line of earnings is checked against all of its song's claims, so 100,000 lines for one song with 40,000 claims took 15 seconds. If a sale has a row for each country or right, keep those rows together, since hundreds of scattered ones slow down every song in the catalog.
+A million songs, with eight million claims and ten million lines of earnings, took 45 seconds and 2 GB. Listing 5,000 spellings, and using them in most of those claims, adds about a second. A paid file of 600,000 rows adds about a second and 100 MB to a run with as many payable rows. On the million songs, with five million payable rows, it added 8 seconds and 1 GB. Each line of earnings is checked against all of its song's claims, so 100,000 lines for one song with 40,000 claims took 15 seconds. If a sale has a row for each country or right, keep those rows together, since hundreds of scattered ones slow down every song in the catalog.
 
 ## What's proved
 These hold for any registers, sales and earnings, in one file or several, from the claims as they're recorded to each song's rows in the first four result files. "Paid" there means payable to date. src/rules.stet states them, and `tabulate`, in src/report.stet, claims them. A publisher's share is the one that it has after the sales.
@@ -146,16 +169,20 @@ Of sales (`History`, in src/sales.stet):
 - They're taken in order of date, and on one day in the order listed. Each gives the buyer the least that the seller has had since the day of the sale, or nothing where the register shows that the seller kept a part.
 - They never create or lose a share. Only a buyer gains and only a seller loses, and only in that sale's songs, rights and countries, from its date on.
 
+Of a names file, once its rows have been read (src/spellings.stet):
+- A row is refused just if, with an earlier one, it gives a spelling two publishers, or makes a publisher a spelling of some other.
+- Looking up a listed spelling gives its row's publisher, and any other name stays as it is. Looking that up again changes nothing. That the right cells of the other files are looked up is only tested.
+
 Of what a claim covers (`ClaimRow.region`, in src/input.stet, and src/rights.stet and src/territories.stet):
 - It covers just the rights and countries of its row, from its first date to its last. `all` has every right, `WORLD` has every country, and `WORLD except` leaves out just those that it lists.
 
 A run writes files only by one call of `save`, in src/main.stet.
 
-**Where the proofs stop.** They begin once the files have been read into claims, sales, earnings and paid sums, and end at rows that are not yet text. They're about runs that finish, so they don't rule out a crash. And they know of a kept part only by the rule above, so they allow a partial sale that isn't shown on its date to move everything.
+**Where the proofs stop.** They begin once the files have been read into claims, sales, earnings and paid sums, with any spellings replaced, and end at rows that are not yet text. They're about runs that finish, so they don't rule out a crash. And they know of a kept part only by the rule above, so they allow a partial sale that isn't shown on its date to move everything.
 
 ## What's only tested or checked
 - **Tested against a plain model,** on generated files: all seven result files as text, which covers reading the inputs, joining the rows of one sale and writing the results. Beyond the proofs, that tests a conflict's `held_share`, how the rest of the held money is divided among conflicts and rounding, and which sales are refused for selling one thing twice, or for selling and then buying it. The same files test the conflicts' numbers and order, the order of the account's rows, and that `--paid` changes no other file.
-- **Tested on other generated files:** the order of the columns, other columns and spaces change nothing. Sales change nothing in registers that already show them, apart from a partial sale that isn't shown on its date. Over five months of changing registers, a publisher is sent the most that was ever payable to it, and no more. Odd names are read back from paid.csv as they were written.
+- **Tested on other generated files:** the order of the columns, other columns and spaces change nothing. Sales change nothing in registers that already show them, apart from a partial sale that isn't shown on its date. Over five months of changing registers, a publisher is sent the most that was ever payable to it, and no more. Odd names are read back from paid.csv as they were written. Listed spellings in the registers, sales and paid file give the same seven result files, and the same clashes between sales, as files that were corrected by hand.
 - **Tested by examples:** joining several earnings files, the printed lines, splitting a cell into words, which right or country a word stands for, refusing bad files and repeated options, a blank cell in each column of each file, the warnings, and that pieces are joined into few rows. Damaged files test that a run doesn't crash.
 - **Tested by simulation,** of crashes, disk failures and two runs at once: the results appear whole or not at all. That they never replace other files is tested by examples.
 - **Checked on every run,** before anything is saved: the payable and held rows add up to the earnings file's total.

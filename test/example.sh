@@ -64,3 +64,21 @@ publisher,payable,paid,due,overpaid
 Ash,150.01,750.01,0.00,600.00
 Elm,1150.01,550.01,600.00,0.00
 END
+
+# README.md's spellings.
+cp "$example"/spellings/*.csv .
+"$PROGRAM" first.csv second.csv --names names.csv --earnings earnings.csv --out named > summary
+"$PROGRAM" first.csv second.csv --earnings earnings.csv --out unnamed >> summary
+
+diff - summary <<END
+1 song, 0 conflicts
+earned 1000.00 = payable 1000.00 + held 0.00
+1 song, 1 conflict
+earned 1000.00 = payable 400.00 + held 600.00
+END
+
+diff - named/payable.csv <<END
+song,publisher,amount
+Rain,Ash,600.00
+Rain,Elm,400.00
+END

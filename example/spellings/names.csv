@@ -1,0 +1,3 @@
+spelling,publisher
+Ash Ltd,Ash
+ASH MUSIC,Ash
