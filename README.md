@@ -74,6 +74,18 @@ Send Ash 50.01 and Elm 450.01.
 
 Send Elm 600.00 now, since one publisher's debt never delays another's money. Ash is sent nothing until its songs have earned back the 600.00. If it sends the money back instead, add `Rain,Ash,-600.00` to the paid file.
 
+### When earnings are corrected downward
+A run is refused if one publisher has been paid more for a song than the whole song earned. That's so even if the song's earnings really were corrected downward, since a run can't tell that from a missing month. It also happens if a song was paid twice, under two spellings that are now listed as one publisher.
+
+First check that no earnings file is missing. Then, in the paid file, move the excess to another song in the earnings. If Ash has had 600.00 for Rain, which now earned only 550.00, add
+
+    Rain,Ash,-50.00
+    Dust,Ash,50.00
+
+Any song will do, or several, so long as Ash's sum for each is no more than that song earned. Ash's total is the same, so nobody's due or overpaid changes, though adjustments.csv shows the 50.00 under Dust. The new paid.csv needs no more mending.
+
+If no song has room, take the rest off in the same way and keep it in your own books. Nothing is due to Ash in that run, but its overpaid is too low by that much. Add it back before the next run, or it will be paid again.
+
 ### What a run can't notice
 - **A missing month can go unnoticed.** It's only caught if one publisher has been paid more for a song than the whole song earned in the run. Otherwise too little is due, and publishers may be called overpaid. So check the `earned` total against your own books. A copy of a month's file is counted again, too.
 - **The paid file is taken on trust.** paid.csv supposes that all that's due was sent, so only use it once that's so. And an older paid.csv makes the money that was sent since then due again.

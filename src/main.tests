@@ -751,3 +751,27 @@ test "what was paid under a spelling isn't due again once that's listed" with sc
     expect rows_of("paid.csv") == ["Dust,Ash,200.00", "Rain,Ash,600.00", "Rain,Elm,400.00"]
   })
 }
+
+test "earnings that are corrected downward are refused until the excess is moved by hand"
+    with scenarios {
+  with_months(() => {
+    expect run_command("b.csv b.csv --earnings jan.csv --paid none.csv --out one").exit_code == 0
+    write_file(
+      "jan.csv",
+      (read_file("jan.csv") else panic("that's an input")).replace("1000", "550"),
+    )
+    expect run_command("b.csv b.csv --earnings jan.csv --paid one/paid.csv --out out") == refusal(
+      1,
+      "one/paid.csv: Ash has been paid more for Rain than the 550.00 that it earned. "
+        + "Is an earnings file missing?",
+    )
+
+    paid = read_file("one/paid.csv") else panic("that was written")
+    write_file("moved.csv", paid + "Rain,Ash,-50.00\nDust,Ash,50.00")
+    expect run_command("b.csv b.csv --earnings jan.csv --paid moved.csv --out out").exit_code == 0
+    expect rows_of("payments.csv")
+      == ["Ash,430.00,700.00,0.00,270.00", "Elm,320.00,500.00,0.00,180.00"]
+    expect run_command("b.csv b.csv --earnings jan.csv --paid out/paid.csv --out next").exit_code
+      == 0
+  })
+}
