@@ -161,36 +161,43 @@ The exit code is 0 even if there are conflicts. It's 1 for a mistake in a file, 
 A million songs, with eight million claims and ten million lines of earnings, took 45 seconds and 2 GB. Listing 5,000 spellings, and using them in most of those claims, adds about a second. A paid file of 600,000 rows adds about a second and 100 MB to a run with as many payable rows. On the million songs, with five million payable rows, it added 8 seconds and 1 GB. Each line of earnings is checked against all of its song's claims, so 100,000 lines for one song with 40,000 claims took 15 seconds. If a sale has a row for each country or right, keep those rows together, since hundreds of scattered ones slow down every song in the catalog.
 
 ## What's proved
-These hold for any registers, sales and earnings, in one file or several, from the claims as they're recorded to each song's rows in the first four result files. "Paid" there means payable to date. src/rules.stet states them, and `tabulate`, in src/report.stet, claims them. A publisher's share is the one that it has after the sales.
+The proofs cover the working out, for any input. Reading the files and writing the results are only tested, as "Where the proofs stop" says below.
+
+Of each song's rows in agreed.csv, conflicts.csv, payable.csv and held.csv (src/rules.stet, and `tabulate` in src/report.stet). Here "paid" means payable to date, and a share is the one that a publisher has after the sales:
 - No publisher is paid more than the smaller of its two shares.
 - Whatever is earned where either register totals over 100% is held.
 - A song's payable and held rows add up to its earnings exactly, and none is negative.
-- Each publisher is paid all of its agreed share of a song's earnings, rounded down to a cent. What's held as `unclaimed` is exact in the same way.
+- Each publisher is paid all of its agreed share of a song's earnings, rounded down to a cent.
+- What's held as `unclaimed` is the share that even the fuller register leaves, rounded down to a cent.
 - For each right, country and date, every agreed share is in exactly one row of agreed.csv, and nothing else is there.
-- Every disagreement, and every total over 100%, lies in exactly one conflict, and nothing else lies in any. The conflict has the right reason, and both shares of just the publishers whose money it holds.
-- Money that's held for a conflict names one of its own song's, and looking for that conflict can't stop the run (`conflict_at`, in src/settlement.stet).
+- Every disagreement, and every total over 100%, lies in exactly one conflict, and nothing else lies in any. The conflict gives the right reason. It lists just the publishers whose money it holds, each with its two shares.
+- Money that's held for a conflict names a conflict of the same song, and looking for it can't stop the run (`conflict_at`, in src/settlement.stet). How much each conflict holds is only tested.
 
-Of the account, for any payable rows and any paid sums (`Ledger.of`, in src/ledger.stet, and src/ledger_rules.stet):
+Of what's due, once the paid file's rows are added up for each song and publisher (`Ledger.of`, in src/ledger.stet, and src/ledger_rules.stet):
 - Each publisher with anything payable or paid has one row of payments.csv, with its two totals. Paid plus due less overpaid is exactly its payable total, and nothing is due to one that has already had that much.
 - Each song and publisher whose payable and paid differ has one row of adjustments.csv, with those amounts, and no other has any.
 - In paid.csv, an overpaid publisher keeps its sums, and every other has what's payable. Each publisher's total there is what it had been paid plus what's due.
-- With those sums as what's been paid, and the same payable rows, nothing is due and the same is overpaid (`rerun_has_nothing_due`). That paid.csv is accepted and read back as those sums, whatever the names, is only tested.
-- Once a paid file's rows are added up, it's refused just if a sum is below 0 or above all that its song earned (`checked_entries`, in src/input.stet).
+- A rerun with the same payable amounts and the new paid.csv has nothing due, and the same overpaid (`rerun_has_nothing_due`). That the rerun accepts that file, and reads its names back unchanged, is only tested.
+- A paid sum is refused if it's below 0 or above all that its song earned, and no other sum is (`checked_entries`, in src/input.stet).
 
 Of sales (`History`, in src/sales.stet):
-- They're taken in order of date, and on one day in the order listed. Each gives the buyer the least that the seller has had since the day of the sale, or nothing where the register shows that the seller kept a part.
+- They're taken in order of date, and on one day in the order listed.
+- The buyer gets the share that the seller had on the day of the sale. If the seller's share later drops, what the buyer gets drops to that, and doesn't rise again. Nothing moves where the register shows that the seller kept a part.
 - They never create or lose a share. Only a buyer gains and only a seller loses, and only in that sale's songs, rights and countries, from its date on.
 
-Of a names file, once its rows have been read (src/spellings.stet):
-- A row is refused just if, with an earlier one, it gives a spelling two publishers, or makes a publisher a spelling of some other.
-- Looking up a listed spelling gives its row's publisher, and any other name stays as it is. Looking that up again changes nothing. That the right cells of the other files are looked up is only tested.
+Of spellings (src/spellings.stet):
+- Two rows are refused if they give one spelling two publishers, or make a publisher a spelling of another. No other rows clash.
+- Looking up a listed spelling gives its row's publisher, and any other name stays as it is. Looking that up again changes nothing. That the results are those of files corrected by hand is only tested.
 
-Of what a claim covers (`ClaimRow.region`, in src/input.stet, and src/rights.stet and src/territories.stet):
-- It covers just the rights and countries of its row, from its first date to its last. `all` has every right, `WORLD` has every country, and `WORLD except` leaves out just those that it lists.
+Of a register's row, if it's accepted (`ClaimRow.region`, in src/input.stet, and src/rights.stet and src/territories.stet):
+- It covers just the rights and countries that it names, from its first date to its last. `all` has every right, `WORLD` has every country, and `WORLD except` leaves out just those that it lists.
 
-A run writes files only by one call of `save`, in src/main.stet.
+A run saves its results once at most, and writes no other files (src/main.stet).
 
-**Where the proofs stop.** They begin once the files have been read into claims, sales, earnings and paid sums, with any spellings replaced, and end at rows that are not yet text. They're about runs that finish, so they don't rule out a crash. And they know of a kept part only by the rule above, so they allow a partial sale that isn't shown on its date to move everything.
+**Where the proofs stop.**
+- They begin once the files have been read, and end before the results are turned into text. So it's only tested that every row is read, that spellings are replaced in the right cells, and that several earnings files, or several rows of one sale, are joined correctly.
+- They take the list of sales on trust. A buyer can be paid though neither register names it, even if its name is misspelled. And a partial sale that the registers don't show on its date moves everything.
+- They're about runs that finish, so they don't rule out a crash or a slow run.
 
 ## What's only tested or checked
 - **Tested against a plain model,** on generated files: all seven result files as text, which covers reading the inputs, joining the rows of one sale and writing the results. Beyond the proofs, that tests a conflict's `held_share`, how the rest of the held money is divided among conflicts and rounding, and which sales are refused for selling one thing twice, or for selling and then buying it. The same files test the conflicts' numbers and order, the order of the account's rows, and that `--paid` changes no other file.
