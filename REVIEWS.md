@@ -43,3 +43,58 @@ A run is slow:
 - Odd numbers, dates and territories, the largest share and amount, byte-order marks, CR line endings, stray quotes, Latin-1, UTF-16 and empty files.
 - Links, pipes, results given back as input, and an `--out` that's a file or a link.
 - 300,000 songs with 5,000 spellings and 3 million lines of earnings (6 s, and the same files as if corrected by hand), 200,000 sales of single songs (2 s), 500,000 spellings (0.1 s), and one song with 100,000 claims in each register (5 s).
+
+## 2027-01-07, second review, of 4cdee69
+Two more bugs, both of speed. No amount broke a written rule. The code hasn't changed since the review above, so its bug and its nine cases still stand.
+
+Both bugs' commands are for bash, from the project's top, after
+
+    countries=$(sed -n '/"""/,/"""/p' src/territories.stet | grep -o '[A-Z][A-Z]')
+    header=song,publisher,share,rights,territories,from,to
+
+### Bug 1: one register by country and the other by year take minutes
+The registers agree that four publishers have 25% each of 1,000 songs, from 2000 to 2026. One has a row for each country and right, and the other a row for each year. There are no sales or earnings.
+
+    { echo $header; for c in $countries; do
+        printf '%s\n' S{1..1000},{Ash,Elm,Fir,Oak},25,{performance,mechanical,sync,print},$c,2000-01-01,2026-12-31
+      done; } > a.csv
+    { echo $header; for y in {2000..2026}; do
+        printf '%s\n' S{1..1000},{Ash,Elm,Fir,Oak},25,all,WORLD,$y-01-01,$y-12-31
+      done; } > b.csv
+    who-owns a.csv b.csv --out results
+
+- **Right answer:** `1,000 songs, 0 conflicts` and 4,000 agreed rows, in seconds. Comparing registers that cut their claims differently is the job in SPEC.md. With b.csv's 27 years on one row, the same results take 10 s. README.md gives 45 s for twice these 4.1 million claims, and warns of no such slowdown.
+- **What it did:** gave that answer after **171 s**. With a row for each country but not for each right, 500 songs took 10 s.
+
+### Bug 2: a catalog that's sold country by country takes minutes
+Ash sells 30,000 songs on one day, to a local publisher in each country. The sale's 250 rows are together, as README.md advises, so unlike case 9 above, sorting the file can't help.
+
+    { echo $header; printf '%s\n' S{1..30000},Ash,100,all,WORLD,,; } > c.csv
+    { echo date,seller,buyer,song,rights,territories
+      for c in $countries; do echo 2024-01-01,Ash,Sub-$c,,all,$c; done; } > s.csv
+    who-owns c.csv c.csv --sales s.csv --out sold
+
+- **Right answer:** `30,000 songs, 0 conflicts` and 7.5 million agreed rows, in seconds. A run that reads 15 million claims and writes as many agreed rows takes 8 s.
+- **What it did:** gave that answer after **117 s**. The first 50 buyers alone took 8 s, and the first 100 took 25 s. One buyer, with a different closing date in each country, is as slow for each song.
+
+### For the owner to decide
+Each of these follows README.md or NOTES.md, but could hurt, and no run that pays gives a warning. In 10 to 13, Rain earned 1000.00 in June 2024, the two registers are the same, and the sales are dated 2024-01-01.
+
+Money goes to the wrong publisher:
+
+10. **Registers without dates lose a kept part.** They have Ash 40% and Elm 60%, with `from` and `to` blank, and the sales list Ash's sale to Elm. Elm is paid 1000.00. README.md's ways for a partial sale to move everything leave this one out.
+11. **A co-owner that sells and buys on one day can't be listed.** Ash and Elm have 50% each. Elm sells its half to Oak and then buys Ash's, and the registers show Elm 50% and Oak 50% from that day. In the true order the sales are refused, even song by song as README.md advises. In the other order, Oak is paid 1000.00. Dating the second deal a day later, in the registers too, pays each 500.00.
+12. **A seller's row that was never closed doubles the buyer's share.** The registers have Ash 50% with no end, and add Elm 50% from the day of the sale. Elm is paid 1000.00, though only a half was ever sold.
+13. **One missing day undoes a sale.** Ash sells to Elm, and the registers still have Ash 100%, to 2024-02-28 and again from 2024-03-01. They skip the leap day, so Ash is paid 1000.00.
+
+Money is due twice:
+
+14. **payable.csv is accepted as the paid file,** since it has the same columns. After README.md's correction, Dust earns 1000.00 more. With three/paid.csv, Ash is still overpaid by 100.00. With three/payable.csv, its debt is gone and it's due 500.00.
+15. **An id loses its leading zeros.** README.md recommends ids, and has paid.csv mended by hand. The program writes the publisher `00123456789` bare, which a spreadsheet takes for a number. With the zeros taken off (by `sed`, as there's no spreadsheet here), the 1000.00 that was sent is due again.
+
+### What was tried
+- 1,500 generated histories of four months, with changing registers and sales around a leap day, and each run's paid.csv given to the next. All seven result files matched a model that was written for this review, and no two conflicts could be joined across countries or rights.
+- Every Unicode character as a name, and 427,000 short names with formula signs, quotes and separators, through paid.csv and back. Nothing was due again.
+- A save that's interrupted, killed or out of room, and four runs at once. The results were whole or absent. A killed save leaves a hidden `.partial-tree-of-NAME` folder until the next save of that name.
+- A private `--out` folder, odd folder names, hard links, named pipes, mistyped options, and closed or full outputs. If the summary can't be printed, the results are saved and the exit code is 101, which README.md doesn't list.
+- A 4.5 GB earnings file of 45 million lines (11 s, 5.5 GB), 2 million rows of sales by song, country and right (4 s), a chain of 50 sales of 10,000 songs (2 s), and 300,000 warnings (0.6 s).
