@@ -1,7 +1,7 @@
 # Notes
 
 ## Open questions
-- Should `--names` apply to the paid file? The ticket names only the registers and sales. It's applied to the paid file's publishers too, since otherwise listing `Ash Ltd,Ash` would make all that was sent to `Ash Ltd` due again to `Ash`, against rule 9.
+None.
 
 ## Rules that must always hold
 1. No publisher is paid more than the smaller of its two recorded shares, once sales have been followed.
