@@ -775,3 +775,35 @@ test "earnings that are corrected downward are refused until the excess is moved
       == 0
   })
 }
+
+// Ash has had 600.00 for Rain, which turns out to be Elm's. It then earns 500.00 from Dust.
+fn with_debt(scene: fn(Str)) {
+  with_tool(() => {
+    write_file("a.csv", register_header + "Rain,Elm,100,all,WORLD,,\nDust,Ash,100,all,WORLD,,")
+    write_file("jan.csv", earnings_header + "Rain,sync,US,2024-01-15,600.00")
+    write_file("feb.csv", earnings_header + "Dust,sync,US,2024-02-15,500.00")
+    write_file("p.csv", paid_header + "Rain,Ash,600.00")
+    expect run_command("a.csv a.csv --earnings jan.csv --paid p.csv --out one") == printed([
+      "2 songs, 0 conflicts",
+      "earned 600.00 = payable 600.00 + held 0.00",
+      "payable 600.00 = paid 600.00 + due 600.00 - overpaid 600.00",
+    ])
+    scene("a.csv a.csv --earnings jan.csv --earnings feb.csv --out out")
+  })
+}
+
+fn payable_refusal(path: Str) -> CommandResult {
+  refusal(2, "{path} says what was payable, and not what was paid. Give --paid that run's paid.csv")
+}
+
+test "last month's payable.csv is refused as the paid file" with scenarios {
+  with_debt(february => {
+    expect run_command("{february} --paid one/payable.csv") == payable_refusal("one/payable.csv")
+    expect read_file("out/agreed.csv") is none
+    expect run_command("{february} --paid one/paid.csv") == printed([
+      "2 songs, 0 conflicts",
+      "earned 1100.00 = payable 1100.00 + held 0.00",
+      "payable 1100.00 = paid 1200.00 + due 0.00 - overpaid 100.00",
+    ])
+  })
+}
