@@ -3,6 +3,7 @@ import csv
 import server/scenarios {
   CommandResult, check_all_or_nothing, check_concurrent, read_file, run_command, write_file,
 }
+import ./rows
 
 const first_register = """
   song,publisher,share,rights,territories,from,to
@@ -805,5 +806,28 @@ test "last month's payable.csv is refused as the paid file" with scenarios {
       "earned 1100.00 = payable 1100.00 + held 0.00",
       "payable 1100.00 = paid 1200.00 + due 0.00 - overpaid 100.00",
     ])
+  })
+}
+
+// The names come from the program, so a result file that's added later is tried too.
+test "of a run's result files, wherever they're kept, only paid.csv can be the paid file"
+    with scenarios {
+  written = report.build(Map(), Map(), History([]), Earnings {}, List<rows.Entry>()).files
+  name = written[each(0..written.size)].name
+  path = each("", "./", "one/", "2024/January run/") + name
+  with_debt(february => {
+    write_file(path, read_file("one/{name}") else panic("that was written"))
+    result = run_command("{february} --paid '{path}'")
+    expect (result.exit_code == 0) == (name == "paid.csv")
+    expect (read_file("out/payments.csv") is not none) == (name == "paid.csv")
+  })
+}
+
+test "a copy of payable.csv under any other name starts an account" with scenarios {
+  with_debt(february => {
+    path = each("start.csv", "not-payable.csv", "payable.csv.1", "Payable.csv", "payable.csv/p.csv")
+    write_file(path, read_file("one/payable.csv") else panic("that was written"))
+    expect run_command("{february} --paid {path}").stdout.lines()[2]
+      == "payable 1100.00 = paid 600.00 + due 500.00 - overpaid 0.00"
   })
 }
