@@ -37,6 +37,7 @@ None.
 - A names file is refused if a spelling has two publishers, or if a publisher is a spelling of another. That's so in either order, and even if no other file has those names. The first row that clashes with an earlier one is reported.
 - Empty rows are skipped. A column that's needed can't be there twice, and no option but `--earnings` can be given twice.
 - One earnings file can't be given twice, even under two names, such as `jan.csv` and `./jan.csv`.
+- A paid file named `payable.csv` is refused before any file is read, whatever it holds. Case matters, so `Payable.csv` is accepted.
 - The countries are those of ISO 3166-1, and XK for Kosovo. Any other code, such as UK, is refused.
 - A share or an amount with too many decimal places is refused, even if they are zeros, and never rounded. So is a register whose shares add up to more than 64 bits can hold, and so are earnings that do, over all their files. The paid file's total has no limit, so that a run's paid.csv is never too large for the next.
 - Negative earnings are refused.

@@ -74,6 +74,8 @@ Send Ash 50.01 and Elm 450.01.
 
 Send Elm 600.00 now, since one publisher's debt never delays another's money. Ash is sent nothing until its songs have earned back the 600.00. If it sends the money back instead, add `Rain,Ash,-600.00` to the paid file.
 
+**payable.csv is refused as the paid file,** in any folder, since it doesn't show what anyone was overpaid. Give that run's paid.csv. To start an account from a run that had no `--paid`, copy its payable.csv to another name.
+
 ### When earnings are corrected downward
 A run is refused if one publisher has been paid more for a song than the whole song earned. That's so even if the song's earnings really were corrected downward, since a run can't tell that from a missing month. It also happens if a song was paid twice, under two spellings that are now listed as one publisher.
 
@@ -89,6 +91,7 @@ If no song has room, take the rest off in the same way and keep it in your own b
 ### What a run can't notice
 - **A missing month can go unnoticed.** It's only caught if one publisher has been paid more for a song than the whole song earned in the run. Otherwise too little is due, and publishers may be called overpaid. So check the `earned` total against your own books. A copy of a month's file is counted again, too.
 - **The paid file is taken on trust.** paid.csv supposes that all that's due was sent, so only use it once that's so. And an older paid.csv makes the money that was sent since then due again.
+- **payable.csv is only known by that exact name.** A copy or a link with any other name is accepted as the paid file. If its run had `--paid`, that wipes out every overpaid publisher's debt.
 - **A publisher whose name changes is a new publisher,** and all of its money is due again. List the old name in `--names`, or change it in the paid file as well.
 - **Leaving out `--names`, or one of its rows, changes names too.** paid.csv says `Ash`, so whatever is then payable to `Ash Ltd` is due again. Give the list to every run. If a row was wrong, take it out, and divide those payments in the paid file by hand.
 
@@ -156,7 +159,7 @@ A conflict gives the share that's held, and then the first register's shares aga
 | `unclaimed` | even the fuller register totals under 100%, or neither has the song |
 | `rounding` | fractions of a cent are left, after each amount has been added up for the song and rounded down |
 
-The exit code is 0 even if there are conflicts. It's 1 for a mistake in a file, which is reported with its line, or for a paid file's sum with its song and publisher. It's 2 for a bad command line or an unreadable file, and 3 if the results can't be written.
+The exit code is 0 even if there are conflicts. It's 1 for a mistake in a file, which is reported with its line, or for a paid file's sum with its song and publisher. It's 2 for a bad command line, such as `--paid payable.csv`, or an unreadable file, and 3 if the results can't be written.
 
 A million songs, with eight million claims and ten million lines of earnings, took 45 seconds and 2 GB. Listing 5,000 spellings, and using them in most of those claims, adds about a second. A paid file of 600,000 rows adds about a second and 100 MB to a run with as many payable rows. On the million songs, with five million payable rows, it added 8 seconds and 1 GB. Each line of earnings is checked against all of its song's claims, so 100,000 lines for one song with 40,000 claims took 15 seconds. If a sale has a row for each country or right, keep those rows together, since hundreds of scattered ones slow down every song in the catalog.
 

@@ -67,6 +67,17 @@ fn refuse_repeats(files: [cli.File]) {
   }
 }
 
+// payable.csv has a paid file's columns, but not what anyone was overpaid. Only its name tells.
+fn refuse_payable(paid: cli.File) {
+  if paid.setting().path_text().split('/').last() == report.payable_name {
+    fail Failure {
+      exit_code: bad_command,
+      message: "{paid.text()} says what was payable, and not what was paid. "
+        + "Give --paid that run's paid.csv",
+    }
+  }
+}
+
 fn load_earnings(files: [cli.File]) -> Earnings? {
   if files.is_empty() { return none }
   var earnings = Earnings {}
@@ -91,6 +102,7 @@ fn save(folder: cli.File, results: Report) {
 
 fn run(options: Options) {
   refuse_repeats(options.earnings)
+  if options.paid is some(file) { refuse_payable(file) }
   names = if options.names is some(file) { load(file, input.read_spellings) } else { Spellings() }
   first = load(options.first, text => input.read_register(text, names))
   second = load(options.second, text => input.read_register(text, names))

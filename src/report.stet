@@ -17,6 +17,8 @@ import ./sheets { Sheet }
 pub data File { name: Text, text: Text }
 pub data Report { files: List<File>, summary: Text }
 
+pub const payable_name = "payable.csv"
+
 fn File.of<R: sheets.Row + Copy + Owned>(name: Str, columns: Str, listed: [(Text, R)]) -> File {
   File { name, text: Sheet.of(columns, listed).into_text() }
 }
@@ -40,7 +42,7 @@ pub fn build(
 
   if earnings is some(given) {
     if payable_total + held_total != given.total { panic("the rows add up to the earnings") }
-    files.push(File { name: "payable.csv", text: payable.into_text() })
+    files.push(File { name: payable_name, text: payable.into_text() })
     files.push(File { name: "held.csv", text: held.into_text() })
     summary += "\nearned {given.total} = payable {payable_total} + held {held_total}"
   }
