@@ -831,3 +831,44 @@ test "a copy of payable.csv under any other name starts an account" with scenari
       == "payable 1100.00 = paid 600.00 + due 500.00 - overpaid 0.00"
   })
 }
+
+fn paid_warning(publisher: Str, amount: Str) -> Text {
+  "who-owns: warning: neither register has the publisher {publisher}, "
+    + "which has been paid {amount}\n"
+}
+
+test "an id that lost its zeros in the paid file gets a warning" with scenarios {
+  with_tool(() => {
+    write_file("a.csv", register_header + "Rain,00123456789,100,all,WORLD,,")
+    write_file("e.csv", earnings_header + "Rain,sync,US,2024-06-01,1000.00")
+    write_file("p.csv", paid_header + "Rain,123456789,1000.00")
+    summary = printed([
+      "1 song, 0 conflicts",
+      "earned 1000.00 = payable 1000.00 + held 0.00",
+      "payable 1000.00 = paid 1000.00 + due 1000.00 - overpaid 1000.00",
+    ])
+    expect run_command("a.csv a.csv --earnings e.csv --paid p.csv --out out")
+      == CommandResult { ..summary, stderr: paid_warning("123456789", "1000.00") }
+  })
+}
+
+test "a buyer gets no warning, nor does one that refunded it all, and spellings add up"
+    with scenarios {
+  with_tool(() => {
+    write_file("a.csv", register_header + "Rain,Ash,100,all,WORLD,,\nDust,Oak,100,all,WORLD,,")
+    write_file("s.csv", sales_header + "2024-01-01,Ash,Elm,,all,WORLD")
+    write_file("n.csv", names_header + "Fir Ltd,Fir")
+    earned = "Rain,sync,US,2024-06-01,1000.00\nDust,sync,US,2024-06-01,200.00"
+    write_file("e.csv", earnings_header + earned)
+    paid = "Rain,Elm,900.00\nRain,Fir Ltd,25.50\nDust,Fir,50.00\nDust,Yew,10.00\nDust,Yew,-10.00"
+    write_file("not-payable.csv", paid_header + paid)
+    summary = printed([
+      "2 songs, 0 conflicts",
+      "earned 1200.00 = payable 1200.00 + held 0.00",
+      "payable 1200.00 = paid 975.50 + due 300.00 - overpaid 75.50",
+    ])
+    files = "a.csv a.csv --sales s.csv --names n.csv --earnings e.csv --paid not-payable.csv"
+    expect run_command("{files} --out out")
+      == CommandResult { ..summary, stderr: paid_warning("Fir", "75.50") }
+  })
+}
