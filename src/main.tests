@@ -1,8 +1,10 @@
 // These tests run the real main on a simulated machine.
 import csv
+import random
 import server/scenarios {
   CommandResult, check_all_or_nothing, check_concurrent, read_file, run_command, write_file,
 }
+import ./model { Inputs, Row }
 import ./rows
 
 const first_register = """
@@ -870,5 +872,42 @@ test "a buyer gets no warning, nor does one that refunded it all, and spellings 
     files = "a.csv a.csv --sales s.csv --names n.csv --earnings e.csv --paid not-payable.csv"
     expect run_command("{files} --out out")
       == CommandResult { ..summary, stderr: paid_warning("Fir", "75.50") }
+  })
+}
+
+// Names that a spreadsheet or a typist could turn into one another, and one that's a song's too.
+const close_names: List<Text> = ["007", "7", "Ash", "ash", "=Ash", "Ash\nLtd", "Rain"]
+
+fn drawn_rows(edit rng: random.Rng, most: Size, row: fn(Text, Text) -> Row) -> List<Row> {
+  List.filled_by(rng.below(most + 1), _ => {
+    row(["Rain", "Dust"][rng.below(2)], close_names[rng.below(close_names.size)])
+  })
+}
+
+fn write_rows(name: Str, header: Str, listed: [Row]) {
+  write_file(name, header + listed.map(row => "\"{row.join("\",\"")}\"").join("\n"))
+}
+
+test "the warnings name just the paid publishers that no register or buyer has" with scenarios {
+  var rng = random.new(u64(each(0..100)))
+  first = drawn_rows(edit rng, 2, (song, name) => [song, name, "50", "all", "US", "", ""])
+  second = drawn_rows(edit rng, 2, (song, name) => [song, name, "0", "all", "GB", "", ""])
+  bought = drawn_rows(edit rng, 1, (song, name) => ["2024-01-01", "Yew", name, song, "all", "US"])
+  sold = drawn_rows(edit rng, 1, (song, name) => ["2024-01-02", name, "Fir", song, "all", "US"])
+  sent = drawn_rows(edit rng, 8, (song, name) => [song, name, "1.25"])
+  paid = sent + sent.filter(_ => rng.below(3) == 0).map(row => row[..2] + ["-1.25"])
+  inputs = Inputs { first, second, sales: bought + sold, earnings: [] }
+  expected =
+    model.unknown_payees(inputs, paid).map(row => paid_warning(row[0].replace("\n", "\\n"), row[1]))
+  with_tool(() => {
+    write_rows("a.csv", register_header, first)
+    write_rows("b.csv", register_header, second)
+    write_rows("s.csv", sales_header, inputs.sales)
+    write_rows("p.csv", paid_header, paid)
+    write_file("e.csv", earnings_header + "Rain,sync,US,2024-06-01,10\nDust,sync,US,2024-06-01,10")
+    unpaid = run_command("a.csv b.csv --sales s.csv --earnings e.csv --out unpaid")
+    result = run_command("a.csv b.csv --sales s.csv --earnings e.csv --paid p.csv --out out")
+    expect result.exit_code == 0
+    expect result.stderr == unpaid.stderr + expected.join("")
   })
 }

@@ -184,3 +184,17 @@ pub fn account_of(payable: [Row], paid: [Row]) -> Account {
 
   account
 }
+
+// Each publisher that has been paid something, is in neither register and bought nothing, with its
+// total.
+pub fn unknown_payees(inputs: Inputs, paid: [Row]) -> List<Row> {
+  var unknown = List<Row>()
+  for row in account_of([], paid).payments {
+    is_registered = (inputs.first + inputs.second).any(claimed => claimed[1] == row[0])
+    if not is_registered and not inputs.sales.any(sale => sale[2] == row[0]) {
+      unknown.push([row[0], row[2]])
+    }
+  }
+
+  unknown
+}
