@@ -31,6 +31,7 @@ None.
 - A seller can't sell to itself, or sell the same thing to two buyers on one day. It may sell a song and then, on a later row, the rest of its catalog.
 - A publisher can't buy any of what it sold on an earlier row of the same day: the same song, or either one a catalog, with a right and a country in common. That's so whatever the registers say, and even for a swap of catalogs or one song that's sold back.
 - A sale gets a warning if neither register has its song, or if its seller is in neither register and bought nothing. The run goes on.
+- The paid file's warnings come after the sales', in order of publisher, with names as they're read after `--names`. A claim of 0% counts as being in a register, and being a sale's seller doesn't.
 - A sale that moves nothing gets no warning if its names are known. So a song that Ash sells to Elm, and a year later to Oak, is paid to Elm.
 - Spaces of any kind around a cell, even no-break ones, are dropped. Case matters in songs and publishers, but not in headers, rights or territories. Names that only look alike, such as two encodings of é, are different names.
 - A listed spelling is replaced as each file is read, so every other rule, warning and message has the publisher's name. It has to match the whole name, and songs are never renamed.

@@ -76,6 +76,12 @@ Send Elm 600.00 now, since one publisher's debt never delays another's money. As
 
 **payable.csv is refused as the paid file,** in any folder, since it doesn't show what anyone was overpaid. Give that run's paid.csv. To start an account from a run that had no `--paid`, copy its payable.csv to another name.
 
+**Keep ids as text in a spreadsheet.** Otherwise it takes `00123456789` for a number and saves `123456789`, which is another publisher, so all that was paid is due again. A run warns on standard error of each publisher that has been paid more than 0.00 in all, is in neither register and is no sale's buyer:
+
+    who-owns: warning: neither register has the publisher 123456789, which has been paid 1000.00
+
+The results and the exit code are the same as without it, so check each such name before you send anything.
+
 ### When earnings are corrected downward
 A run is refused if one publisher has been paid more for a song than the whole song earned. That's so even if the song's earnings really were corrected downward, since a run can't tell that from a missing month. It also happens if a song was paid twice, under two spellings that are now listed as one publisher.
 
@@ -92,7 +98,7 @@ If no song has room, take the rest off in the same way and keep it in your own b
 - **A missing month can go unnoticed.** It's only caught if one publisher has been paid more for a song than the whole song earned in the run. Otherwise too little is due, and publishers may be called overpaid. So check the `earned` total against your own books. A copy of a month's file is counted again, too.
 - **The paid file is taken on trust.** paid.csv supposes that all that's due was sent, so only use it once that's so. And an older paid.csv makes the money that was sent since then due again.
 - **payable.csv is only known by that exact name.** A copy or a link with any other name is accepted as the paid file. If its run had `--paid`, that wipes out every overpaid publisher's debt.
-- **A publisher whose name changes is a new publisher,** and all of its money is due again. List the old name in `--names`, or change it in the paid file as well.
+- **A publisher whose name changes is a new publisher,** and all of its money is due again. List the old name in `--names`, or change it in the paid file as well. The warning only catches a paid name that no register has and no sale gives as its buyer. There's none if the changed name is another publisher's, or if either register still has the old name for any song.
 - **Leaving out `--names`, or one of its rows, changes names too.** paid.csv says `Ash`, so whatever is then payable to `Ash Ltd` is due again. Give the list to every run. If a row was wrong, take it out, and divide those payments in the paid file by hand.
 
 ## What it reads
@@ -181,6 +187,7 @@ Of what's due, once the paid file's rows are added up for each song and publishe
 - Each song and publisher whose payable and paid differ has one row of adjustments.csv, with those amounts, and no other has any.
 - In paid.csv, an overpaid publisher keeps its sums, and every other has what's payable. Each publisher's total there is what it had been paid plus what's due.
 - A rerun with the same payable amounts and the new paid.csv has nothing due, and the same overpaid (`rerun_has_nothing_due`). That the rerun accepts that file, and reads its names back unchanged, is only tested.
+- Given the names of the registers' publishers and the buyers, each other publisher that has been paid anything is listed for a warning once, with its total, and nobody else is (`paid_to_others`). Collecting those names, and the warnings' order and words, are only tested.
 - A paid sum is refused if it's below 0 or above all that its song earned, and no other sum is (`checked_entries`, in src/input.stet).
 
 Of sales (`History`, in src/sales.stet):
@@ -204,7 +211,7 @@ A run saves its results once at most, and writes no other files (src/main.stet).
 
 ## What's only tested or checked
 - **Tested against a plain model,** on generated files: all seven result files as text, which covers reading the inputs, joining the rows of one sale and writing the results. Beyond the proofs, that tests a conflict's `held_share`, how the rest of the held money is divided among conflicts and rounding, and which sales are refused for selling one thing twice, or for selling and then buying it. The same files test the conflicts' numbers and order, the order of the account's rows, and that `--paid` changes no other file.
-- **Tested on other generated files:** the order of the columns, other columns and spaces change nothing. Sales change nothing in registers that already show them, apart from a partial sale that isn't shown on its date. Over five months of changing registers, a publisher is sent the most that was ever payable to it, and no more. Odd names are read back from paid.csv as they were written. Listed spellings in the registers, sales and paid file give the same seven result files, and the same clashes between sales, as files that were corrected by hand.
+- **Tested on other generated files:** the order of the columns, other columns and spaces change nothing. Sales change nothing in registers that already show them, apart from a partial sale that isn't shown on its date. Over five months of changing registers, a publisher is sent the most that was ever payable to it, and no more. Odd names are read back from paid.csv as they were written. Listed spellings in the registers, sales and paid file give the same seven result files, and the same clashes between sales, as files that were corrected by hand. The warnings about the paid file are the model's.
 - **Tested by examples:** joining several earnings files, the printed lines, splitting a cell into words, which right or country a word stands for, refusing bad files and repeated options, a blank cell in each column of each file, the warnings, and that pieces are joined into few rows. Damaged files test that a run doesn't crash.
 - **Tested by simulation,** of crashes, disk failures and two runs at once: the results appear whole or not at all. That they never replace other files is tested by examples.
 - **Checked on every run,** before anything is saved: the payable and held rows add up to the earnings file's total.

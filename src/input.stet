@@ -2,6 +2,7 @@
 // money that it would have held.
 import time { Date, DayNumber }
 import ./claims { Claim, Name, Percent, Share }
+import ./ledger
 import ./ledger_rules { cents_on }
 import ./money { Money }
 import ./pieces { Labeled }
@@ -162,10 +163,9 @@ fn join_rows(deal: [Sale]) -> List<Sale> {
   })
 }
 
-// A sale with a misspelled seller or song moves nothing, and so would leave the seller being paid.
-// It's only a warning, since the same list of sales may serve registers of other songs.
-pub fn sale_warnings(listed: [Sale], first: Register, second: Register) -> Set<Text> {
-  var publishers = Set.of(listed.map(sale => sale.buyer))
+// The publishers that are in either register, or are a sale's buyer.
+fn known_publishers(listed: [Sale], first: Register, second: Register) -> Set<Text> {
+  var publishers = Set.of(listed.map(sale => Text(sale.buyer)))
   for _, entries in first {
     for entry in entries { publishers.add(entry.publisher) }
   }
@@ -174,6 +174,13 @@ pub fn sale_warnings(listed: [Sale], first: Register, second: Register) -> Set<T
     for entry in entries { publishers.add(entry.publisher) }
   }
 
+  publishers
+}
+
+// A sale with a misspelled seller or song moves nothing, and so would leave the seller being paid.
+// It's only a warning, since the same list of sales may serve registers of other songs.
+pub fn sale_warnings(listed: [Sale], first: Register, second: Register) -> Set<Text> {
+  publishers = known_publishers(listed, first, second)
   var warnings = Set<Text>()
   for sale in listed {
     if not publishers.has(sale.seller) {
@@ -186,6 +193,19 @@ pub fn sale_warnings(listed: [Sale], first: Register, second: Register) -> Set<T
   }
 
   warnings
+}
+
+// What was paid under a changed name is due again under the right one. It's only a warning, since
+// a publisher may really have been taken out of the registers.
+pub fn paid_warnings(
+  paid: [Entry],
+  listed: [Sale],
+  first: Register,
+  second: Register,
+) -> List<Text> {
+  ledger.paid_to_others(paid, known_publishers(listed, first, second)).map(((name, balance)) => {
+    "neither register has the publisher {name}, which has been paid {balance.paid}"
+  })
 }
 
 pub data Earnings { by_song: Map<Name, List<Earning>> = Map(), total: Money = 0 }

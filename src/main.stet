@@ -119,7 +119,12 @@ fn run(options: Options) {
     none
   }
 
-  for warning in input.sale_warnings(sold, first, second) {
+  var warnings = input.sale_warnings(sold, first, second).keys()
+  if paid is some(entries) {
+    warnings.append(input.paid_warnings(entries, sold, first, second))
+  }
+
+  for warning in warnings {
     Log.line("who-owns: warning: {system.unquoted_line(warning)}")
   }
 

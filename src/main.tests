@@ -548,11 +548,13 @@ test "an excess that's now held comes out of the publisher's other songs" with s
         Gone,Oak,-8.00
         """,
     )
-    expect run_command("a.csv b.csv --earnings e.csv --paid p.csv --out out") == printed([
+    summary = printed([
       "2 songs, 1 conflict",
       "earned 400.00 = payable 300.00 + held 100.00",
       "payable 300.00 = paid 275.00 + due 30.00 - overpaid 5.00",
     ])
+    expect run_command("a.csv b.csv --earnings e.csv --paid p.csv --out out")
+      == CommandResult { ..summary, stderr: paid_warning("Oak", "5.00") }
     expect unquoted_rows_of("payments.csv") == [
       "'Til,150.00,150.00,0.00,0.00", "'=Ash,150.00,120.00,30.00,0.00", "Oak,0.00,5.00,0.00,5.00",
     ]
@@ -897,8 +899,8 @@ test "the warnings name just the paid publishers that no register or buyer has" 
   sent = drawn_rows(edit rng, 8, (song, name) => [song, name, "1.25"])
   paid = sent + sent.filter(_ => rng.below(3) == 0).map(row => row[..2] + ["-1.25"])
   inputs = Inputs { first, second, sales: bought + sold, earnings: [] }
-  expected =
-    model.unknown_payees(inputs, paid).map(row => paid_warning(row[0].replace("\n", "\\n"), row[1]))
+  expected = model.unknown_payees(inputs, paid)
+    .map(row => paid_warning(row[0].replace("\n", "\\x0a"), row[1]))
   with_tool(() => {
     write_rows("a.csv", register_header, first)
     write_rows("b.csv", register_header, second)
