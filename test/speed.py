@@ -7,6 +7,7 @@ processor time as the second, or a second if that's more.
 import filecmp
 import os
 import pathlib
+import random
 import resource
 import shutil
 import subprocess
@@ -14,6 +15,7 @@ import sys
 
 SOURCE = pathlib.Path(__file__).parent.parent / "src" / "territories.stet"
 COUNTRIES = SOURCE.read_text().split('"""')[1].split()
+RIGHTS = ["performance", "mechanical", "sync", "print"]
 failures = []
 
 
@@ -61,19 +63,28 @@ def compare(case, awkward, plain):
     failures.append(times)
 
 
-def sorted_sales(case, songs, claims, rows):
-    """The rows are in order of country. The plain run has each deal's rows together."""
-    both = [register("a.csv", songs, claims)] * 2
-    deals = [row.split(",")[:4] for row in rows]
-    places = {tuple(deal): at for at, deal in reversed(list(enumerate(deals)))}
-    together = sorted(rows, key=lambda row: places[tuple(row.split(",")[:4])])
-    compare(case, both + sales("s.csv", rows), both + sales("together.csv", together))
+def scattered_sales(case, songs, deals_in):
+    """Each country has the deals that `deals_in` gives it. The plain run has a deal's rows together."""
+    both = [register("a.csv", songs, ["Ash,50,all,WORLD,,", "Oak,50,all,WORLD,,"])] * 2
+    rows = [(f"2024-01-01,{deal}", country)
+            for at, country in enumerate(COUNTRIES) for deal in deals_in(at)]
+    deals = {}
+    for deal, country in rows:
+        deals.setdefault(deal, []).append(f"{deal},{country}")
+    compare(case, both + sales("s.csv", (",".join(row) for row in rows)),
+            both + sales("together.csv", (row for deal in deals.values() for row in deal)))
 
 
 def sales_sorted_by_country():
-    halves = ["Ash,50,all,WORLD,,", "Oak,50,all,WORLD,,"]
-    sorted_sales("two sellers", 10_000, halves,
-                 [f"2024-01-01,{seller},Elm,,all,{c}" for c in COUNTRIES for seller in ["Ash", "Oak"]])
+    rng = random.Random(1)
+    itemized = [f"{seller},Elm,,{right}" for right in RIGHTS for seller in ["Ash", "Oak"]]
+    scattered_sales("two sellers", 10_000, lambda _: ["Ash,Elm,,all", "Oak,Elm,,all"])
+    scattered_sales("some rights, in any order", 1000, lambda _: rng.sample(itemized, 7))
+    scattered_sales("a chain", 10_000, lambda _: ["Ash,Elm,,all", "Elm,Oak,,all", "Oak,Fir,,all"])
+    scattered_sales("a swap of countries", 10_000, lambda at: [["Ash,Oak,,all", "Oak,Ash,,all"][at % 2]])
+    scattered_sales("a song, then the rest", 10_000, lambda _: ["Ash,Fir,S0,all", "Ash,Elm,,all"])
+    scattered_sales("song by song", 400, lambda _: [
+        f"{seller},Elm,S{song},all" for song in range(400) for seller in ["Ash", "Oak"]])
 
 
 sales_sorted_by_country()
