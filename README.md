@@ -167,7 +167,9 @@ A conflict gives the share that's held, and then the first register's shares aga
 
 The exit code is 0 even if there are conflicts. It's 1 for a mistake in a file, which is reported with its line, or for a paid file's sum with its song and publisher. It's 2 for a bad command line, such as `--paid payable.csv`, or an unreadable file, and 3 if the results can't be written.
 
-A million songs, with eight million claims and ten million lines of earnings, took 45 seconds and 2 GB. Listing 5,000 spellings, and using them in most of those claims, adds about a second. A paid file of 600,000 rows adds about a second and 100 MB to a run with as many payable rows. On the million songs, with five million payable rows, it added 8 seconds and 1 GB. Each line of earnings is checked against all of its song's claims, so 100,000 lines for one song with 40,000 claims took 15 seconds. If a sale has a row for each country or right, keep those rows together, since hundreds of scattered ones slow down every song in the catalog.
+A million songs, with eight million claims and ten million lines of earnings, took 45 seconds and 2 GB. Listing 5,000 spellings, and using them in most of those claims, adds about a second. A paid file of 600,000 rows adds about a second and 100 MB to a run with as many payable rows. On the million songs, with five million payable rows, it added 8 seconds and 1 GB. Each line of earnings is checked against all of its song's claims, so 100,000 lines for one song with 40,000 claims took 15 seconds.
+
+A sale may have a row for each country or right, and those rows needn't be together.
 
 ## What's proved
 The proofs cover the working out, for any input. Reading the files and writing the results are only tested, as "Where the proofs stop" says below.
@@ -191,7 +193,7 @@ Of what's due, once the paid file's rows are added up for each song and publishe
 - A paid sum is refused if it's below 0 or above all that its song earned, and no other sum is (`checked_entries`, in src/input.stet).
 
 Of sales (`History`, in src/sales.stet):
-- They're taken in order of date, and on one day in the order listed.
+- They're taken in order of date, and on one day in the order that `History` is given. Before that, a day's rows are put in rounds, so that those of one sale can be joined. A row is in a later round than any earlier row in which its seller bought some of the same thing, or sold a song before the rest of its catalog (`rounds_of`, in src/deals.stet). That joining and ordering them by round gives the shares of the order listed is only tested.
 - The buyer gets the share that the seller had on the day of the sale. If the seller's share later drops, what the buyer gets drops to that, and doesn't rise again. Nothing moves where the register shows that the seller kept a part.
 - They never create or lose a share. Only a buyer gains and only a seller loses, and only in that sale's songs, rights and countries, from its date on.
 

@@ -2,10 +2,10 @@
 // money that it would have held.
 import time { Date, DayNumber }
 import ./claims { Claim, Name, Percent, Share }
+import ./deals
 import ./ledger
 import ./ledger_rules { cents_on }
 import ./money { Money }
-import ./pieces { Labeled }
 import ./records { Mistake, Record, each_record }
 import ./regions { Period, Region, Spot, first_day, last_day, lies_in }
 import ./rights { Right, Rights }
@@ -121,11 +121,20 @@ pub fn read_sales(text: Str, names: Spellings = Spellings()) -> List<Sale> {
     }
 
     edit by_song = sold.get_or_insert((sale.day, sale.seller), Map())
-    by_song.get_or_insert(sale.song, []).push(sale)
+    add_row(edit by_song.get_or_insert(sale.song, []), sale)
     listed.push(sale)
   })
 
-  listed.chunks_by(sale => (sale.day, sale.seller[..], sale.song)).flat_map(deal => join_rows(deal))
+  deals.join_neighbors(listed)
+}
+
+// Keeps a deal short, since each of its rows is checked against all that it has so far.
+fn add_row(edit deal: List<Sale>, sale: Sale) {
+  if deal.find_where(row => row.rights == sale.rights and row.buyer == sale.buyer) is some(at) {
+    deal[at].territories = deal[at].territories.union(sale.territories)
+  } else {
+    deal.push(sale)
+  }
 }
 
 // A song may be sold just before the rest of a catalog. Otherwise, two buyers of one thing on one
@@ -148,19 +157,6 @@ fn is_among(sale: Sale, earlier: SalesBySong) -> Bool {
 
 fn overlaps_any(sale: Sale, others: [Sale]) -> Bool {
   others.any(other => other.region().overlaps(sale.region()))
-}
-
-// Joins each buyer's rows of a deal, so that a row for each right and country isn't followed
-// through every song. The rows have one day, seller and song, and no two buyers' overlap, so their
-// order doesn't matter.
-fn join_rows(deal: [Sale]) -> List<Sale> {
-  parts = pieces.join(deal.map(sale => Labeled { label: sale.buyer, region: sale.region() }))
-  parts.map(part => Sale {
-    ..deal[0],
-    buyer: part.label,
-    rights: part.region.rights,
-    territories: part.region.territories,
-  })
 }
 
 // The publishers that are in either register, or are a sale's buyer.

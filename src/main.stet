@@ -3,6 +3,7 @@ import cli
 import file_trees
 import io
 import system
+import ./deals
 import ./input { Earnings }
 import ./records { Mistake }
 import ./report { Report }
@@ -128,7 +129,7 @@ fn run(options: Options) {
     Log.line("who-owns: warning: {system.unquoted_line(warning)}")
   }
 
-  results = report.build(first, second, History(sold), earned, paid)
+  results = report.build(first, second, History(deals.gather(sold)), earned, paid)
   save(options.out, results)
   Console.print(results.summary)
 }

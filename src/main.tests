@@ -913,3 +913,26 @@ test "the warnings name just the paid publishers that no register or buyer has" 
     expect result.stderr == unpaid.stderr + expected.join("")
   })
 }
+
+// Ash's two rows can't be joined, since it buys from Oak between them.
+test "a seller's rows stay on either side of what it buys between them" with scenarios {
+  with_tool(() => {
+    second = [
+      "Rain,Ash,50,all,US CA,,2023-12-31",
+      "Rain,Oak,50,all,US,,2023-12-31",
+      "Rain,Oak,50,all,CA,,",
+      "Rain,Fir,50,all,CA,2024-01-01,",
+      "Rain,Elm,100,all,US,2024-01-01,",
+    ]
+    sold = [
+      "2024-01-01,Ash,Elm,,all,CA",
+      "2024-01-01,Elm,Fir,,all,CA",
+      "2024-01-01,Oak,Ash,,all,US",
+      "2024-01-01,Ash,Elm,,all,US",
+    ]
+    earned = ["Rain,sync,US,2024-06-01,100.00", "Rain,sync,CA,2024-06-01,10.00"]
+    expect run_on(["Rain,Ash,50,all,US CA,,", "Rain,Oak,50,all,US CA,,"], second, sold, earned)
+      == printed(["1 song, 0 conflicts", "earned 110.00 = payable 110.00 + held 0.00"])
+    expect rows_of("payable.csv") == ["Rain,Elm,100.00", "Rain,Fir,5.00", "Rain,Oak,5.00"]
+  })
+}

@@ -2,6 +2,7 @@
 import csv
 import random
 import time
+import ./deals
 import ./model {
   Inputs, Point, Row, applies, cents_due, cents_in, countries, dates, kinds, publishers, share_in,
   shows_part_kept,
@@ -131,7 +132,7 @@ fn results_of(
   built = build(
     input.read_register(table_text(header, inputs.first), names),
     input.read_register(table_text(header, inputs.second), names),
-    History(sales_in(inputs.sales, names)),
+    History(deals.gather(sales_in(inputs.sales, names))),
     earnings,
     if paid is some(given) {
       input.read_paid(table_text("song,publisher,amount", given), earnings, names)
