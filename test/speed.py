@@ -87,5 +87,22 @@ def sales_sorted_by_country():
         f"{seller},Elm,S{song},all" for song in range(400) for seller in ["Ash", "Oak"]])
 
 
+def cut(owners, countries=("WORLD",), rights=("all",), periods=("2000-01-01,2026-12-31",)):
+    return [f"{owner},{right},{country},{period}"
+            for period in periods for country in countries for right in rights for owner in owners]
+
+
+def cut_registers(case, songs, first, second, plain_second):
+    name = register("a.csv", songs, first)
+    compare(case, [name, register("b.csv", songs, second)], [name, register("c.csv", songs, plain_second)])
+
+
+def registers_cut_differently():
+    four = ["Ash,25", "Elm,25", "Fir,25", "Oak,25"]
+    years = [f"{year}-01-01,{year}-12-31" for year in range(2000, 2027)]
+    cut_registers("by country and by year", 50, cut(four, COUNTRIES, RIGHTS), cut(four, periods=years), cut(four))
+
+
 sales_sorted_by_country()
+registers_cut_differently()
 sys.exit("\n".join(failures) or 0)
