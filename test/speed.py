@@ -102,6 +102,19 @@ def registers_cut_differently():
     years = [f"{year}-01-01,{year}-12-31" for year in range(2000, 2027)]
     cut_registers("by country and by year", 50, cut(four, COUNTRIES, RIGHTS), cut(four, periods=years), cut(four))
 
+    # Only one of the two registers can be said in fewer rows.
+    local = [row for country in COUNTRIES for row in cut([f"Sub-{country},50", "Ash,50"], [country])]
+    ash = ["Ash,50"]
+    cut_registers("local publishers", 300, local, cut(ash, periods=years), cut(ash))
+    changing = [row for at, year in enumerate(years) for row in cut([f"Ash,{at + 1}"], periods=[year])]
+    cut_registers("changing shares", 300, changing, cut(ash, COUNTRIES), cut(ash))
+
+    halves = cut(["Ash,25", "Ash,25"], periods=years)
+    cut_registers("repeated rows, in any order", 300, local, random.Random(2).sample(halves, len(halves)), cut(ash))
+    uneven = [row for at, year in enumerate(years) for row in cut(
+        ash, [COUNTRIES[at], f"WORLD except {COUNTRIES[at]}"], RIGHTS if at % 2 else ["all"], [year])]
+    cut_registers("each year cut its own way", 100, local, uneven, cut(ash))
+
 
 sales_sorted_by_country()
 registers_cut_differently()
