@@ -936,3 +936,32 @@ test "a seller's rows stay on either side of what it buys between them" with sce
     expect rows_of("payable.csv") == ["Rain,Elm,100.00", "Rain,Fir,5.00", "Rain,Oak,5.00"]
   })
 }
+
+test "a missing day and a repeated one are found in registers that are cut differently"
+    with scenarios {
+  with_tool(() => {
+    var by_country = List<Text>()
+    for country in ["CA", "US"] {
+      for right in model.kinds {
+        by_country.push("Rain,Ash,50,{right},{country},2023-01-01,2025-12-31")
+      }
+    }
+
+    by_year = [
+      "Rain,Ash,50,all,US CA,2023-01-01,2023-12-31",
+      "Rain,Ash,50,all,US CA,2024-01-01,2024-02-28",
+      "Rain,Ash,50,all,US CA,2024-03-01,2025-01-01",
+      "Rain,Ash,50,all,US CA,2025-01-01,2025-12-31",
+    ]
+    earned = [
+      "Rain,sync,US,2023-12-31,10.00", "Rain,print,CA,2024-02-29,20.00",
+      "Rain,sync,CA,2025-01-01,40.00",
+    ]
+    expect run_on(by_country.map(row => row[..]), by_year, [], earned)
+      == printed(["1 song, 2 conflicts", "earned 70.00 = payable 25.00 + held 45.00"])
+    expect rows_of("conflicts.csv") == [
+      "1,Rain,shares differ,50,all,CA US,2024-02-29,2024-02-29,Ash 50% vs 0%",
+      "2,Rain,shares differ,50,all,CA US,2025-01-01,2025-01-01,Ash 50% vs 100%",
+    ]
+  })
+}

@@ -49,3 +49,24 @@ pub fn Region.overlaps(self, other: Region) -> Bool {
     and @rights.overlaps(other.rights)
     and @territories.overlaps(other.territories)
 }
+
+// Returns the region that the two make up, if they don't overlap and differ in just one way. If
+// that's their dates, this has to be the earlier.
+pub fn Region.joined_with(self, other: Region) -> Region? {
+  claim if result is some(both) {
+    every spot: Spot {
+      Int(lies_in(spot, both)) == Int(lies_in(spot, self)) + Int(lies_in(spot, other))
+    }
+  }
+
+  if @overlaps(other) { return none }
+  match (@period == other.period, @rights == other.rights, @territories == other.territories) {
+    (false, true, true) if @period.last + 1 == other.period.first => Region {
+      ..self,
+      period: Period { first: @period.first, last: other.period.last },
+    }
+    (true, false, true) => Region { ..self, rights: @rights.union(other.rights) }
+    (true, true, false) => Region { ..self, territories: @territories.union(other.territories) }
+    else => none
+  }
+}
