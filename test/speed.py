@@ -116,6 +116,20 @@ def registers_cut_differently():
     cut_registers("each year cut its own way", 100, local, uneven, cut(ash))
 
 
+def followed_sales(case, songs, stale, rows, current):
+    """The plain run has no sales, and registers that already show them."""
+    compare(case, [register("a.csv", songs, stale)] * 2 + sales("s.csv", rows),
+            [register("b.csv", songs, current)] * 2)
+
+
+def sales_that_differ_by_country():
+    before = ["Ash,100,all,WORLD,,2023-12-31"]
+    to_locals = [f"2024-01-01,Ash,Sub-{country},,all,{country}" for country in COUNTRIES]
+    local = [f"Sub-{country},100,all,{country},2024-01-01," for country in COUNTRIES]
+    followed_sales("a buyer in each country", 1000, ["Ash,100,all,WORLD,,"], to_locals, before + local)
+
+
 sales_sorted_by_country()
 registers_cut_differently()
+sales_that_differ_by_country()
 sys.exit("\n".join(failures) or 0)
