@@ -127,6 +127,22 @@ def sales_that_differ_by_country():
     to_locals = [f"2024-01-01,Ash,Sub-{country},,all,{country}" for country in COUNTRIES]
     local = [f"Sub-{country},100,all,{country},2024-01-01," for country in COUNTRIES]
     followed_sales("a buyer in each country", 1000, ["Ash,100,all,WORLD,,"], to_locals, before + local)
+    followed_sales("a seller in each country", 1000,
+                   [f"Sub-{country},100,all,{country},," for country in COUNTRIES],
+                   [f"2024-01-01,Sub-{country},Elm,,all,{country}" for country in COUNTRIES],
+                   [f"Sub-{country},100,all,{country},,2023-12-31" for country in COUNTRIES]
+                   + ["Elm,100,all,WORLD,2024-01-01,"])
+
+    years = list(zip(COUNTRIES, range(2001, 3000)))
+    closings = [f"{year}-01-01,Ash,Elm,,all,{country}" for country, year in years]
+    until = [f"Ash,100,all,{country},,{year - 1}-12-31" for country, year in years]
+
+    def since(owner):
+        return [f"{owner},all,{country},{year}-01-01," for country, year in years]
+
+    followed_sales("a date in each country", 500, ["Ash,100,all,WORLD,,"], closings, until + since("Elm,100"))
+    partly_sold = until + since("Ash,40") + since("Elm,60")
+    followed_sales("a kept part in each country", 20, partly_sold, closings, partly_sold)
 
 
 sales_sorted_by_country()
