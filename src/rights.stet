@@ -41,6 +41,18 @@ pub fn Rights.union(self, other: Rights) -> Rights {
   Rights { bits: @bits | other.bits }
 }
 
+pub fn Rights.intersection(self, other: Rights) -> Rights {
+  claim every right: Right { result.has(right) == (@has(right) and other.has(right)) }
+
+  Rights { bits: @bits & other.bits }
+}
+
+pub fn Rights.without(self, other: Rights) -> Rights {
+  claim every right: Right { result.has(right) == (@has(right) and not other.has(right)) }
+
+  Rights { bits: @bits & ~other.bits }
+}
+
 pub fn Rights.overlaps(self, other: Rights) -> Bool {
   claim every right: Right {
     if @has(right) and other.has(right) { result }

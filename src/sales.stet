@@ -37,12 +37,14 @@ spec fn Sale.is_partial(self, recorded: [Claim], spot: Spot) -> Bool {
     and recorded_share(recorded, @seller, after) > 0
 }
 
-// Finds the rights and countries where the sale is partial. Each region has every day.
+// Finds which of the sale's rights and countries it's partial in. Each region has every day.
 fn Sale.partial_regions(self, recorded: [Claim]) -> List<Region> {
-  claim every spot: Spot { is_covered(spot, result) == @is_partial(recorded, spot) }
+  claim every spot: Spot {
+    if @reaches(spot) { is_covered(spot, result) == @is_partial(recorded, spot) }
+  }
 
   // The buyer's share can only rise where one of its claims begins.
-  may_rise = recorded.any(entry => entry.publisher == @buyer and entry.region.period.first == @day)
+  may_rise = recorded.any(entry => entry.region.period.first == @day and entry.publisher == @buyer)
   if @day == first_day or not may_rise { return [] }
 
   parties = recorded.filter(entry => @is_party_to(entry))
@@ -52,20 +54,27 @@ fn Sale.partial_regions(self, recorded: [Claim]) -> List<Region> {
   for done, timeline in timelines {
     invariant every spot: Spot {
       is_covered(spot, partial)
-        == (total_count_at(timelines[..done], spot) > 0 and @is_partial(recorded, spot))
+        == (total_count_at(timelines[..done], spot) > 0 and @is_partial(parties, spot))
     }
 
     for at, piece in timeline.pieces {
       invariant every spot: Spot {
         is_covered(spot, partial)
           == (total_count_at(timelines[..done], spot) + count_at(timeline.pieces[..at], spot) > 0
-            and @is_partial(recorded, spot))
+            and @is_partial(parties, spot))
       }
 
-      proof partial_throughout(self, recorded, piece)
+      proof partial_throughout(self, parties, piece)
       before = Owners.at(parties, Spot { ..piece.sample, day: @day - 1 })
       after = Owners.at(parties, Spot { ..piece.sample, day: @day })
       if @shows_part_kept(before, after) { partial.push(piece.region) }
+    }
+  }
+
+  proof only_parties_matter(self, recorded)
+  prove every spot: Spot { is_covered(spot, partial) == @is_partial(parties, spot) } by {
+    if not is_covered(spot, scopes) {
+      prove every entry in parties { not lies_in(Spot { ..spot, day: @day }, entry.region) }
     }
   }
 
@@ -98,8 +107,9 @@ spec fn Sale.gain(self, publisher: Str, moved: Int) -> Int {
 
 // Gives the buyer the share that the seller had on the day of the sale, for as long as the seller's
 // claims keep it up. Whatever the seller gains later wasn't there to be sold. Nothing moves where
-// the register's own rows, `recorded`, show that the seller kept a part.
-fn Sale.apply(self, recorded: [Claim], edit entries: List<Claim>) {
+// the register's own rows, `recorded`, show that the seller kept a part. Returns false if the
+// seller has no claim that the sale reaches.
+fn Sale.apply(self, recorded: [Claim], edit entries: List<Claim>) -> Bool {
   claim every spot: Spot {
     recorded_total(entries, spot) == recorded_total(old entries, spot)
   }
@@ -111,22 +121,96 @@ fn Sale.apply(self, recorded: [Claim], edit entries: List<Claim>) {
     }
   }
 
-  affected = entries.filter(entry => @affects(entry))
-  proof only_affected_move(self, entries)
-  if affected.is_empty() { return }
+  claim result or every spot: Spot { @moved_share(old entries, spot) == 0 }
 
-  entries.retain(entry => not @affects(entry))
-  prove every spot: Spot {
+  affected = @take_affected(edit entries)
+  proof only_affected_move(self, affected, entries, old entries)
+  if affected.is_empty() { return false }
+
+  partial = @partial_regions(recorded)
+  if affected.size == 1 and affected[0].region.period.first <= @day and partial.is_empty() {
+    prove every spot: Spot {
+      @moved_share(affected, spot)
+        == if @reaches(spot) { recorded_share(affected, @seller, spot) } else { 0 }
+    } by {
+      moves_all_of(self, affected, spot)
+    }
+
+    @hand_over(affected[0], edit entries)
+  } else {
+    entries.append(@transfer(affected, partial))
+  }
+
+  true
+}
+
+// Takes out the seller's claims that the sale reaches.
+fn Sale.take_affected(self, edit entries: List<Claim>) -> List<Claim> {
+  claim every entry in result { @affects(entry) }
+  claim every entry in entries { not @affects(entry) }
+  claim are_parts_of(entries, result, old entries)
+
+  var affected = List<Claim>()
+  for at in reverse 0..entries.size {
+    invariant at <= entries.size and every i in at..entries.size { not @affects(entries[i]) }
+    invariant are_parts_of(entries, affected, old entries)
+
+    if @affects(entries[at]) { affected.push(entries.swap_remove(at)) }
+  }
+
+  affected
+}
+
+// Gives the buyer all of a claim that the sale reaches, and leaves the seller the rest. That's the
+// usual case, and it's much quicker than `transfer`.
+fn Sale.hand_over(self, entry: Claim, edit entries: List<Claim>) {
+  proved require @affects(entry) and entry.region.period.first <= @day
+  claim every spot: Spot {
+    recorded_total(entries, spot)
+      == recorded_total(old entries, spot) + recorded_total([entry], spot)
+  }
+
+  claim every spot: Spot {
     every publisher: Text {
-      recorded_share(entries, publisher, spot) + recorded_share(affected, publisher, spot)
+      owner = if @reaches(spot) { @buyer } else { @seller }
+      recorded_share(entries, publisher, spot)
         == recorded_share(old entries, publisher, spot)
+          + if publisher == owner and lies_in(spot, entry.region) { entry.share.units } else { 0 }
     }
   }
 
-  entries.append(@transfer(affected, @partial_regions(recorded)))
+  Region { period, rights, territories } = entry.region
+  sold = Region {
+    period: Period { first: @day, last: period.last },
+    rights: rights.intersection(@rights),
+    territories: territories.intersection(@territories),
+  }
+
+  entries.push(Claim { ..entry, publisher: @buyer, region: sold })
+  if period.first < @day {
+    until = Period { first: period.first, last: @day - 1 }
+    entries.push(Claim { ..entry, region: Region { ..sold, period: until } })
+  }
+
+  if sold.territories != territories {
+    elsewhere = Region {
+      period,
+      rights: sold.rights,
+      territories: territories.without(@territories),
+    }
+
+    entries.push(Claim { ..entry, region: elsewhere })
+  }
+
+  if sold.rights != rights {
+    entries.push(Claim {
+      ..entry,
+      region: Region { ..entry.region, rights: rights.without(@rights) },
+    })
+  }
 }
 
-// Does the same for some claims that are all the seller's.
+// Does what `apply` says for any claims that are all the seller's.
 fn Sale.transfer(self, affected: [Claim], partial: [Region]) -> List<Claim> {
   proved require every entry in affected { entry.publisher == @seller }
   claim every spot: Spot {
@@ -259,12 +343,15 @@ fn Sale.add_parts(self, region: Region, sold: Share, kept: Share, edit divided: 
   if kept > 0 { divided.push(Labeled { label: (@seller, kept), region }) }
 }
 
+// True of the seller's and the buyer's claims on any of the sale's rights and countries.
 fn Sale.is_party_to(self, entry: Claim) -> Bool {
-  entry.publisher == @seller or entry.publisher == @buyer
+  entry.region.territories.overlaps(@territories)
+    and entry.region.rights.overlaps(@rights)
+    and (entry.publisher == @seller or entry.publisher == @buyer)
 }
 
 fn Sale.affects(self, entry: Claim) -> Bool {
-  entry.publisher == @seller and entry.region.overlaps(@region())
+  entry.region.overlaps(@region()) and entry.publisher == @seller
 }
 
 // Rule 5 in full: a publisher's share of a song after these sales, taken in order.
@@ -362,33 +449,63 @@ pub fn History.follow(self, title: Str, take entries: List<Claim>) -> List<Claim
   }
 
   recorded = copy entries
-  var from = 0
-  while @next_sale(title, entries, from) is some(at) {
+  var from = 0, upcoming = Upcoming()
+  for done, entry in entries {
+    invariant @are_ahead(upcoming, 0)
+    invariant every earlier in entries[..done] { @is_awaited(upcoming, earlier.publisher, 0) }
+
+    @look_ahead(edit upcoming, entry.publisher, 0)
+  }
+
+  proof only_claimants_have_shares(entries)
+  while @next_sale(title, upcoming, from) is some(at) {
     // The entries are what all the sales before `from` leave, including those that were skipped.
     invariant 0 <= from <= @sales.size and has_followed(@sales[..from], title, old entries, entries)
+    invariant @are_ahead(upcoming, from) and @awaits_owners(upcoming, entries, from)
 
     proof skip_sales(@sales, from, at, title, old entries, entries)
     spec before = entries
-    @sales[at].apply(recorded, edit entries)
+    sale = @sales[at]
+    is_affected = sale.apply(recorded, edit entries)
     proof follow_sale(@sales[..at + 1], title, old entries, before, entries)
     from = at + 1
+    @look_ahead(edit upcoming, sale.seller, from)
+    if is_affected { @look_ahead(edit upcoming, sale.buyer, from) }
   }
 
   proof skip_sales(@sales, from, @sales.size, title, old entries, entries)
   entries
 }
 
-// Finds the first sale, from that position on, of this song or of a claimant's catalog.
-fn History.next_sale(self, title: Str, entries: [Claim], from: Int) -> Size? {
+// The position of the next sale of each of a song's owners' catalogs. A sale only changes its own
+// two parties', so the others aren't looked up again.
+type Upcoming = Map<Text, Size>
+
+fn History.look_ahead(self, edit upcoming: Upcoming, publisher: Str, from: Int) {
   proved require from >= 0
-  claim if result is some(at) { from <= at < @sales.size and @sales[at].is_of(title) }
-  claim every at in from..min(result else @sales.size, @sales.size) {
-    @sales[at].passes_by(title, entries)
+  claim @is_awaited(upcoming, publisher, from)
+  claim if upcoming.get(publisher) is some(at) { @is_catalog_sale(at, publisher, from) }
+  claim every other: Text {
+    other == publisher or upcoming.get(other) == (old upcoming).get(other)
   }
 
-  var candidates = entries.filter_map(entry => first_from(@of_catalog, entry.publisher, from))
-  if first_from(@of_song, title, from) is some(at) { candidates.push(at) }
-  candidates.min()
+  if first_from(@of_catalog, publisher, from) is some(at) {
+    upcoming[publisher] = at
+  } else {
+    _ = upcoming.swap_remove(publisher)
+  }
+}
+
+// Finds the first sale, from that position on, of this song or of an owner's catalog.
+fn History.next_sale(self, title: Str, upcoming: Upcoming, from: Int) -> Size? {
+  proved require from >= 0 and @are_ahead(upcoming, from)
+  claim if result is some(at) { from <= at < @sales.size and @sales[at].is_of(title) }
+  claim every _, at in upcoming { result is some(first) and first <= at }
+  claim every at in from..min(result else @sales.size, @sales.size) { @sales[at].song != title }
+
+  var first = first_from(@of_song, title, from)
+  for _, at in upcoming { first = min(at, first else at) }
+  first
 }
 
 fn first_from(index: Index, name: Str, from: Int) -> Size? {

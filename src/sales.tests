@@ -140,3 +140,22 @@ test "a sale moves shares only from seller to buyer, and only where it applies" 
     }
   }
 }
+
+test "handing a claim over leaves the same few claims as cutting and joining it" (
+  held: SmallRegion,
+  day: SmallDay,
+  scope: SmallRegion,
+) {
+  (entry, covered) = (owns("Ash", 50, held.region()), scope.region())
+  deal = Sale {
+    ..sale(day, "Ash", "Elm"),
+    rights: covered.rights,
+    territories: covered.territories,
+  }
+
+  if not deal.affects(entry) or entry.region.period.first > day { return }
+
+  var handed = List<Claim>()
+  deal.hand_over(entry, edit handed)
+  expect Set.of(handed) == Set.of(deal.transfer([entry], []))
+}

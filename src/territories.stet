@@ -102,7 +102,9 @@ pub fn Territories.overlaps(self, other: Territories) -> Bool {
     if @has(country) and other.has(country) { result }
   }
 
-  not @intersection(other).is_empty()
+  var common: u64 = 0
+  for at in 0..4 { common |= @words[at] & other.words[at] }
+  common != 0
 }
 
 pub fn Territories.first(self) -> Country? {

@@ -141,12 +141,38 @@ proof fn sold_in_piece(sale: Sale, affected: [Claim], piece: Piece, earlier: Int
   }
 }
 
-proof fn only_affected_move(sale: Sale, entries: [Claim]) {
-  spec affected = entries.filter(entry => sale.affects(entry))
+spec fn are_parts_of(one: [Claim], other: [Claim], both: [Claim]) -> Bool {
+  every spot: Spot {
+    recorded_total(one, spot) + recorded_total(other, spot) == recorded_total(both, spot)
+      and every publisher: Text {
+        recorded_share(one, publisher, spot) + recorded_share(other, publisher, spot)
+          == recorded_share(both, publisher, spot)
+      }
+  }
+}
+
+proof fn only_affected_move(sale: Sale, affected: [Claim], rest: [Claim], entries: [Claim]) {
+  require are_parts_of(rest, affected, entries), every entry in rest { not sale.affects(entry) }
   claim every spot: Spot {
     sale.moved_share(affected, spot) == sale.moved_share(entries, spot)
   } by {
+    prove every place: Spot {
+      if sale.reaches(place) { recorded_share(rest, sale.seller, place) == 0 }
+    }
+
     same_share_same_move(sale, affected, entries, spot)
+  }
+}
+
+// One claim that has begun by the day of the sale can't drop and rise again.
+proof fn moves_all_of(sale: Sale, affected: [Claim], spot: Spot) {
+  require affected.size == 1, affected[0].region.period.first <= sale.day
+  decreases spot.day - first_day
+  claim sale.moved_share(affected, spot)
+    == if sale.reaches(spot) { recorded_share(affected, sale.seller, spot) } else { 0 }
+
+  if spot.day > sale.day {
+    moves_all_of(sale, affected, Spot { ..spot, day: spot.day - 1 })
   }
 }
 
@@ -165,9 +191,16 @@ proof fn same_share_same_move(sale: Sale, one: [Claim], other: [Claim], spot: Sp
   }
 }
 
-proof fn partial_throughout(sale: Sale, recorded: [Claim], piece: Piece) {
+proof fn only_parties_matter(sale: Sale, recorded: [Claim]) {
   spec parties = recorded.filter(entry => sale.is_party_to(entry))
+  claim every spot: Spot {
+    if sale.reaches(spot) {
+      sale.is_partial(parties, spot) == sale.is_partial(recorded, spot)
+    }
+  }
+}
 
+proof fn partial_throughout(sale: Sale, parties: [Claim], piece: Piece) {
   require pieces.is_uniform(piece, parties.map(entry => Region {
     ..entry.region,
     period: Period {},
@@ -175,7 +208,7 @@ proof fn partial_throughout(sale: Sale, recorded: [Claim], piece: Piece) {
 
   claim every spot: Spot {
     if lies_in(spot, piece.region) {
-      sale.is_partial(recorded, spot) == sale.is_partial(parties, piece.sample)
+      sale.is_partial(parties, spot) == sale.is_partial(parties, piece.sample)
     }
   } by {
     if lies_in(spot, piece.region) and sale.day > first_day {
@@ -208,7 +241,9 @@ spec fn is_indexed(sales: [Sale], of_song: Index, of_catalog: Index) -> Bool {
     is_rising(positions_of(of_song, name))
       and is_rising(positions_of(of_catalog, name))
       and every at in positions_of(of_song, name) { at < sales.size and sales[at].song == name }
-      and every at in positions_of(of_catalog, name) { at < sales.size and sales[at].song is none }
+      and every at in positions_of(of_catalog, name) {
+        at < sales.size and sales[at].song is none and sales[at].seller == name
+      }
   }
     and every at, sale in sales {
       if sale.song is some(title) {
@@ -219,9 +254,42 @@ spec fn is_indexed(sales: [Sale], of_song: Index, of_catalog: Index) -> Bool {
     }
 }
 
-// True if the sale is of another song, or its seller has no claim on this one.
+spec fn has_no_share(entries: [Claim], publisher: Str) -> Bool {
+  every spot: Spot { recorded_share(entries, publisher, spot) == 0 }
+}
+
+proof fn only_claimants_have_shares(entries: [Claim]) {
+  claim every publisher: Text {
+    has_no_share(entries, publisher) or any entry in entries { entry.publisher == publisher }
+  }
+}
+
+spec fn History.is_catalog_sale(self, at: Int, seller: Str, from: Int) -> Bool {
+  0 <= from <= at < @sales.size and @sales[at].song is none and @sales[at].seller == seller
+}
+
+spec fn History.are_ahead(self, upcoming: Upcoming, from: Int) -> Bool {
+  every seller, at in upcoming { @is_catalog_sale(at, seller, from) }
+}
+
+// True if none of the publisher's catalog sales, from that position on, can be missed.
+spec fn History.is_awaited(self, upcoming: Upcoming, publisher: Str, from: Int) -> Bool {
+  every at in 0..@sales.size {
+    if @is_catalog_sale(at, publisher, from) {
+      upcoming.get(publisher) is some(next) and next <= at
+    }
+  }
+}
+
+spec fn History.awaits_owners(self, upcoming: Upcoming, entries: [Claim], from: Int) -> Bool {
+  every publisher: Text {
+    has_no_share(entries, publisher) or @is_awaited(upcoming, publisher, from)
+  }
+}
+
+// True if the sale is of another song, or its seller has no share of this one.
 spec fn Sale.passes_by(self, title: Str, entries: [Claim]) -> Bool {
-  not @is_of(title) or every entry in entries { entry.publisher != @seller }
+  not @is_of(title) or has_no_share(entries, @seller)
 }
 
 proof fn sold_is_moved(
