@@ -145,7 +145,16 @@ def sales_that_differ_by_country():
     followed_sales("a kept part in each country", 20, partly_sold, closings, partly_sold)
 
 
+def many_earnings_files():
+    header, line = "song,right,country,date,amount", "S0,sync,US,2024-01-01,1.00"
+    both = [register("a.csv", 1, ["Ash,100,all,WORLD,,"])] * 2
+    os.mkdir("months")
+    files = [f"--earnings={write(f'months/{at}.csv', header, [line])}" for at in range(4000)]
+    compare("a file for each line", both + files, both + ["--earnings", write("e.csv", header, [line] * len(files))])
+
+
 sales_sorted_by_country()
 registers_cut_differently()
 sales_that_differ_by_country()
+many_earnings_files()
 sys.exit("\n".join(failures) or 0)
