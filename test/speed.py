@@ -36,26 +36,27 @@ def sales(name, rows):
     return ["--sales", write(name, "date,seller,buyer,song,rights,territories", rows)]
 
 
-def seconds(arguments, out, timeout):
+def seconds(arguments, out, refusal, timeout):
     shutil.rmtree(out, ignore_errors=True)
     before = resource.getrusage(resource.RUSAGE_CHILDREN)
-    subprocess.run([os.environ["PROGRAM"], *arguments, "--out", out],
-                   check=True, timeout=timeout, stdout=subprocess.DEVNULL)
+    result = subprocess.run([os.environ["PROGRAM"], *arguments, "--out", out],
+                            capture_output=True, text=True, timeout=timeout)
     after = resource.getrusage(resource.RUSAGE_CHILDREN)
+    assert (result.returncode, result.stderr) == (2 if refusal else 0, refusal), result.stderr
     return after.ru_utime + after.ru_stime - before.ru_utime - before.ru_stime
 
 
-def compare(case, awkward, plain):
+def compare(case, awkward, plain, refusal=""):
     # A busy machine can slow down any one run, so a case has three tries.
     for _ in range(3):
-        quick = seconds(plain, "plain", timeout=60)
+        quick = seconds(plain, "plain", refusal, timeout=60)
         try:
-            slow = seconds(awkward, "awkward", timeout=max(10 * quick, 10))
+            slow = seconds(awkward, "awkward", refusal, timeout=max(10 * quick, 10))
         except subprocess.TimeoutExpired as stopped:
             failures.append(f"{case}: stopped after {stopped.timeout:.0f} s, against {quick:.1f} s")
             return
-        assert all(filecmp.cmp(f"plain/{name}", f"awkward/{name}", shallow=False)
-                   for name in os.listdir("plain")), f"{case}: the results differ"
+        assert refusal or all(filecmp.cmp(f"plain/{name}", f"awkward/{name}", shallow=False)
+                              for name in os.listdir("plain")), f"{case}: the results differ"
         times = f"{case}: {slow:.1f} s, against {quick:.1f} s"
         if slow <= max(2 * quick, 1):
             print(times, flush=True)
@@ -151,6 +152,13 @@ def many_earnings_files():
     os.mkdir("months")
     files = [f"--earnings={write(f'months/{at}.csv', header, [line])}" for at in range(4000)]
     compare("a file for each line", both + files, both + ["--earnings", write("e.csv", header, [line] * len(files))])
+
+    # A long list is refused as quickly, and under any name, as a short one.
+    os.symlink("months/0.csv", "linked.csv")
+    os.link("months/0.csv", "hard-linked.csv")
+    for again in ["months/0.csv", "./months/../months/0.csv", "linked.csv", "hard-linked.csv"]:
+        compare(f"a file again as {again}", both + files + ["--earnings", again], both + files[:1] + ["--earnings", again],
+                refusal=f"who-owns: --earnings names {again} twice\n")
 
 
 sales_sorted_by_country()
