@@ -169,7 +169,7 @@ The exit code is 0 even if there are conflicts. It's 1 for a mistake in a file, 
 
 A million songs, with eight million claims and ten million lines of earnings, took 45 seconds and 2 GB. Listing 5,000 spellings, and using them in most of those claims, adds about a second. A paid file of 600,000 rows adds about a second and 100 MB to a run with as many payable rows. On the million songs, with five million payable rows, it added 8 seconds and 1 GB. Each line of earnings is checked against all of its song's claims, so 100,000 lines for one song with 40,000 claims took 15 seconds.
 
-A sale may have a row for each country or right, and those rows needn't be together. The registers needn't be cut alike, say one by country and one by year, since each one's rows are joined before they're compared.
+A sale may have a row for each country or right, and those rows needn't be together. The registers needn't be cut alike, say one by country and one by year, since each one's rows are joined before they're compared. 9,000 earnings files add about half a second.
 
 ## What's proved
 The proofs cover the working out, for any input. Reading the files and writing the results are only tested, as "Where the proofs stop" says below.

@@ -52,18 +52,28 @@ fn load<T: Owned>(file: cli.File, parse: fn(Str) -> T fails Mistake) -> T {
   }
 }
 
-fn is_same_file(one: cli.File, other: cli.File) -> Bool {
-  if one.text() == other.text() { return true }
-  io.is_same_file(one.path(), other.path()) catch e {
+// A file's device and inode, which are the same under any name.
+type Identity = (Int, Int)
+
+// Returns none if the file is missing.
+fn identity_of(file: cli.File) -> Identity? {
+  found = io.stat(file.path()) catch e {
     fail Failure { exit_code: cannot_read, message: e.unquoted() }
   }
+
+  found.map(stat => (stat.device, stat.inode))
 }
 
-// A file that was counted twice would be paid twice, however its name is spelled.
+// A file that was counted twice would be paid twice, however its name is spelled. The disk is only
+// asked once there are two files to compare, so that `load` reports other faults in its own order.
 fn refuse_repeats(files: [cli.File]) {
+  var names = Set<Text>(), earlier = Set<Identity>()
   for at, file in files {
-    if files[..at].any(earlier => is_same_file(earlier, file)) {
-      fail Failure { exit_code: bad_command, message: "--earnings names {file.text()} twice" }
+    twice = Failure { exit_code: bad_command, message: "--earnings names {file.text()} twice" }
+    if not names.add(file.text()) { fail twice }
+    if at > 0 and identity_of(files[at - 1]) is some(identity) { earlier.add(identity) }
+    if not earlier.is_empty() and identity_of(file) is some(identity) and earlier.has(identity) {
+      fail twice
     }
   }
 }
