@@ -1,7 +1,7 @@
 // Joins a register's claims, so that the time to compare two registers depends on what they say,
 // and not on how many rows they say it in.
-import ./claims { Claim, recorded_share, recorded_total }
-import ./regions { Spot, lies_in }
+import ./claims { Claim, Song, recorded_share, recorded_total }
+import ./regions { Region, Spot, lies_in }
 
 pub spec fn says_the_same(one: [Claim], other: [Claim]) -> Bool {
   every spot: Spot {
@@ -11,35 +11,72 @@ pub spec fn says_the_same(one: [Claim], other: [Claim]) -> Bool {
   }
 }
 
-pub fn join_claims(take entries: List<Claim>) -> List<Claim> {
+// Most songs have no more regions than this, and are quicker to compare as they are.
+const few_regions = 4
+
+pub fn join_song(take song: Song) -> Song {
   // Nobody's share changes anywhere.
+  claim says_the_same(result.first, (old song).first)
+    and says_the_same(result.second, (old song).second)
+
+  if has_few_regions(song) { return song }
+  Song { first, second } = take song
+  Song { first: join_claims(first), second: join_claims(second) }
+}
+
+fn has_few_regions(song: Song) -> Bool {
+  var seen = List<Region>()
+  for entries in [song.first[..], song.second[..]] {
+    for entry in entries {
+      seen.push_unique(entry.region)
+      if seen.size > few_regions { return false }
+    }
+  }
+
+  true
+}
+
+fn join_claims(take entries: List<Claim>) -> List<Claim> {
   claim says_the_same(result, old entries)
 
-  // Most songs' claims have one region, which is compared in one piece as it is.
-  if entries.all(entry => entry.region == entries[0].region) { return entries }
+  entries.sort_by(entry => entry.publisher[..])
+  var joined = List<Claim>(), own = List<Claim>()
+  joined.reserve(entries.size)
+  spec sorted = entries
+  for done, entry in take entries {
+    invariant says_the_same(joined + own, sorted[..done])
 
-  // The sorts bring together claims that differ only in their dates, then their countries, and then
-  // their rights. One kind of join can make way for another, so they're repeated.
-  loop {
-    invariant says_the_same(entries, old entries)
+    if own.size > 0 and own[0].publisher != entry.publisher { move_joined(edit own, edit joined) }
+    own.push(entry)
+  }
 
-    size = entries.size
-    entries.sort_by(entry => {
-      (entry.publisher[..], entry.region.rights, entry.region.territories, entry.region.period)
-    })
+  move_joined(edit own, edit joined)
+  joined
+}
 
-    entries = join_neighbors(entries)
-    entries.sort_by(entry => {
-      (entry.publisher[..], entry.share, entry.region.period, entry.region.rights)
-    })
+// Joins one publisher's claims, and moves them to `joined`. The sorts bring together those that
+// differ only in their dates, then their countries, and then their rights. One kind of join can
+// make way for another, so they're repeated.
+fn move_joined(edit own: List<Claim>, edit joined: List<Claim>) {
+  claim own.is_empty() and says_the_same(joined, old joined + old own)
 
-    entries = join_neighbors(entries)
-    entries.sort_by(entry => {
-      (entry.publisher[..], entry.share, entry.region.period, entry.region.territories)
-    })
+  while own.size > 1 {
+    invariant says_the_same(own, old own)
 
-    entries = join_neighbors(entries)
-    if entries.size == size { return entries }
+    size = own.size
+    own.sort_by(entry => (entry.region.rights, entry.region.territories, entry.region.period))
+    own = join_neighbors(own)
+    own.sort_by(entry => (entry.share, entry.region.period, entry.region.rights))
+    own = join_neighbors(own)
+    own.sort_by(entry => (entry.share, entry.region.period, entry.region.territories))
+    own = join_neighbors(own)
+    if own.size == size { break }
+  }
+
+  while own.pop() is some(entry) {
+    invariant says_the_same(joined + own, old joined + old own)
+
+    joined.push(entry)
   }
 }
 

@@ -1,5 +1,4 @@
 import random
-import ./regions { Region }
 import ./samples { owns, region }
 
 test "a claim that's cut by dates, countries and rights is joined again" (seed: u64) {

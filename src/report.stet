@@ -3,7 +3,7 @@ part proofs/report
 
 import ./claims { Name, Share, Song }
 import ./input { Earnings, Register }
-import ./joining { join_claims }
+import ./joining { join_song }
 import ./ledger { Ledger, Totals }
 import ./money { Amount, Money, cents_for, total_cents }
 import ./pieces { Labeled, label_count }
@@ -122,10 +122,10 @@ fn tabulate(
 
     prove not titles[..at].has(title)
     spec facts = facts_of(title, old first, old second, history, earned)
-    song = Song {
-      first: join_claims(history.follow(title, first.swap_remove(title) else [])),
-      second: join_claims(history.follow(title, second.swap_remove(title) else [])),
-    }
+    song = join_song(Song {
+      first: history.follow(title, first.swap_remove(title) else []),
+      second: history.follow(title, second.swap_remove(title) else []),
+    })
 
     added = song_rows(song, earned.get(title) else [], tables.conflicts.size + 1, proof_only(facts))
     tables.add(title, added)
