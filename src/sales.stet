@@ -451,13 +451,11 @@ pub fn History.follow(self, title: Str, take entries: List<Claim>) -> List<Claim
   recorded = copy entries
   var from = 0, upcoming = Upcoming()
   for done, entry in entries {
-    invariant @are_ahead(upcoming, 0)
     invariant every earlier in entries[..done] { @is_awaited(upcoming, earlier.publisher, 0) }
 
     @look_ahead(edit upcoming, entry.publisher, 0)
   }
 
-  proof only_claimants_have_shares(entries)
   while @next_sale(title, upcoming, from) is some(at) {
     // The entries are what all the sales before `from` leave, including those that were skipped.
     invariant 0 <= from <= @sales.size and has_followed(@sales[..from], title, old entries, entries)

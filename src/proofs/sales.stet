@@ -258,12 +258,6 @@ spec fn has_no_share(entries: [Claim], publisher: Str) -> Bool {
   every spot: Spot { recorded_share(entries, publisher, spot) == 0 }
 }
 
-proof fn only_claimants_have_shares(entries: [Claim]) {
-  claim every publisher: Text {
-    has_no_share(entries, publisher) or any entry in entries { entry.publisher == publisher }
-  }
-}
-
 spec fn History.is_catalog_sale(self, at: Int, seller: Str, from: Int) -> Bool {
   0 <= from <= at < @sales.size and @sales[at].song is none and @sales[at].seller == seller
 }
