@@ -179,35 +179,43 @@ fn Sale.hand_over(self, entry: Claim, edit entries: List<Claim>) {
     }
   }
 
-  Region { period, rights, territories } = entry.region
+  (sold, unsold) = @split(entry.region)
+  entries.push(Claim { ..entry, publisher: @buyer, region: sold })
+  for region in unsold { entries.push(Claim { ..entry, region }) }
+}
+
+// Returns the part of a region that the sale reaches, and the parts that it doesn't.
+fn Sale.split(self, region: Region) -> (Region, List<Region>) {
+  proved require region.period.first <= @day <= region.period.last
+  claim every spot: Spot {
+    lies_in(spot, result.0) == (lies_in(spot, region) and @reaches(spot))
+  }
+
+  claim every spot: Spot {
+    result.1.count(part => lies_in(spot, part)) == Int(lies_in(spot, region) and not @reaches(spot))
+  }
+
+  Region { period, rights, territories } = region
   sold = Region {
     period: Period { first: @day, last: period.last },
     rights: rights.intersection(@rights),
     territories: territories.intersection(@territories),
   }
 
-  entries.push(Claim { ..entry, publisher: @buyer, region: sold })
+  var unsold = List<Region>()
   if period.first < @day {
-    until = Period { first: period.first, last: @day - 1 }
-    entries.push(Claim { ..entry, region: Region { ..sold, period: until } })
+    unsold.push(Region { ..sold, period: Period { first: period.first, last: @day - 1 } })
   }
 
   if sold.territories != territories {
-    elsewhere = Region {
-      period,
-      rights: sold.rights,
-      territories: territories.without(@territories),
-    }
-
-    entries.push(Claim { ..entry, region: elsewhere })
+    unsold.push(Region { ..sold, period, territories: territories.without(@territories) })
   }
 
   if sold.rights != rights {
-    entries.push(Claim {
-      ..entry,
-      region: Region { ..entry.region, rights: rights.without(@rights) },
-    })
+    unsold.push(Region { ..region, rights: rights.without(@rights) })
   }
+
+  (sold, unsold)
 }
 
 // Does what `apply` says for any claims that are all the seller's.
