@@ -169,7 +169,7 @@ The exit code is 0 even if there are conflicts. It's 1 for a mistake in a file, 
 
 A million songs, with eight million claims and ten million lines of earnings, took 45 seconds and 2 GB. Listing 5,000 spellings, and using them in most of those claims, adds about a second. A paid file of 600,000 rows adds about a second and 100 MB to a run with as many payable rows. On the million songs, with five million payable rows, it added 8 seconds and 1 GB. Each line of earnings is checked against all of its song's claims, so 100,000 lines for one song with 40,000 claims took 15 seconds.
 
-A sale may have a row for each country or right, and those rows needn't be together. The registers needn't be cut alike, say one by country and one by year, since each one's rows are joined before they're compared. 9,000 earnings files add about half a second.
+A sale may have a row for each country or right, and those rows needn't be together. One with a different buyer or date in each country takes little longer than registers that already show it. The registers needn't be cut alike, say one by country and one by year, since each one's rows are joined before they're compared. 9,000 earnings files add about half a second.
 
 ## What's proved
 The proofs cover the working out, for any input. Reading the files and writing the results are only tested, as "Where the proofs stop" says below.
@@ -207,14 +207,15 @@ Of a register's row, if it's accepted (`ClaimRow.region`, in src/input.stet, and
 A run saves its results once at most, and writes no other files (src/main.stet).
 
 **Where the proofs stop.**
-- They begin once the files have been read, and end before the results are turned into text. So it's only tested that every row is read, that spellings are replaced in the right cells, and that several earnings files, or several rows of one sale, are joined correctly.
+- They begin once the files have been read, and end before the results are turned into text. So it's only tested that every row is read, that spellings are replaced in the right cells, and that several earnings files, or several rows of one sale, are joined correctly. Joining a register's rows is covered by the proofs.
 - They take the list of sales on trust. A buyer can be paid though neither register names it, even if its name is misspelled. And a partial sale that the registers don't show on its date moves everything.
 - They're about runs that finish, so they don't rule out a crash or a slow run.
 
 ## What's only tested or checked
 - **Tested against a plain model,** on generated files: all seven result files as text, which covers reading the inputs, joining the rows of one sale and writing the results. Beyond the proofs, that tests a conflict's `held_share`, how the rest of the held money is divided among conflicts and rounding, and which sales are refused for selling one thing twice, or for selling and then buying it. The same files test the conflicts' numbers and order, the order of the account's rows, and that `--paid` changes no other file.
-- **Tested on other generated files:** the order of the columns, other columns and spaces change nothing. Sales change nothing in registers that already show them, apart from a partial sale that isn't shown on its date. Over five months of changing registers, a publisher is sent the most that was ever payable to it, and no more. Odd names are read back from paid.csv as they were written. Listed spellings in the registers, sales and paid file give the same seven result files, and the same clashes between sales, as files that were corrected by hand. The warnings about the paid file are the model's.
-- **Tested by examples:** joining several earnings files, the printed lines, splitting a cell into words, which right or country a word stands for, refusing bad files and repeated options, a blank cell in each column of each file, the warnings, and that pieces are joined into few rows. Damaged files test that a run doesn't crash.
+- **Tested on other generated files:** the order of the columns, other columns and spaces change nothing. Sales change nothing in registers that already show them, apart from a partial sale that isn't shown on its date. Over five months of changing registers, a publisher is sent the most that was ever payable to it, and no more. Odd names are read back from paid.csv as they were written. Listed spellings in the registers, sales and paid file give the same seven result files, and the same clashes between sales, as files that were corrected by hand. The warnings about the paid file are the model's. A day's sales give the same shares when their rows are joined as they do one by one.
+- **Tested by examples:** joining several earnings files, the printed lines, splitting a cell into words, which right or country a word stands for, refusing bad files, repeated options and payable.csv as the paid file, a blank cell in each column of each file, the warnings, and that pieces are joined into few rows. Damaged files test that a run doesn't crash.
+- **Timed,** by test/speed.py: sales that are sorted by country or differ by country, registers that are cut differently, and thousands of earnings files. Each run takes at most twice as long as a plainer one with the same results, or a second.
 - **Tested by simulation,** of crashes, disk failures and two runs at once: the results appear whole or not at all. That they never replace other files is tested by examples.
 - **Checked on every run,** before anything is saved: the payable and held rows add up to the earnings file's total.
 
