@@ -65,7 +65,7 @@ def compare(case, awkward, plain, refusal=""):
 
 
 def scattered_sales(case, songs, deals_in):
-    """Each country has the deals that `deals_in` gives it. The plain run has a deal's rows together."""
+    """`deals_in` gives each country's deals. The plain run has each deal's rows together."""
     both = [register("a.csv", songs, ["Ash,50,all,WORLD,,", "Oak,50,all,WORLD,,"])] * 2
     rows = [(f"2024-01-01,{deal}", country)
             for at, country in enumerate(COUNTRIES) for deal in deals_in(at)]
@@ -82,7 +82,8 @@ def sales_sorted_by_country():
     scattered_sales("two sellers", 10_000, lambda _: ["Ash,Elm,,all", "Oak,Elm,,all"])
     scattered_sales("some rights, in any order", 1000, lambda _: rng.sample(itemized, 7))
     scattered_sales("a chain", 10_000, lambda _: ["Ash,Elm,,all", "Elm,Oak,,all", "Oak,Fir,,all"])
-    scattered_sales("a swap of countries", 10_000, lambda at: [["Ash,Oak,,all", "Oak,Ash,,all"][at % 2]])
+    scattered_sales("a swap of countries", 10_000,
+                    lambda at: [["Ash,Oak,,all", "Oak,Ash,,all"][at % 2]])
     scattered_sales("a song, then the rest", 10_000, lambda _: ["Ash,Fir,S0,all", "Ash,Elm,,all"])
     scattered_sales("song by song", 400, lambda _: [
         f"{seller},Elm,S{song},all" for song in range(400) for seller in ["Ash", "Oak"]])
@@ -95,25 +96,31 @@ def cut(owners, countries=("WORLD",), rights=("all",), periods=("2000-01-01,2026
 
 def cut_registers(case, songs, first, second, plain_second):
     name = register("a.csv", songs, first)
-    compare(case, [name, register("b.csv", songs, second)], [name, register("c.csv", songs, plain_second)])
+    compare(case, [name, register("b.csv", songs, second)],
+            [name, register("c.csv", songs, plain_second)])
 
 
 def registers_cut_differently():
     four = ["Ash,25", "Elm,25", "Fir,25", "Oak,25"]
     years = [f"{year}-01-01,{year}-12-31" for year in range(2000, 2027)]
-    cut_registers("by country and by year", 50, cut(four, COUNTRIES, RIGHTS), cut(four, periods=years), cut(four))
+    cut_registers("by country and by year", 50,
+                  cut(four, COUNTRIES, RIGHTS), cut(four, periods=years), cut(four))
 
     # Only one of the two registers can be said in fewer rows.
-    local = [row for country in COUNTRIES for row in cut([f"Sub-{country},50", "Ash,50"], [country])]
+    local = [row for country in COUNTRIES
+             for row in cut([f"Sub-{country},50", "Ash,50"], [country])]
     ash = ["Ash,50"]
     cut_registers("local publishers", 300, local, cut(ash, periods=years), cut(ash))
-    changing = [row for at, year in enumerate(years) for row in cut([f"Ash,{at + 1}"], periods=[year])]
+    changing = [row for at, year in enumerate(years)
+                for row in cut([f"Ash,{at + 1}"], periods=[year])]
     cut_registers("changing shares", 300, changing, cut(ash, COUNTRIES), cut(ash))
 
     halves = cut(["Ash,25", "Ash,25"], periods=years)
-    cut_registers("repeated rows, in any order", 300, local, random.Random(2).sample(halves, len(halves)), cut(ash))
+    random.Random(2).shuffle(halves)
+    cut_registers("repeated rows, in any order", 300, local, halves, cut(ash))
     uneven = [row for at, year in enumerate(years) for row in cut(
-        ash, [COUNTRIES[at], f"WORLD except {COUNTRIES[at]}"], RIGHTS if at % 2 else ["all"], [year])]
+        ash, [COUNTRIES[at], f"WORLD except {COUNTRIES[at]}"],
+        RIGHTS if at % 2 else ["all"], [year])]
     cut_registers("each year cut its own way", 100, local, uneven, cut(ash))
 
 
@@ -127,7 +134,8 @@ def sales_that_differ_by_country():
     before = ["Ash,100,all,WORLD,,2023-12-31"]
     to_locals = [f"2024-01-01,Ash,Sub-{country},,all,{country}" for country in COUNTRIES]
     local = [f"Sub-{country},100,all,{country},2024-01-01," for country in COUNTRIES]
-    followed_sales("a buyer in each country", 1000, ["Ash,100,all,WORLD,,"], to_locals, before + local)
+    followed_sales("a buyer in each country", 1000, ["Ash,100,all,WORLD,,"],
+                   to_locals, before + local)
     followed_sales("a seller in each country", 1000,
                    [f"Sub-{country},100,all,{country},," for country in COUNTRIES],
                    [f"2024-01-01,Sub-{country},Elm,,all,{country}" for country in COUNTRIES],
@@ -141,7 +149,8 @@ def sales_that_differ_by_country():
     def since(owner):
         return [f"{owner},all,{country},{year}-01-01," for country, year in years]
 
-    followed_sales("a date in each country", 500, ["Ash,100,all,WORLD,,"], closings, until + since("Elm,100"))
+    followed_sales("a date in each country", 500, ["Ash,100,all,WORLD,,"],
+                   closings, until + since("Elm,100"))
     partly_sold = until + since("Ash,40") + since("Elm,60")
     followed_sales("a kept part in each country", 20, partly_sold, closings, partly_sold)
 
@@ -151,13 +160,15 @@ def many_earnings_files():
     both = [register("a.csv", 1, ["Ash,100,all,WORLD,,"])] * 2
     os.mkdir("months")
     files = [f"--earnings={write(f'months/{at}.csv', header, [line])}" for at in range(4000)]
-    compare("a file for each line", both + files, both + ["--earnings", write("e.csv", header, [line] * len(files))])
+    compare("a file for each line", both + files,
+            both + ["--earnings", write("e.csv", header, [line] * len(files))])
 
     # A long list is refused as quickly, and under any name, as a short one.
     os.symlink("months/0.csv", "linked.csv")
     os.link("months/0.csv", "hard-linked.csv")
     for again in ["months/0.csv", "./months/../months/0.csv", "linked.csv", "hard-linked.csv"]:
-        compare(f"a file again as {again}", both + files + ["--earnings", again], both + files[:1] + ["--earnings", again],
+        compare(f"a file again as {again}", both + files + ["--earnings", again],
+                both + files[:1] + ["--earnings", again],
                 refusal=f"who-owns: --earnings names {again} twice\n")
 
 
