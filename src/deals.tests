@@ -1,16 +1,11 @@
 import random
 import ./claims { Claim }
 import ./comparison { Owners }
-import ./input
+import ./sample_files { pick, sales_in }
 import ./sales { History }
 import ./samples { owns, region, spot }
 
-const header = "date,seller,buyer,song,rights,territories\n"
-const publishers = ["Ash", "Elm", "Fir", "Oak"]
-
-fn read(rows: [Text]) -> List<Sale> { input.read_sales(header + rows.join("\n")) }
-
-fn pick(edit rng: random.Rng, choices: [Str]) -> Text { choices[rng.below(choices.size)] }
+const publishers: List<Text> = ["Ash", "Elm", "Fir", "Oak"]
 
 // As many rows as are accepted, all on day 10, so that most depend on others.
 fn busy_day(edit rng: random.Rng) -> List<Text> {
@@ -24,7 +19,7 @@ fn busy_day(edit rng: random.Rng) -> List<Text> {
       pick(edit rng, ["US", "CA", "GB", "US CA", "WORLD except US"]),
     ]
     row = "1970-01-11,{cells.join(",")}"
-    _ = read(rows + [row]) catch _ { continue }
+    _ = sales_in(rows + [row]) catch _ { continue }
     rows.push(row)
   }
 
@@ -49,7 +44,7 @@ fn owners_after(sales: [Sale], title: Str, entries: [Claim]) -> List<Text> {
 test "gathered rows leave everyone the shares that they do one by one, as listed" {
   var rng = random.new(u64(each(0..400)))
   rows = busy_day(edit rng)
-  one_by_one = rows.flat_map(row => read([row]))
+  one_by_one = rows.flat_map(row => sales_in([row]))
 
   // In the US, the register shows that Ash kept a part of what it sold to Elm.
   entries = [
@@ -61,7 +56,7 @@ test "gathered rows leave everyone the shares that they do one by one, as listed
     owns("Elm", 32, region("US", first: 10)),
   ]
   for title in ["Rain", "Dust", "Other"] {
-    expect owners_after(gather(read(rows)), title, entries)
+    expect owners_after(gather(sales_in(rows)), title, entries)
       == owners_after(one_by_one, title, entries)
   }
 }
@@ -76,7 +71,7 @@ test "deals that don't depend on each other are one sale each, in any order" (se
 
   var rng = random.new(seed)
   rng.shuffle(edit rows)
-  expect gather(read(rows)).sorted_by(sale => sale.seller[..]) == read([
+  expect gather(sales_in(rows)).sorted_by(sale => sale.seller[..]) == sales_in([
     "2024-01-01,Ash,Elm,,all,US CA GB",
     "2024-01-01,Fir,Elm,Rain,all,US CA GB",
     "2024-01-01,Oak,Elm,,all,US CA GB",

@@ -3,12 +3,11 @@ import random
 import unicode
 import ./rows { payable_columns }
 import ./sheets { Sheet }
+import ./sample_files { FileKind, earnings_in, paid_in, register_in, sales_in, spellings_in }
 import ./samples { owns, region }
 
-const register_header = "song,publisher,share,rights,territories,from,to\n"
-
 fn register_mistake(row: Str) -> Text {
-  _ = read_register(register_header + row) catch e { return e.message }
+  _ = register_in([row]) catch e { return e.message }
   "none"
 }
 
@@ -43,36 +42,32 @@ test "a bad cell is reported with its column" {
   expect register_mistake("T1,Ash,50,all,US,{each("2023-02-30", "1/2/23")},").starts_with("from: ")
 }
 
-fn sales_of(rows: [Str]) -> List<Sale> {
-  read_sales("date,seller,buyer,song,rights,territories\n" + rows.join("\n"))
-}
-
 test "a sale with no song is of a whole catalog" {
-  listed = sales_of(["1970-01-11,Ash,Elm, ,sync,US", "1970-01-02,Elm,Oak,Rain,all,WORLD"])
+  listed = sales_in(["1970-01-11,Ash,Elm, ,sync,US", "1970-01-02,Elm,Oak,Rain,all,WORLD"])
   expect listed.map(sale => sale.song) == [none, "Rain"]
   expect listed[0].region() == region("US", "sync", first: 10)
 }
 
 test "nothing is sold to its seller, or to two buyers on one day" {
-  expect sales_of(["2024-01-01,Ash,Ash,,all,US"]) fails Mistake {
+  expect sales_in(["2024-01-01,Ash,Ash,,all,US"]) fails Mistake {
     message: "the seller is also the buyer, on line 2",
   }
 
   catalog = "2024-01-01,Ash,Elm,,all,US CA"
   song = "2024-01-01,Ash,Oak,Rain,all,US"
-  expect sales_of([catalog, "2024-01-01,Ash,Oak,,sync,WORLD"]) fails Mistake { .. }
-  expect sales_of([catalog, song]) fails Mistake { .. }
-  expect sales_of([song, song.replace("Oak", "Elm")]) fails Mistake { .. }
+  expect sales_in([catalog, "2024-01-01,Ash,Oak,,sync,WORLD"]) fails Mistake { .. }
+  expect sales_in([catalog, song]) fails Mistake { .. }
+  expect sales_in([song, song.replace("Oak", "Elm")]) fails Mistake { .. }
 
-  expect sales_of([song, catalog]).size == 2
-  expect sales_of([catalog, "2024-01-01,Ash,Oak,,all,GB"]).size == 2
-  expect sales_of([catalog, "2024-01-02,Ash,Oak,,all,US"]).size == 2
+  expect sales_in([song, catalog]).size == 2
+  expect sales_in([catalog, "2024-01-01,Ash,Oak,,all,GB"]).size == 2
+  expect sales_in([catalog, "2024-01-02,Ash,Oak,,all,US"]).size == 2
 }
 
 test "a sale gets no warning if just one register has its seller and its song" {
-  listed = sales_of(["2024-01-01,Ash,Elm,Rain,all,US"])
-  known = read_register(register_header + "Rain,Ash,50,all,US,,")
-  other = read_register(register_header + "Dust,Oak,50,all,US,,")
+  listed = sales_in(["2024-01-01,Ash,Elm,Rain,all,US"])
+  known = register_in(["Rain,Ash,50,all,US,,"])
+  other = register_in(["Dust,Oak,50,all,US,,"])
   expect sale_warnings(listed, known, other).is_empty()
   expect sale_warnings(listed, other, known).is_empty()
   expect sale_warnings(listed, other, other).size == 2
@@ -81,25 +76,19 @@ test "a sale gets no warning if just one register has its seller and its song" {
 test "buying after selling is refused just if it's the same thing on the same day" {
   (catalog, song) = ("2024-01-01,Elm,Oak,,sync,US", "2024-01-01,Elm,Oak,Rain,sync,US")
   (sold, bought) = (each(catalog, song), each(catalog, song).replace("Elm,Oak", "Ash,Elm"))
-  expect sales_of([sold, bought]) fails Mistake {
+  expect sales_in([sold, bought]) fails Mistake {
     message: "Elm sells and then buys the same thing on one day, on line 3",
   }
 
-  expect sales_of([bought, sold]).size == 2
+  expect sales_in([bought, sold]).size == 2
 
   (same, other) = each(("01-01", "01-02"), ("sync", "print"), ("US", "GB"), (",Elm", ",Fir"))
-  expect sales_of([sold, bought.replace(same, other)]).size == 2
-  expect sales_of([song, "2024-01-01,Ash,Elm,Dust,sync,US"]).size == 2
-}
-
-fn read_earnings(text: Str) -> Earnings {
-  var earnings = Earnings {}
-  add_earnings(edit earnings, text)
-  earnings
+  expect sales_in([sold, bought.replace(same, other)]).size == 2
+  expect sales_in([song, "2024-01-01,Ash,Elm,Dust,sync,US"]).size == 2
 }
 
 fn earnings_mistake(rows: Str) -> Text {
-  _ = read_earnings("song,right,country,date,amount\n" + rows) catch e { return e.message }
+  _ = earnings_in([rows]) catch e { return e.message }
   "none"
 }
 
@@ -125,16 +114,16 @@ test "columns that aren't needed may share a name" {
 // A file's columns, each with its heading and its cell in the one row.
 type Columns = List<(Text, Text)>
 
-table FileKind | header: Str                                       | row: Str {
-  register     | "song,publisher,share,rights,territories,from,to" | "T1,A B,12.5,sync,US CA,2024-01-01,"
-  sales        | "date,seller,buyer,song,rights,territories"       | "2024-01-01,A B,Elm,,all,WORLD"
-  earnings     | "song,right,country,date,amount"                  | "T1,sync,US,2024-01-01,1.25"
-  paid         | "song,publisher,amount"                           | "T1,'=A B,1.25"
-  names        | "spelling,publisher"                              | "A B,Ash"
+table sample_row(kind: FileKind) -> Str {
+  :register => "T1,A B,12.5,sync,US CA,2024-01-01,"
+  :sales    => "2024-01-01,A B,Elm,,all,WORLD"
+  :earnings => "T1,sync,US,2024-01-01,1.25"
+  :paid     => "T1,'=A B,1.25"
+  :names    => "A B,Ash"
 }
 
 fn FileKind.columns(self) -> Columns {
-  (headings, cells) = (@header.split(',').list(), @row.split(',').list())
+  (headings, cells) = (@header.split(',').list(), sample_row(self).split(',').list())
   List.filled_by(headings.size, at => (Text(headings[at]), Text(cells[at])))
 }
 
@@ -153,7 +142,11 @@ fn FileKind.read(self, columns: Columns) -> Contents {
   match self {
     :register => :register(read_register(text))
     :sales => :sales(read_sales(text))
-    :earnings => :earnings(read_earnings(text))
+    :earnings => {
+      var earnings = Earnings {}
+      add_earnings(edit earnings, text)
+      :earnings(earnings)
+    }
     :paid => :paid(read_paid(text, ten_earned_by("T1")))
     :names => :names(read_spellings(text).publisher_of("A B"))
   }
@@ -228,18 +221,18 @@ test "a number is read exactly, and refused just if it has too many places" {
   whole = each(0, 1, 12, 100)
   fraction = List.filled_by(each(0..=6), _ => each("0", "5")).join("")
   written = if fraction.is_empty() { "{whole}" } else { "{whole}.{fraction}" }
-  share = register_header + "T1,Ash,{written},all,US,,"
-  amount = "song,right,country,date,amount\nT1,sync,US,2024-01-01,{written}"
+  share = "T1,Ash,{written},all,US,,"
+  amount = "T1,sync,US,2024-01-01,{written}"
   if fraction.size > 4 {
-    expect read_register(share) fails Mistake { .. }
+    expect register_in([share]) fails Mistake { .. }
   } else {
-    expect read_register(share)["T1"][0].share.text() == "{whole}.{fraction.pad_end(4, '0')}"
+    expect register_in([share])["T1"][0].share.text() == "{whole}.{fraction.pad_end(4, '0')}"
   }
 
   if fraction.size > 2 {
-    expect read_earnings(amount) fails Mistake { .. }
+    expect earnings_in([amount]) fails Mistake { .. }
   } else {
-    expect read_earnings(amount).total.text() == "{whole}.{fraction.pad_end(2, '0')}"
+    expect earnings_in([amount]).total.text() == "{whole}.{fraction.pad_end(2, '0')}"
   }
 }
 
@@ -257,8 +250,8 @@ test "a deal is read as one sale for each buyer, however it's divided into rows"
 
   var rng = random.new(seed)
   rng.shuffle(edit rows)
-  expect sales_of(rows.map(row => row[..])).sorted_by(sale => sale.buyer[..])
-    == sales_of(["2024-01-01,Ash,Elm,,all,US CA", "2024-01-01,Ash,Oak,,all,GB IE"])
+  expect sales_in(rows).sorted_by(sale => sale.buyer[..])
+    == sales_in(["2024-01-01,Ash,Elm,,all,US CA", "2024-01-01,Ash,Oak,,all,GB IE"])
 }
 
 test "a row with too few or too many cells is refused, unless it's empty" {
@@ -275,12 +268,13 @@ fn ten_earned_by(song: Name) -> Earnings {
   Earnings { by_song: Map.of_pairs([(song, lines), ("Other", lines)]), total: 20 }
 }
 
-fn paid_in(rows: [Str], names: Spellings = Spellings()) -> List<Entry> {
-  read_paid("song,publisher,amount\n" + rows.join("\n"), ten_earned_by("Rain"), names)
+// Reads a paid file for a run in which Rain earned 10.00.
+fn paid_from_ten(rows: [Text], names: Spellings = Spellings()) -> List<Entry> {
+  paid_in(rows, ten_earned_by("Rain"), names)
 }
 
-fn paid_mistake(rows: [Str]) -> Text {
-  _ = paid_in(rows) catch e { return e.message }
+fn paid_mistake(rows: [Text]) -> Text {
+  _ = paid_from_ten(rows) catch e { return e.message }
   "none"
 }
 
@@ -289,13 +283,13 @@ fn entry(song: Str, publisher: Str, amount: money.Amount) -> Entry {
 }
 
 test "payments and refunds add up in any order, and only their sum is judged" {
-  expect paid_in([]).is_empty()
-  expect paid_in(["Gone,Oak,8", "Gone,Oak,-8.00"]).is_empty()
-  expect paid_in(["Rain,Ash,-3", "Rain,Elm,10", "Rain,Ash,12.50", "Rain,Ash,0.5"])
+  expect paid_from_ten([]).is_empty()
+  expect paid_from_ten(["Gone,Oak,8", "Gone,Oak,-8.00"]).is_empty()
+  expect paid_from_ten(["Rain,Ash,-3", "Rain,Elm,10", "Rain,Ash,12.50", "Rain,Ash,0.5"])
     == [entry("Rain", "Ash", 10), entry("Rain", "Elm", 10)]
 
   (most, back) = ("Rain,Ash,92233720368547758.07", "Rain,Ash,-92233720368547758.07")
-  expect paid_in([most, most, "Rain,Ash,1", back, back]) == [entry("Rain", "Ash", 1)]
+  expect paid_from_ten([most, most, "Rain,Ash,1", back, back]) == [entry("Rain", "Ash", 1)]
 }
 
 test "a sum below 0, or above what its song earned, is refused" {
@@ -310,9 +304,9 @@ test "a sum below 0, or above what its song earned, is refused" {
 }
 
 test "a paid amount is as strict as an earned one, apart from its sign" {
-  expect paid_in(["Rain,Ash,{each("1.500", "-1.500", "-1e2", "(1.00)", "--1")}"]) fails Mistake {
-    message: "amount: must be a number with at most 2 decimal places, on line 2",
-  }
+  expect paid_from_ten([
+    "Rain,Ash,{each("1.500", "-1.500", "-1e2", "(1.00)", "--1")}",
+  ]) fails Mistake { message: "amount: must be a number with at most 2 decimal places, on line 2" }
 }
 
 test "a name in the paid file loses just the marks that the results would give it" {
@@ -329,7 +323,7 @@ test "a name in the paid file loses just the marks that the results would give i
     ("'True", "'True"),
     ("'", "'"),
   )
-  expect paid_in(["Rain,{cell},1"]) == [entry("Rain", publisher, 1)]
+  expect paid_from_ten(["Rain,{cell},1"]) == [entry("Rain", publisher, 1)]
 }
 
 fn check_read_back(song: Name, publisher: Name) {
@@ -380,23 +374,19 @@ fn name_from(choices: [u8]) -> Name {
   Name.of(unicode.trim(chosen.join(""))) else "Ash"
 }
 
-fn spellings_of(rows: [Str]) -> Spellings {
-  read_spellings("spelling,publisher\n" + rows.join("\n"))
-}
-
-fn spellings_mistake(rows: [Str]) -> Text {
-  _ = spellings_of(rows) catch e { return e.message }
+fn spellings_mistake(rows: [Text]) -> Text {
+  _ = spellings_in(rows) catch e { return e.message }
   "none"
 }
 
 test "a spelling has to match the whole name, in the same case" {
-  listed = spellings_of(["Ash Ltd,Ash", "Ash,Ash", "Ash Ltd,Ash", "'=Elm,Elm"])
+  listed = spellings_in(["Ash Ltd,Ash", "Ash,Ash", "Ash Ltd,Ash", "'=Elm,Elm"])
   expect listed.publisher_of("Ash Ltd") == "Ash"
   expect listed.publisher_of("'=Elm") == "Elm"
 
   other: Name = each("Ash", "ash ltd", "Ltd", "Ash Ltd.", "Ash  Ltd", "=Elm")
   expect listed.publisher_of(other) == other
-  expect spellings_of([]).publisher_of(other) == other
+  expect spellings_in([]).publisher_of(other) == other
 }
 
 test "a spelling can't have two publishers" {
@@ -405,7 +395,7 @@ test "a spelling can't have two publishers" {
 }
 
 test "a publisher can't be a spelling of another, whichever row comes first" {
-  rows: List<Str> = ["Timber,Ash", each("Ash Ltd,Timber", "Timber,Timber")]
+  rows: List<Text> = ["Timber,Ash", each("Ash Ltd,Timber", "Timber,Timber")]
   expect spellings_mistake(each(rows, rows.reversed()))
     == "Timber is both a publisher and a spelling of Ash, on line 3"
   expect spellings_mistake(["Ash,Elm", "Elm,Ash"])
@@ -413,10 +403,10 @@ test "a publisher can't be a spelling of another, whichever row comes first" {
 }
 
 test "paid rows under a publisher's spellings add up before they're judged" {
-  names = spellings_of(["Ash Ltd,Ash", "=Ash,Ash", "Rain,Elm"])
-  expect paid_in(["Rain,Ash Ltd,7", "Rain,Ash,-3", "Rain,'=Ash,1"], names)
+  names = spellings_in(["Ash Ltd,Ash", "=Ash,Ash", "Rain,Elm"])
+  expect paid_from_ten(["Rain,Ash Ltd,7", "Rain,Ash,-3", "Rain,'=Ash,1"], names)
     == [entry("Rain", "Ash", 5)]
-  expect paid_in(["Rain,Ash Ltd,10", "Rain,Ash,0.01"], names) fails Mistake {
+  expect paid_from_ten(["Rain,Ash Ltd,10", "Rain,Ash,0.01"], names) fails Mistake {
     message: "Ash has been paid more for Rain than the 10.00 that it earned. "
       + "Is an earnings file missing?",
   }

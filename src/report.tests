@@ -8,6 +8,7 @@ import ./model {
   shows_part_kept,
 }
 import ./records
+import ./sample_files { earnings_in, lines_of, paid_in, pick, register_in, sales_in, spellings_in }
 import ./spellings { Spellings }
 
 const songs: List<Text> = ["Rain", "Dust"]
@@ -23,8 +24,6 @@ const named_rights: List<Text> = [
   "mechanical print",
   "performance sync print",
 ]
-
-fn pick(edit rng: random.Rng, choices: [Text]) -> Text { choices[rng.below(choices.size)] }
 
 fn random_scope(edit rng: random.Rng) -> Row {
   [
@@ -102,23 +101,9 @@ fn random_inputs(seed: Int) -> Inputs {
   Inputs { first, second, sales, earnings }
 }
 
-fn table_text(header: Str, rows: [Row]) -> Text {
-  "{header}\n" + rows.map(row => row.join(",")).join("\n")
-}
-
-fn sales_in(rows: [Row], names: Spellings = Spellings()) -> List<sales.Sale> {
-  input.read_sales(table_text("date,seller,buyer,song,rights,territories", rows), names)
-}
-
 fn mistake_in(rows: [Row], names: Spellings = Spellings()) -> Text? {
-  _ = sales_in(rows, names) catch e { return e.message }
+  _ = sales_in(lines_of(rows), names) catch e { return e.message }
   none
-}
-
-fn earnings_in(rows: [Row]) -> Earnings {
-  var earnings = Earnings {}
-  input.add_earnings(edit earnings, table_text("song,right,country,date,amount", rows))
-  earnings
 }
 
 // Returns each result file's rows, without its header.
@@ -127,18 +112,13 @@ fn results_of(
   paid: List<Row>? = none,
   names: Spellings = Spellings(),
 ) -> Map<Text, List<Row>> {
-  header = "song,publisher,share,rights,territories,from,to"
-  earnings = earnings_in(inputs.earnings)
+  earnings = earnings_in(lines_of(inputs.earnings))
   built = build(
-    input.read_register(table_text(header, inputs.first), names),
-    input.read_register(table_text(header, inputs.second), names),
-    History(deals.gather(sales_in(inputs.sales, names))),
+    register_in(lines_of(inputs.first), names),
+    register_in(lines_of(inputs.second), names),
+    History(deals.gather(sales_in(lines_of(inputs.sales), names))),
     earnings,
-    if paid is some(given) {
-      input.read_paid(table_text("song,publisher,amount", given), earnings, names)
-    } else {
-      none
-    },
+    if paid is some(given) { paid_in(lines_of(given), earnings, names) } else { none },
   )
 
   var results = Map<Text, List<Row>>()
@@ -272,7 +252,7 @@ test "sales are refused just if something is sold twice, or sold and then bought
   expect mistake_in(rows) == first_clash(rows)
   if first_clash(rows) is not none { return }
 
-  read_back = sales_in(rows).map(sale => {
+  read_back = sales_in(lines_of(rows)).map(sale => {
     date = time.Date.from_day_number(sale.day).text()
     deal: Row = [date, sale.seller, sale.buyer, sale.song else ""]
     deal + [sale.rights.text(), sale.territories.text()]
@@ -433,10 +413,6 @@ test "over many months, a publisher is sent the most that was ever payable to it
   }
 }
 
-fn spellings_in(rows: [Row]) -> Spellings {
-  input.read_spellings(table_text("spelling,publisher", rows))
-}
-
 // Two of the spellings are songs' titles too.
 const other_spellings: List<Row> = [
   ["Ash Ltd", "Ash"],
@@ -471,7 +447,7 @@ test "listed spellings give the results of files that were corrected by hand" {
 
   paid = random_paid(seed, results_of(corrected)["payable.csv"])
   paid_as_received = respelled(edit rng, paid, [1])
-  names = spellings_in(other_spellings)
+  names = spellings_in(lines_of(other_spellings))
   if model.is_paid_refused(paid, corrected.earnings) {
     expect results_of(received, paid_as_received, names) fails records.Mistake { .. }
     expect results_of(received, none, names) == results_of(corrected)
@@ -483,7 +459,7 @@ test "listed spellings give the results of files that were corrected by hand" {
 test "sales clash under listed spellings just as they would if corrected by hand" {
   var rng = random.new(u64(each(0..300)))
   rows = random_sales(edit rng)
-  expect mistake_in(respelled(edit rng, rows, [1, 2]), spellings_in(other_spellings))
+  expect mistake_in(respelled(edit rng, rows, [1, 2]), spellings_in(lines_of(other_spellings)))
     == first_clash(rows)
 }
 
@@ -491,12 +467,12 @@ test "every short names file is refused or read as the model says" {
   rows: List<Row> =
     List.filled_by(each(0..=3), _ => [publishers[each(0..3)], publishers[each(0..3)]])
   if model.is_names_refused(rows) {
-    expect spellings_in(rows) fails records.Mistake { .. }
+    expect spellings_in(lines_of(rows)) fails records.Mistake { .. }
     return
   }
 
   for name in publishers {
     expected = if rows.first_where(row => row[0] == name) is some(row) { row[1] } else { name }
-    expect spellings_in(rows).publisher_of(name) == expected
+    expect spellings_in(lines_of(rows)).publisher_of(name) == expected
   }
 }
