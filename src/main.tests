@@ -6,36 +6,40 @@ import server/scenarios {
 }
 import ./model { Inputs, Row }
 import ./rows
+import ./sample_files { FileKind, file_text, lines_of }
 
-const first_register = """
-  song,publisher,share,rights,territories,from,to
-  Rain,Ash,50,all,WORLD,2020-01-01,
-  Rain,Elm,50,all,WORLD,2020-01-01,
-  """
+// The machine starts with no files.
+fn with_tool(scene: fn()) { scenarios.run(main, autostart: false, scene) }
 
-const second_register = """
-  song,publisher,share,rights,territories,from,to
-  Rain,Ash,50,all,WORLD,2020-01-01,
-  Rain,Elm,50,all,WORLD except US CA,2020-01-01,
-  Rain,Oak,50,all,US CA,2020-01-01,
-  Dust,Oak,12.5,sync,GB,,2021-12-31
-  """
+fn write_input(name: Str, kind: FileKind, rows: [Text]) { write_file(name, file_text(kind, rows)) }
 
-const earnings = """
-  song,right,country,date,amount
-  Rain,performance,GB,2024-03-01,100.01
-  Rain,mechanical,us,2024-03-01,40
-  Dust,sync,GB,2021-12-31,8.00
-  Unknown,sync,GB,2024-03-01,3.50
-  """
+const first_register: List<Text> = [
+  "Rain,Ash,50,all,WORLD,2020-01-01,",
+  "Rain,Elm,50,all,WORLD,2020-01-01,",
+]
 
-fn with_tool(scene: fn()) {
-  files: [(Str, [u8])] = [
-    ("a.csv", first_register),
-    ("b.csv", second_register),
-    ("earnings.csv", earnings),
-  ]
-  scenarios.run(main, autostart: false, files: files, scene)
+const second_register: List<Text> = [
+  "Rain,Ash,50,all,WORLD,2020-01-01,",
+  "Rain,Elm,50,all,WORLD except US CA,2020-01-01,",
+  "Rain,Oak,50,all,US CA,2020-01-01,",
+  "Dust,Oak,12.5,sync,GB,,2021-12-31",
+]
+
+const earned_lines: List<Text> = [
+  "Rain,performance,GB,2024-03-01,100.01",
+  "Rain,mechanical,us,2024-03-01,40",
+  "Dust,sync,GB,2021-12-31,8.00",
+  "Unknown,sync,GB,2024-03-01,3.50",
+]
+
+// The registers disagree about a part of Rain, and only b.csv has Dust.
+fn with_conflicts(scene: fn()) {
+  with_tool(() => {
+    write_input("a.csv", :register, first_register)
+    write_input("b.csv", :register, second_register)
+    write_input("earnings.csv", :earnings, earned_lines)
+    scene()
+  })
 }
 
 // Returns a result file's rows, without its header.
@@ -49,7 +53,7 @@ fn refusal(exit_code: u8, message: Str) -> CommandResult {
 }
 
 test "two registers are reconciled" with scenarios {
-  with_tool(() => {
+  with_conflicts(() => {
     expect run_command("a.csv b.csv --out out")
       == CommandResult { stdout: "2 songs, 2 conflicts\n" }
     expect read_file("out/payable.csv") is none
@@ -63,8 +67,8 @@ test "two registers are reconciled" with scenarios {
 }
 
 test "a bad or missing input writes nothing" with scenarios {
-  with_tool(() => {
-    write_file("bad.csv", first_register + "\nRain,Oak,-5,all,US,,")
+  with_conflicts(() => {
+    write_input("bad.csv", :register, first_register + ["Rain,Oak,-5,all,US,,"])
     expect run_command("a.csv bad.csv --out out")
       == refusal(1, "bad.csv: share: can't be negative, on line 4")
     expect run_command("a.csv gone.csv --out out") == refusal(2, "gone.csv: no such file or folder")
@@ -74,18 +78,18 @@ test "a bad or missing input writes nothing" with scenarios {
 }
 
 test "earlier results and inputs are never overwritten" with scenarios {
-  with_tool(() => {
+  with_conflicts(() => {
     expect run_command("a.csv a.csv --out out").exit_code == 0
     expect run_command("a.csv b.csv --out out") == refusal(3, "can't create out: it already exists")
     expect rows_of("conflicts.csv").is_empty()
     expect run_command("a.csv b.csv --out a.csv").exit_code == 3
-    expect read_file("a.csv") == first_register
+    expect read_file("a.csv") == file_text(:register, first_register)
   })
 }
 
 test "whatever fails, the results are all there or not there at all" with scenarios {
   set_time_limit(120s)
-  with_tool(() => check_all_or_nothing("a.csv b.csv --earnings earnings.csv --out out"))
+  with_conflicts(() => check_all_or_nothing("a.csv b.csv --earnings earnings.csv --out out"))
 }
 
 test "whatever fails, the account of what's paid is saved with the other results" with scenarios {
@@ -97,17 +101,15 @@ test "whatever fails, the account of what's paid is saved with the other results
 
 test "a name can't run as a formula in a spreadsheet" with scenarios {
   with_tool(() => {
-    write_file("c.csv", first_register.replace("Ash", "=1+1"))
+    write_input("c.csv", :register, first_register.map(row => row.replace("Ash", "=1+1")))
     expect run_command("c.csv c.csv --out out").exit_code == 0
     expect rows_of("agreed.csv")[0].contains("'=1+1")
   })
 }
 
-const sales_header = "date,seller,buyer,song,rights,territories\n"
-
 test "a sale settles a conflict from its date on" with scenarios {
-  with_tool(() => {
-    write_file("sales.csv", sales_header + "2023-07-01,Elm,Oak,,all,US CA")
+  with_conflicts(() => {
+    write_input("sales.csv", :sales, ["2023-07-01,Elm,Oak,,all,US CA"])
     expect run_command("a.csv b.csv --sales sales.csv --out out")
       == CommandResult { stdout: "2 songs, 2 conflicts\n" }
     expect rows_of("agreed.csv").has("Rain,Oak,50,all,CA US,2023-07-01,")
@@ -118,22 +120,17 @@ test "a sale settles a conflict from its date on" with scenarios {
 
 test "a song that's sold just before the rest of a catalog goes to its own buyer" with scenarios {
   with_tool(() => {
-    write_file("c.csv", first_register + "\nDust,Ash,100,all,WORLD,,")
-    write_file(
-      "sales.csv",
-      sales_header + "2024-03-01,Ash,Oak,Rain,print,US\n2024-03-01,Ash,Fir,,all,WORLD",
-    )
-    write_file(
-      "e.csv",
-      """
-        song,right,country,date,amount
-        Rain,print,US,2024-02-29,2
-        Rain,print,US,2024-03-01,20
-        Rain,print,GB,2024-03-01,200
-        Rain,sync,US,2024-03-01,2000
-        Dust,print,US,2024-03-01,5
-        """,
-    )
+    write_input("c.csv", :register, first_register + ["Dust,Ash,100,all,WORLD,,"])
+    write_input("sales.csv", :sales, [
+      "2024-03-01,Ash,Oak,Rain,print,US", "2024-03-01,Ash,Fir,,all,WORLD",
+    ])
+    write_input("e.csv", :earnings, [
+      "Rain,print,US,2024-02-29,2",
+      "Rain,print,US,2024-03-01,20",
+      "Rain,print,GB,2024-03-01,200",
+      "Rain,sync,US,2024-03-01,2000",
+      "Dust,print,US,2024-03-01,5",
+    ])
     expect run_command("c.csv c.csv --sales sales.csv --earnings e.csv --out out").exit_code == 0
     expect rows_of("payable.csv") == [
       "Dust,Fir,5.00", "Rain,Ash,1.00", "Rain,Elm,1111.00", "Rain,Fir,1100.00", "Rain,Oak,10.00",
@@ -143,9 +140,10 @@ test "a song that's sold just before the rest of a catalog goes to its own buyer
 }
 
 test "a sale with an unknown seller or song gets a warning" with scenarios {
-  with_tool(() => {
-    rows = "2021-01-01,ELM,Fir,,all,US\n2022-01-01,Fir,Oak,Rian,all,US"
-    write_file("sales.csv", sales_header + rows)
+  with_conflicts(() => {
+    write_input("sales.csv", :sales, [
+      "2021-01-01,ELM,Fir,,all,US", "2022-01-01,Fir,Oak,Rian,all,US",
+    ])
     result = run_command("a.csv b.csv --sales sales.csv --out out")
     expect result.exit_code == 0
     expect result.stderr.lines() == [
@@ -156,7 +154,7 @@ test "a sale with an unknown seller or song gets a warning" with scenarios {
 }
 
 test "earnings are paid or held, with the reason for each hold" with scenarios {
-  with_tool(() => {
+  with_conflicts(() => {
     expect run_command("a.csv b.csv --earnings earnings.csv --out out") == CommandResult {
       stdout: "3 songs, 2 conflicts\nearned 151.51 = payable 120.00 + held 31.51\n",
     }
@@ -173,7 +171,7 @@ test "earnings are paid or held, with the reason for each hold" with scenarios {
 }
 
 test "two runs at once never mix their results" with scenarios {
-  with_tool(() => {
+  with_conflicts(() => {
     check_concurrent(
       "a.csv b.csv --earnings earnings.csv --out out",
       "a.csv a.csv --out out",
@@ -184,12 +182,9 @@ test "two runs at once never mix their results" with scenarios {
 
 test "the first and last possible dates work like any others" with scenarios {
   with_tool(() => {
-    write_file("c.csv", "song,publisher,share,rights,territories,from,to\nRain,Ash,100,all,US,,")
-    write_file("sales.csv", sales_header + "9999-12-31,Elm,Oak,,all,US\n0000-01-01,Ash,Elm,,all,US")
-    write_file(
-      "e.csv",
-      "song,right,country,date,amount\nRain,sync,US,0000-01-01,1\nRain,sync,US,9999-12-31,2",
-    )
+    write_input("c.csv", :register, ["Rain,Ash,100,all,US,,"])
+    write_input("sales.csv", :sales, ["9999-12-31,Elm,Oak,,all,US", "0000-01-01,Ash,Elm,,all,US"])
+    write_input("e.csv", :earnings, ["Rain,sync,US,0000-01-01,1", "Rain,sync,US,9999-12-31,2"])
     expect run_command("c.csv c.csv --sales sales.csv --earnings e.csv --out out").exit_code == 0
     expect rows_of("agreed.csv")
       == ["Rain,Elm,100,all,US,,9999-12-30", "Rain,Oak,100,all,US,9999-12-31,"]
@@ -205,10 +200,10 @@ test "a damaged file is used or refused, and never crashes the program" (
   has_paid: Bool,
   has_names: Bool,
 ) with scenarios {
-  with_tool(() => {
-    write_file("sales.csv", sales_header + "2023-07-01,Elm,Oak,Rain,all,US CA")
-    write_file("paid.csv", paid_header + "Rain,Ash,80.00\nRain,Ash,-5\nRain,'=Fir,1.50")
-    write_file("names.csv", names_header + "=Fir,Ash\nAsh,Ash\nEl,Oak")
+  with_conflicts(() => {
+    write_input("sales.csv", :sales, ["2023-07-01,Elm,Oak,Rain,all,US CA"])
+    write_input("paid.csv", :paid, ["Rain,Ash,80.00", "Rain,Ash,-5", "Rain,'=Fir,1.50"])
+    write_input("names.csv", :names, ["=Fir,Ash", "Ash,Ash", "El,Oak"])
     name = ["b.csv", "sales.csv", "earnings.csv", "paid.csv", "names.csv"][file_index % 5]
     var bytes = (read_file(name) else panic("that's an input")).into_bytes()
     at = Int(position) % bytes.size
@@ -225,9 +220,10 @@ test "a damaged file is used or refused, and never crashes the program" (
 }
 
 test "a name with a comma, a quote or a line break stays in its own cell" with scenarios {
-  with_tool(() => {
+  with_conflicts(() => {
     name = "Ash, \"Elm\"\nRain,Oak"
-    write_file("c.csv", first_register.replace("Ash", "\"{name.replace("\"", "\"\"")}\""))
+    cell = "\"{name.replace("\"", "\"\"")}\""
+    write_input("c.csv", :register, first_register.map(row => row.replace("Ash", cell)))
     expect run_command("c.csv c.csv --earnings earnings.csv --out out").exit_code == 0
     payable = read_file("out/payable.csv") else panic("that was written")
     expect csv.rows(payable, ',')[1..] == [["Rain", name, "70.00"], ["Rain", "Elm", "70.00"]]
@@ -235,9 +231,9 @@ test "a name with a comma, a quote or a line break stays in its own cell" with s
 }
 
 test "an option that's given twice is refused, so no file is left out" with scenarios {
-  with_tool(() => {
-    write_file("sales.csv", sales_header + "2023-07-01,Elm,Oak,,all,US CA")
-    write_file("later.csv", sales_header + "2024-01-01,Ash,Oak,,all,WORLD")
+  with_conflicts(() => {
+    write_input("sales.csv", :sales, ["2023-07-01,Elm,Oak,,all,US CA"])
+    write_input("later.csv", :sales, ["2024-01-01,Ash,Oak,,all,WORLD"])
     (option, again) =
       each(("--paid", "b.csv"), ("--sales", "later.csv"), ("--names", "b.csv"), ("--out", "new"))
     once =
@@ -249,22 +245,19 @@ test "an option that's given twice is refused, so no file is left out" with scen
 }
 
 test "a no-break space after a title doesn't hide a total over 100%" with scenarios {
-  with_tool(() => {
-    write_file("c.csv", first_register + "\nRain\u{a0},Oak,20,all,WORLD,,")
+  with_conflicts(() => {
+    write_input("c.csv", :register, first_register + ["Rain\u{a0},Oak,20,all,WORLD,,"])
     expect run_command("a.csv c.csv --earnings earnings.csv --out out").exit_code == 0
     expect rows_of("payable.csv").is_empty()
   })
 }
 
-const register_header = "song,publisher,share,rights,territories,from,to\n"
-const earnings_header = "song,right,country,date,amount\n"
-
 // Runs the tool on files that have these rows.
-fn run_on(first: [Str], second: [Str], sold: [Str], earned: [Str]) -> CommandResult {
-  write_file("a.csv", register_header + first.join("\n"))
-  write_file("b.csv", register_header + second.join("\n"))
-  write_file("s.csv", sales_header + sold.join("\n"))
-  write_file("e.csv", earnings_header + earned.join("\n"))
+fn run_on(first: [Text], second: [Text], sold: [Text], earned: [Text]) -> CommandResult {
+  write_input("a.csv", :register, first)
+  write_input("b.csv", :register, second)
+  write_input("s.csv", :sales, sold)
+  write_input("e.csv", :earnings, earned)
   run_command("a.csv b.csv --sales s.csv --earnings e.csv --out out")
 }
 
@@ -273,8 +266,10 @@ const rain_earned = "Rain,performance,US,2024-03-01,1000.00"
 // Elm's new share starts on the day that it sold its old catalog, so Oak would be paid for it.
 test "a publisher that sells and then buys on one day is refused" with scenarios {
   with_tool(() => {
-    register = ["Rain,Ash,100,all,WORLD,,2023-06-30", "Rain,Elm,100,all,WORLD,2023-07-01,"]
-    sold = ["2023-07-01,Elm,Oak,,all,WORLD", "2023-07-01,Ash,Elm,,all,WORLD"]
+    register: List<Text> = [
+      "Rain,Ash,100,all,WORLD,,2023-06-30", "Rain,Elm,100,all,WORLD,2023-07-01,",
+    ]
+    sold: List<Text> = ["2023-07-01,Elm,Oak,,all,WORLD", "2023-07-01,Ash,Elm,,all,WORLD"]
     expect run_on(register, register, sold, [rain_earned])
       == refusal(1, "s.csv: Elm sells and then buys the same thing on one day, on line 3")
     expect read_file("out/agreed.csv") is none
@@ -283,14 +278,14 @@ test "a publisher that sells and then buys on one day is refused" with scenarios
 
 test "a publisher may sell one song and then buy another on one day" with scenarios {
   with_tool(() => {
-    stale = ["Rain,Ash,100,all,WORLD,,", "Dust,Elm,100,all,WORLD,,"]
-    current = [
+    stale: List<Text> = ["Rain,Ash,100,all,WORLD,,", "Dust,Elm,100,all,WORLD,,"]
+    current: List<Text> = [
       "Rain,Ash,100,all,WORLD,,2023-06-30",
       "Rain,Elm,100,all,WORLD,2023-07-01,",
       "Dust,Elm,100,all,WORLD,,2023-06-30",
       "Dust,Oak,100,all,WORLD,2023-07-01,",
     ]
-    sold = ["2023-07-01,Elm,Oak,Dust,all,WORLD", "2023-07-01,Ash,Elm,Rain,all,WORLD"]
+    sold: List<Text> = ["2023-07-01,Elm,Oak,Dust,all,WORLD", "2023-07-01,Ash,Elm,Rain,all,WORLD"]
     expect run_on(stale, current, sold, [rain_earned, "Dust,performance,US,2024-03-01,50.00"])
       == CommandResult {
         stdout: "2 songs, 0 conflicts\nearned 1050.00 = payable 1050.00 + held 0.00\n",
@@ -302,7 +297,7 @@ test "a publisher may sell one song and then buy another on one day" with scenar
 
 test "a sale to a buyer with no name is refused" with scenarios {
   with_tool(() => {
-    register = ["Rain,Ash,100,all,WORLD,,"]
+    register: List<Text> = ["Rain,Ash,100,all,WORLD,,"]
     expect run_on(register, register, ["2023-07-01,Ash,,,all,WORLD"], [rain_earned])
       == refusal(1, "s.csv: buyer: can't be blank, on line 2")
     expect read_file("out/agreed.csv") is none
@@ -311,7 +306,7 @@ test "a sale to a buyer with no name is refused" with scenarios {
 
 const ash_to_elm = "2023-07-01,Ash,Elm,,all,WORLD"
 
-const partly_sold: [Str] = [
+const partly_sold: List<Text> = [
   "Rain,Ash,100,all,WORLD,,2023-06-30",
   "Rain,Ash,40,all,WORLD,2023-07-01,",
   "Rain,Elm,60,all,WORLD,2023-07-01,",
@@ -343,13 +338,13 @@ test "a part that just one register shows as kept is held" with scenarios {
 
 test "a part that's kept in one country doesn't stop the sale elsewhere" with scenarios {
   with_tool(() => {
-    first = [
+    first: List<Text> = [
       "Rain,Ash,40,all,US,2023-07-01,",
       "Rain,Elm,60,all,US,2023-07-01,",
       "Rain,Ash,100,all,WORLD except US,,",
       "Dust,Ash,100,all,WORLD,,",
     ]
-    second = [
+    second: List<Text> = [
       "Rain,Ash,40,all,US,2023-07-01,",
       "Rain,Elm,60,all,US,2023-07-01,",
       "Rain,Ash,100,all,WORLD except US,,2023-06-30",
@@ -357,7 +352,7 @@ test "a part that's kept in one country doesn't stop the sale elsewhere" with sc
       "Dust,Ash,100,all,WORLD,,2023-06-30",
       "Dust,Elm,100,all,WORLD,2023-07-01,",
     ]
-    earned = [
+    earned: List<Text> = [
       "Rain,performance,US,2024-03-01,100.01",
       "Rain,performance,GB,2024-03-01,10.01",
       "Dust,sync,US,2024-03-01,5.01",
@@ -372,7 +367,7 @@ test "a part that's kept in one country doesn't stop the sale elsewhere" with sc
 
 test "nothing is kept unless both the seller's and the buyer's shares change" with scenarios {
   with_tool(() => {
-    first = [
+    first: List<Text> = [
       "Rain,Ash,50,all,WORLD,,2023-06-30",
       "Rain,Ash,50,all,WORLD,2023-07-01,",
       "Rain,Yew,50,all,WORLD,,2023-06-30",
@@ -381,7 +376,7 @@ test "nothing is kept unless both the seller's and the buyer's shares change" wi
       "Dust,Ash,70,all,WORLD,2023-07-01,",
       "Dust,Yew,30,all,WORLD,2023-07-01,",
     ]
-    second = [
+    second: List<Text> = [
       "Rain,Ash,50,all,WORLD,,2023-06-30",
       "Rain,Yew,50,all,WORLD,,2023-06-30",
       "Rain,Elm,100,all,WORLD,2023-07-01,",
@@ -389,7 +384,9 @@ test "nothing is kept unless both the seller's and the buyer's shares change" wi
       "Dust,Elm,70,all,WORLD,2023-07-01,",
       "Dust,Yew,30,all,WORLD,2023-07-01,",
     ]
-    earned = ["Rain,performance,US,2024-03-01,100.01", "Dust,performance,US,2024-03-01,100.00"]
+    earned: List<Text> = [
+      "Rain,performance,US,2024-03-01,100.01", "Dust,performance,US,2024-03-01,100.00",
+    ]
     expect run_on(first, second, [ash_to_elm], earned) == CommandResult {
       stdout: "2 songs, 0 conflicts\nearned 200.01 = payable 200.01 + held 0.00\n",
     }
@@ -400,13 +397,13 @@ test "nothing is kept unless both the seller's and the buyer's shares change" wi
 
 test "a later sale moves the part that was kept" with scenarios {
   with_tool(() => {
-    current = [
+    current: List<Text> = [
       "Rain,Ash,100,all,WORLD,,2023-06-30",
       "Rain,Ash,40,all,WORLD,2023-07-01,2023-12-31",
       "Rain,Oak,40,all,WORLD,2024-01-01,",
       "Rain,Elm,60,all,WORLD,2023-07-01,",
     ]
-    sold = [ash_to_elm, "2024-01-01,Ash,Oak,Rain,all,WORLD"]
+    sold: List<Text> = [ash_to_elm, "2024-01-01,Ash,Oak,Rain,all,WORLD"]
     expect run_on(partly_sold, current, sold, [rain_earned]) == CommandResult {
       stdout: "1 song, 0 conflicts\nearned 1000.00 = payable 1000.00 + held 0.00\n",
     }
@@ -417,10 +414,10 @@ test "a later sale moves the part that was kept" with scenarios {
 
 // Each line alone would leave Ash and Elm half a cent.
 test "several earnings files give the results of one with all their lines" with scenarios {
-  with_tool(() => {
+  with_conflicts(() => {
     late = "Rain,sync,GB,2024-04-01,0.01"
-    write_file("all.csv", "{earnings}\n{late}")
-    write_file("none.csv", earnings_header)
+    write_input("all.csv", :earnings, earned_lines + [late])
+    write_input("none.csv", :earnings, [])
     write_file("april.csv", "amount,date,country,right,song\n0.01,2024-04-01,GB,sync,Rain")
     several = "--earnings earnings.csv --earnings none.csv --earnings april.csv"
     expect run_command("a.csv b.csv {several} --out out")
@@ -434,12 +431,12 @@ test "several earnings files give the results of one with all their lines" with 
 }
 
 test "a mistake in a later earnings file is reported with its own file and line" with scenarios {
-  with_tool(() => {
+  with_conflicts(() => {
     (amount, message) = each(
       ("-1", "amount: can't be negative"),
       ("92233720368547758.07", "the amounts are too large to add up"),
     )
-    write_file("april.csv", earnings_header + "Rain,sync,GB,2024-04-01,{amount}")
+    write_input("april.csv", :earnings, ["Rain,sync,GB,2024-04-01,{amount}"])
     expect run_command("a.csv b.csv --earnings earnings.csv --earnings april.csv --out out")
       == refusal(1, "april.csv: {message}, on line 2")
     expect read_file("out/agreed.csv") is none
@@ -447,8 +444,8 @@ test "a mistake in a later earnings file is reported with its own file and line"
 }
 
 test "one earnings file can't be given twice, even under another name" with scenarios {
-  with_tool(() => {
-    write_file("april.csv", earnings_header + rain_earned)
+  with_conflicts(() => {
+    write_input("april.csv", :earnings, ["Rain,performance,US,2024-03-01,1000.00"])
     (name, again) =
       each(("april.csv", "april.csv"), ("april.csv", "./april.csv"), ("gone.csv", "gone.csv"))
     files = "--earnings {name} --earnings earnings.csv --earnings {again}"
@@ -458,11 +455,9 @@ test "one earnings file can't be given twice, even under another name" with scen
   })
 }
 
-const paid_header = "song,publisher,amount\n"
-
 test "--paid is refused without --earnings" with scenarios {
-  with_tool(() => {
-    write_file("paid.csv", paid_header)
+  with_conflicts(() => {
+    write_input("paid.csv", :paid, [])
     expect run_command("a.csv b.csv --paid paid.csv --out out")
       == refusal(2, "--paid needs --earnings (see --help)")
     expect read_file("out/agreed.csv") is none
@@ -470,8 +465,8 @@ test "--paid is refused without --earnings" with scenarios {
 }
 
 test "a refund of more than was paid is refused" with scenarios {
-  with_tool(() => {
-    write_file("paid.csv", paid_header + "Rain,Ash,60.00\nDust,Elm,100.00\nDust,Elm,-100.01")
+  with_conflicts(() => {
+    write_input("paid.csv", :paid, ["Rain,Ash,60.00", "Dust,Elm,100.00", "Dust,Elm,-100.01"])
     expect run_command("a.csv b.csv --earnings earnings.csv --paid paid.csv --out out")
       == refusal(1, "paid.csv: Elm has refunded more than it was paid for Dust")
     expect read_file("out/agreed.csv") is none
@@ -480,19 +475,17 @@ test "a refund of more than was paid is refused" with scenarios {
 
 // Rain is in conflict in a.csv until b.csv corrects it, and s.csv has a sale that's reported late.
 fn with_months(scene: fn()) {
-  dust = "Dust,Ash,50,all,WORLD,,\nDust,Elm,50,all,WORLD,,\n"
+  dust: List<Text> = ["Dust,Ash,50,all,WORLD,,", "Dust,Elm,50,all,WORLD,,"]
   with_tool(() => {
-    write_file("a.csv", register_header + "Rain,Ash,100,all,WORLD,,\n" + dust)
-    write_file(
-      "b.csv",
-      register_header + "Rain,Ash,60,all,WORLD,,\nRain,Elm,40,all,WORLD,,\n" + dust,
-    )
-    write_file("s.csv", sales_header + "2024-01-01,Ash,Elm,Rain,all,WORLD")
-    january = "Rain,performance,US,2024-01-31,1000.00\nDust,performance,US,2024-01-31,200.01"
-    write_file("jan.csv", earnings_header + january)
-    write_file("feb.csv", earnings_header + "Dust,mechanical,GB,2024-02-29,100.01")
-    write_file("mar.csv", earnings_header + "Dust,performance,US,2024-03-31,400.00")
-    write_file("none.csv", paid_header)
+    write_input("a.csv", :register, ["Rain,Ash,100,all,WORLD,,"] + dust)
+    write_input("b.csv", :register, ["Rain,Ash,60,all,WORLD,,", "Rain,Elm,40,all,WORLD,,"] + dust)
+    write_input("s.csv", :sales, ["2024-01-01,Ash,Elm,Rain,all,WORLD"])
+    write_input("jan.csv", :earnings, [
+      "Rain,performance,US,2024-01-31,1000.00", "Dust,performance,US,2024-01-31,200.01",
+    ])
+    write_input("feb.csv", :earnings, ["Dust,mechanical,GB,2024-02-29,100.01"])
+    write_input("mar.csv", :earnings, ["Dust,performance,US,2024-03-31,400.00"])
+    write_input("none.csv", :paid, [])
     scene()
   })
 }
@@ -527,27 +520,23 @@ test "on a first run, all that's payable is due, and the other results are as th
 
 test "an excess that's now held comes out of the publisher's other songs" with scenarios {
   with_tool(() => {
-    register = register_header
-      + "-Ology,=Ash,50,all,WORLD,,\n-Ology,'Til,50,all,WORLD,,\nRain,=Ash,100,all,WORLD,,\n"
-    write_file("a.csv", register)
-    write_file("b.csv", register + "Rain,Elm,10,all,WORLD,,")
-    write_file(
-      "e.csv",
-      earnings_header + "-Ology,sync,US,2024-01-31,300.00\nRain,sync,US,2024-01-31,100.00",
-    )
-    write_file(
-      "p.csv",
-      """
-        song,publisher,amount
-        Rain,'=Ash,-30.00
-        '-Ology,'=Ash,50.00
-        '-Ology,'Til,150.00
-        Rain,'=Ash,100.00
-        Rain,Oak,5.00
-        Gone,Oak,8.00
-        Gone,Oak,-8.00
-        """,
-    )
+    register: List<Text> = [
+      "-Ology,=Ash,50,all,WORLD,,", "-Ology,'Til,50,all,WORLD,,", "Rain,=Ash,100,all,WORLD,,",
+    ]
+    write_input("a.csv", :register, register)
+    write_input("b.csv", :register, register + ["Rain,Elm,10,all,WORLD,,"])
+    write_input("e.csv", :earnings, [
+      "-Ology,sync,US,2024-01-31,300.00", "Rain,sync,US,2024-01-31,100.00",
+    ])
+    write_input("p.csv", :paid, [
+      "Rain,'=Ash,-30.00",
+      "'-Ology,'=Ash,50.00",
+      "'-Ology,'Til,150.00",
+      "Rain,'=Ash,100.00",
+      "Rain,Oak,5.00",
+      "Gone,Oak,8.00",
+      "Gone,Oak,-8.00",
+    ])
     summary = printed([
       "2 songs, 1 conflict",
       "earned 400.00 = payable 300.00 + held 100.00",
@@ -576,9 +565,9 @@ fn unquoted_rows_of(name: Str) -> List<Text> { rows_of(name).map(row => row.repl
 test "the printed totals may be too large for 64 bits" with scenarios {
   with_tool(() => {
     (most, twice) = ("92233720368547758.07", "184467440737095516.14")
-    write_file("c.csv", register_header + "Rain,Ash,100,all,WORLD,,")
-    write_file("e.csv", earnings_header + "Rain,sync,US,2024-01-31,{most}")
-    write_file("p.csv", paid_header + "Rain,Elm,{most}\nRain,Oak,{most}")
+    write_input("c.csv", :register, ["Rain,Ash,100,all,WORLD,,"])
+    write_input("e.csv", :earnings, ["Rain,sync,US,2024-01-31,{most}"])
+    write_input("p.csv", :paid, ["Rain,Elm,{most}", "Rain,Oak,{most}"])
     expect run_command("c.csv c.csv --earnings e.csv --paid p.csv --out out").stdout.lines()[2]
       == "payable {most} = paid {twice} + due {most} - overpaid {twice}"
     expect run_command("c.csv c.csv --earnings e.csv --paid out/paid.csv --out again").stdout
@@ -613,7 +602,9 @@ test "month after month, corrections are paid and debts are worked off" with sce
 
       """
     expect read_file("out/paid.csv")
-      == paid_header + "Dust,Ash,150.01\nDust,Elm,150.01\nRain,Ash,600.00\nRain,Elm,1000.00\n"
+      == file_text(:paid, [
+        "Dust,Ash,150.01", "Dust,Elm,150.01", "Rain,Ash,600.00", "Rain,Elm,1000.00",
+      ]) + "\n"
 
     march = "--earnings mar.csv --sales s.csv --paid out/paid.csv"
     expect run_command("{two_months} {march} --out four") == printed([
@@ -632,18 +623,18 @@ test "month after month, corrections are paid and debts are worked off" with sce
   })
 }
 
-const names_header = "spelling,publisher\n"
-
 // The registers differ only in that b.csv has Ash Ltd for Rain.
 fn with_spellings(scene: fn()) {
-  register =
-    register_header + "Rain,Ash,60,all,WORLD,,\nRain,Elm,40,all,WORLD,,\nDust,Ash,100,all,WORLD,,\n"
-  earned = "Rain,performance,US,2024-01-31,1000.00\nDust,performance,US,2024-01-31,200.00"
+  register: List<Text> = [
+    "Rain,Ash,60,all,WORLD,,", "Rain,Elm,40,all,WORLD,,", "Dust,Ash,100,all,WORLD,,",
+  ]
   with_tool(() => {
-    write_file("a.csv", register)
-    write_file("b.csv", register.replace("Rain,Ash", "Rain,Ash Ltd"))
-    write_file("e.csv", earnings_header + earned)
-    write_file("n.csv", names_header + "Ash Ltd,Ash")
+    write_input("a.csv", :register, register)
+    write_input("b.csv", :register, register.map(row => row.replace("Rain,Ash", "Rain,Ash Ltd")))
+    write_input("e.csv", :earnings, [
+      "Rain,performance,US,2024-01-31,1000.00", "Dust,performance,US,2024-01-31,200.00",
+    ])
+    write_input("n.csv", :names, ["Ash Ltd,Ash"])
     scene()
   })
 }
@@ -661,7 +652,8 @@ test "a listed spelling is read as its publisher, in either register" with scena
 
 test "spellings that match no whole name change nothing" with scenarios {
   with_spellings(() => {
-    write_file("n.csv", names_header + each("", "ash ltd,Ash\nLtd,Ash\nOak Songs,Oak"))
+    rows: List<Text> = each([], ["ash ltd,Ash", "Ltd,Ash", "Oak Songs,Oak"])
+    write_input("n.csv", :names, rows)
     expect run_command("a.csv b.csv --names n.csv --earnings e.csv --out out")
       == printed(["2 songs, 1 conflict", "earned 1200.00 = payable 600.00 + held 600.00"])
   })
@@ -669,14 +661,15 @@ test "spellings that match no whole name change nothing" with scenarios {
 
 test "a seller and a buyer are read as their publishers, and get no warning" with scenarios {
   with_spellings(() => {
-    current = "Rain,Ash Ltd,100,all,WORLD,,2023-12-31\nRain,Oak,100,all,WORLD,2024-01-01,"
-    write_file("a.csv", register_header + "Rain,Ash,100,all,WORLD,,")
-    write_file("b.csv", register_header + current)
-    write_file("s.csv", sales_header + "2024-01-01,ASH MUSIC,Oak Songs,,all,WORLD")
-    write_file(
-      "e.csv",
-      earnings_header + "Rain,sync,US,2023-12-31,30.00\nRain,sync,US,2024-01-01,70.00",
-    )
+    write_input("a.csv", :register, ["Rain,Ash,100,all,WORLD,,"])
+    write_input("b.csv", :register, [
+      "Rain,Ash Ltd,100,all,WORLD,,2023-12-31",
+      "Rain,Oak,100,all,WORLD,2024-01-01,",
+    ])
+    write_input("s.csv", :sales, ["2024-01-01,ASH MUSIC,Oak Songs,,all,WORLD"])
+    write_input("e.csv", :earnings, [
+      "Rain,sync,US,2023-12-31,30.00", "Rain,sync,US,2024-01-01,70.00",
+    ])
     write_file(
       "n.csv",
       "publisher,note,spelling\nAsh,,Ash Ltd\nAsh,on contracts, ASH MUSIC \nOak,,Oak Songs",
@@ -689,21 +682,24 @@ test "a seller and a buyer are read as their publishers, and get no warning" wit
 
 test "claims under two spellings add up, and songs keep their names" with scenarios {
   with_spellings(() => {
-    common = register_header
-      + "Rain,Elm,40,all,WORLD,,\nAsh,Ash,50,all,WORLD,,\nAsh,Ash Ltd,50,all,WORLD,,\n"
-      + "Ash Ltd,Elm,100,all,WORLD,,\n"
-    write_file("a.csv", common + "Rain,Ash,30,all,WORLD,,\nRain,Ash Ltd,30,all,WORLD,,")
-    write_file("b.csv", common + "Rain,Ash Ltd,50,all,WORLD,,")
-    write_file(
-      "e.csv",
-      """
-        song,right,country,date,amount
-        Rain,performance,US,2024-01-31,1000.00
-        Ash,print,GB,2024-01-31,0.03
-        Ash Ltd,print,GB,2024-01-31,5.00
-        """,
+    common: List<Text> = [
+      "Rain,Elm,40,all,WORLD,,",
+      "Ash,Ash,50,all,WORLD,,",
+      "Ash,Ash Ltd,50,all,WORLD,,",
+      "Ash Ltd,Elm,100,all,WORLD,,",
+    ]
+    write_input(
+      "a.csv",
+      :register,
+      common + ["Rain,Ash,30,all,WORLD,,", "Rain,Ash Ltd,30,all,WORLD,,"],
     )
-    write_file("n.csv", names_header + "Ash Ltd,Ash\nAsh,Ash\nAsh Ltd,Ash")
+    write_input("b.csv", :register, common + ["Rain,Ash Ltd,50,all,WORLD,,"])
+    write_input("e.csv", :earnings, [
+      "Rain,performance,US,2024-01-31,1000.00",
+      "Ash,print,GB,2024-01-31,0.03",
+      "Ash Ltd,print,GB,2024-01-31,5.00",
+    ])
+    write_input("n.csv", :names, ["Ash Ltd,Ash", "Ash,Ash", "Ash Ltd,Ash"])
     expect run_command("a.csv b.csv --names n.csv --earnings e.csv --out out")
       == printed(["3 songs, 1 conflict", "earned 1005.03 = payable 905.03 + held 100.00"])
     expect rows_of("conflicts.csv") == ["1,Rain,shares differ,10,all,WORLD,,,Ash 60% vs 50%"]
@@ -722,7 +718,7 @@ test "a bad or missing names file writes nothing" with scenarios {
       ("Timber,Ash\nAsh Ltd,Timber", "Timber is both a publisher and a spelling of Ash, on line 3"),
       ("Ash Ltd,", "publisher: can't be blank, on line 2"),
     )
-    write_file("n.csv", names_header + rows)
+    write_input("n.csv", :names, rows.lines().map(row => Text(row)))
     expect run_command("a.csv b.csv --names n.csv --out out") == refusal(1, "n.csv: {message}")
     expect run_command("a.csv b.csv --names gone.csv --out out")
       == refusal(2, "gone.csv: no such file or folder")
@@ -732,7 +728,7 @@ test "a bad or missing names file writes nothing" with scenarios {
 
 test "a sale between two spellings of one publisher is refused" with scenarios {
   with_spellings(() => {
-    write_file("s.csv", sales_header + "2024-01-01,{each("Ash Ltd,Ash", "Ash,Ash Ltd")},,all,WORLD")
+    write_input("s.csv", :sales, ["2024-01-01,{each("Ash Ltd,Ash", "Ash,Ash Ltd")},,all,WORLD"])
     expect run_command("a.csv b.csv --sales s.csv --names n.csv --out out")
       == refusal(1, "s.csv: the seller is also the buyer, on line 2")
     expect read_file("out/agreed.csv") is none
@@ -741,10 +737,10 @@ test "a sale between two spellings of one publisher is refused" with scenarios {
 
 test "what was paid under a spelling isn't due again once that's listed" with scenarios {
   with_spellings(() => {
-    write_file("none.csv", paid_header)
+    write_input("none.csv", :paid, [])
     expect run_command("b.csv b.csv --earnings e.csv --paid none.csv --out one").exit_code == 0
     expect read_file("one/paid.csv")
-      == paid_header + "Dust,Ash,200.00\nRain,Ash Ltd,600.00\nRain,Elm,400.00\n"
+      == file_text(:paid, ["Dust,Ash,200.00", "Rain,Ash Ltd,600.00", "Rain,Elm,400.00"]) + "\n"
 
     expect run_command("b.csv b.csv --names n.csv --earnings e.csv --paid one/paid.csv --out out")
       == printed([
@@ -784,10 +780,10 @@ test "earnings that are corrected downward are refused until the excess is moved
 // Ash has had 600.00 for Rain, which turns out to be Elm's. It then earns 500.00 from Dust.
 fn with_debt(scene: fn(Str)) {
   with_tool(() => {
-    write_file("a.csv", register_header + "Rain,Elm,100,all,WORLD,,\nDust,Ash,100,all,WORLD,,")
-    write_file("jan.csv", earnings_header + "Rain,sync,US,2024-01-15,600.00")
-    write_file("feb.csv", earnings_header + "Dust,sync,US,2024-02-15,500.00")
-    write_file("p.csv", paid_header + "Rain,Ash,600.00")
+    write_input("a.csv", :register, ["Rain,Elm,100,all,WORLD,,", "Dust,Ash,100,all,WORLD,,"])
+    write_input("jan.csv", :earnings, ["Rain,sync,US,2024-01-15,600.00"])
+    write_input("feb.csv", :earnings, ["Dust,sync,US,2024-02-15,500.00"])
+    write_input("p.csv", :paid, ["Rain,Ash,600.00"])
     expect run_command("a.csv a.csv --earnings jan.csv --paid p.csv --out one") == printed([
       "2 songs, 0 conflicts",
       "earned 600.00 = payable 600.00 + held 0.00",
@@ -843,9 +839,9 @@ fn paid_warning(publisher: Str, amount: Str) -> Text {
 
 test "an id that lost its zeros in the paid file gets a warning" with scenarios {
   with_tool(() => {
-    write_file("a.csv", register_header + "Rain,00123456789,100,all,WORLD,,")
-    write_file("e.csv", earnings_header + "Rain,sync,US,2024-06-01,1000.00")
-    write_file("p.csv", paid_header + "Rain,123456789,1000.00")
+    write_input("a.csv", :register, ["Rain,00123456789,100,all,WORLD,,"])
+    write_input("e.csv", :earnings, ["Rain,sync,US,2024-06-01,1000.00"])
+    write_input("p.csv", :paid, ["Rain,123456789,1000.00"])
     summary = printed([
       "1 song, 0 conflicts",
       "earned 1000.00 = payable 1000.00 + held 0.00",
@@ -859,13 +855,16 @@ test "an id that lost its zeros in the paid file gets a warning" with scenarios 
 test "a buyer gets no warning, nor does one that refunded it all, and spellings add up"
     with scenarios {
   with_tool(() => {
-    write_file("a.csv", register_header + "Rain,Ash,100,all,WORLD,,\nDust,Oak,100,all,WORLD,,")
-    write_file("s.csv", sales_header + "2024-01-01,Ash,Elm,,all,WORLD")
-    write_file("n.csv", names_header + "Fir Ltd,Fir")
-    earned = "Rain,sync,US,2024-06-01,1000.00\nDust,sync,US,2024-06-01,200.00"
-    write_file("e.csv", earnings_header + earned)
-    paid = "Rain,Elm,900.00\nRain,Fir Ltd,25.50\nDust,Fir,50.00\nDust,Yew,10.00\nDust,Yew,-10.00"
-    write_file("not-payable.csv", paid_header + paid)
+    write_input("a.csv", :register, ["Rain,Ash,100,all,WORLD,,", "Dust,Oak,100,all,WORLD,,"])
+    write_input("s.csv", :sales, ["2024-01-01,Ash,Elm,,all,WORLD"])
+    write_input("n.csv", :names, ["Fir Ltd,Fir"])
+    write_input("e.csv", :earnings, [
+      "Rain,sync,US,2024-06-01,1000.00", "Dust,sync,US,2024-06-01,200.00",
+    ])
+    write_input("not-payable.csv", :paid, [
+      "Rain,Elm,900.00", "Rain,Fir Ltd,25.50", "Dust,Fir,50.00", "Dust,Yew,10.00",
+      "Dust,Yew,-10.00",
+    ])
     summary = printed([
       "2 songs, 0 conflicts",
       "earned 1200.00 = payable 1200.00 + held 0.00",
@@ -886,10 +885,6 @@ fn drawn_rows(edit rng: random.Rng, most: Size, row: fn(Text, Text) -> Row) -> L
   })
 }
 
-fn write_rows(name: Str, header: Str, listed: [Row]) {
-  write_file(name, header + listed.map(row => "\"{row.join("\",\"")}\"").join("\n"))
-}
-
 test "the warnings name just the paid publishers that no register or buyer has" with scenarios {
   var rng = random.new(u64(each(0..100)))
   first = drawn_rows(edit rng, 2, (song, name) => [song, name, "50", "all", "US", "", ""])
@@ -902,11 +897,11 @@ test "the warnings name just the paid publishers that no register or buyer has" 
   expected = model.unknown_payees(inputs, paid)
     .map(row => paid_warning(row[0].replace("\n", "\\x0a"), row[1]))
   with_tool(() => {
-    write_rows("a.csv", register_header, first)
-    write_rows("b.csv", register_header, second)
-    write_rows("s.csv", sales_header, inputs.sales)
-    write_rows("p.csv", paid_header, paid)
-    write_file("e.csv", earnings_header + "Rain,sync,US,2024-06-01,10\nDust,sync,US,2024-06-01,10")
+    write_input("a.csv", :register, lines_of(first))
+    write_input("b.csv", :register, lines_of(second))
+    write_input("s.csv", :sales, lines_of(inputs.sales))
+    write_input("p.csv", :paid, lines_of(paid))
+    write_input("e.csv", :earnings, ["Rain,sync,US,2024-06-01,10", "Dust,sync,US,2024-06-01,10"])
     unpaid = run_command("a.csv b.csv --sales s.csv --earnings e.csv --out unpaid")
     result = run_command("a.csv b.csv --sales s.csv --earnings e.csv --paid p.csv --out out")
     expect result.exit_code == 0
@@ -917,20 +912,20 @@ test "the warnings name just the paid publishers that no register or buyer has" 
 // Ash's two rows can't be joined, since it buys from Oak between them.
 test "a seller's rows stay on either side of what it buys between them" with scenarios {
   with_tool(() => {
-    second = [
+    second: List<Text> = [
       "Rain,Ash,50,all,US CA,,2023-12-31",
       "Rain,Oak,50,all,US,,2023-12-31",
       "Rain,Oak,50,all,CA,,",
       "Rain,Fir,50,all,CA,2024-01-01,",
       "Rain,Elm,100,all,US,2024-01-01,",
     ]
-    sold = [
+    sold: List<Text> = [
       "2024-01-01,Ash,Elm,,all,CA",
       "2024-01-01,Elm,Fir,,all,CA",
       "2024-01-01,Oak,Ash,,all,US",
       "2024-01-01,Ash,Elm,,all,US",
     ]
-    earned = ["Rain,sync,US,2024-06-01,100.00", "Rain,sync,CA,2024-06-01,10.00"]
+    earned: List<Text> = ["Rain,sync,US,2024-06-01,100.00", "Rain,sync,CA,2024-06-01,10.00"]
     expect run_on(["Rain,Ash,50,all,US CA,,", "Rain,Oak,50,all,US CA,,"], second, sold, earned)
       == printed(["1 song, 0 conflicts", "earned 110.00 = payable 110.00 + held 0.00"])
     expect rows_of("payable.csv") == ["Rain,Elm,100.00", "Rain,Fir,5.00", "Rain,Oak,5.00"]
@@ -947,17 +942,17 @@ test "a missing day and a repeated one are found in registers that are cut diffe
       }
     }
 
-    by_year = [
+    by_year: List<Text> = [
       "Rain,Ash,50,all,US CA,2023-01-01,2023-12-31",
       "Rain,Ash,50,all,US CA,2024-01-01,2024-02-28",
       "Rain,Ash,50,all,US CA,2024-03-01,2025-01-01",
       "Rain,Ash,50,all,US CA,2025-01-01,2025-12-31",
     ]
-    earned = [
+    earned: List<Text> = [
       "Rain,sync,US,2023-12-31,10.00", "Rain,print,CA,2024-02-29,20.00",
       "Rain,sync,CA,2025-01-01,40.00",
     ]
-    expect run_on(by_country.map(row => row[..]), by_year, [], earned)
+    expect run_on(by_country, by_year, [], earned)
       == printed(["1 song, 2 conflicts", "earned 70.00 = payable 25.00 + held 45.00"])
     expect rows_of("conflicts.csv") == [
       "1,Rain,shares differ,50,all,CA US,2024-02-29,2024-02-29,Ash 50% vs 0%",
