@@ -1,5 +1,4 @@
 // These tests run the real main on a simulated machine.
-import csv
 import random
 import server/scenarios {
   CommandResult, check_all_or_nothing, check_concurrent, read_file, run_command, write_file,
@@ -9,11 +8,13 @@ import ./rows
 import ./sample_files { FileKind, file_text, lines_of }
 
 // The machine starts with no files.
-fn with_tool(scene: fn()) { scenarios.run(main, autostart: false, scene) }
+pub fn with_tool(scene: fn()) { scenarios.run(main, autostart: false, scene) }
 
-fn write_input(name: Str, kind: FileKind, rows: [Text]) { write_file(name, file_text(kind, rows)) }
+pub fn write_input(name: Str, kind: FileKind, rows: [Text]) {
+  write_file(name, file_text(kind, rows))
+}
 
-const first_register: List<Text> = [
+pub const first_register: List<Text> = [
   "Rain,Ash,50,all,WORLD,2020-01-01,",
   "Rain,Elm,50,all,WORLD,2020-01-01,",
 ]
@@ -33,7 +34,7 @@ const earned_lines: List<Text> = [
 ]
 
 // The registers disagree about a part of Rain, and only b.csv has Dust.
-fn with_conflicts(scene: fn()) {
+pub fn with_conflicts(scene: fn()) {
   with_tool(() => {
     write_input("a.csv", :register, first_register)
     write_input("b.csv", :register, second_register)
@@ -43,27 +44,13 @@ fn with_conflicts(scene: fn()) {
 }
 
 // Returns a result file's rows, without its header.
-fn rows_of(name: Str) -> List<Text> {
+pub fn rows_of(name: Str) -> List<Text> {
   text = read_file("out/{name}") else panic("{name} was written")
   text.lines()[1..].map(line => Text(line))
 }
 
-fn refusal(exit_code: u8, message: Str) -> CommandResult {
+pub fn refusal(exit_code: u8, message: Str) -> CommandResult {
   CommandResult { exit_code, stderr: "who-owns: {message}\n" }
-}
-
-test "two registers are reconciled" with scenarios {
-  with_conflicts(() => {
-    expect run_command("a.csv b.csv --out out")
-      == CommandResult { stdout: "2 songs, 2 conflicts\n" }
-    expect read_file("out/payable.csv") is none
-    expect rows_of("agreed.csv")
-      == ["Rain,Ash,50,all,WORLD,2020-01-01,", "Rain,Elm,50,all,WORLD except CA US,2020-01-01,"]
-    expect rows_of("conflicts.csv") == [
-      "1,Dust,shares differ,12.5,sync,GB,,2021-12-31,Oak 0% vs 12.5%",
-      "2,Rain,shares differ,50,all,CA US,2020-01-01,,Elm 50% vs 0% | Oak 0% vs 50%",
-    ]
-  })
 }
 
 test "a bad or missing input writes nothing" with scenarios {
@@ -97,46 +84,6 @@ test "whatever fails, the account of what's paid is saved with the other results
   with_months(
     () => check_all_or_nothing("a.csv b.csv --earnings jan.csv --paid none.csv --out out")
   )
-}
-
-test "a name can't run as a formula in a spreadsheet" with scenarios {
-  with_tool(() => {
-    write_input("c.csv", :register, first_register.map(row => row.replace("Ash", "=1+1")))
-    expect run_command("c.csv c.csv --out out").exit_code == 0
-    expect rows_of("agreed.csv")[0].contains("'=1+1")
-  })
-}
-
-test "a sale settles a conflict from its date on" with scenarios {
-  with_conflicts(() => {
-    write_input("sales.csv", :sales, ["2023-07-01,Elm,Oak,,all,US CA"])
-    expect run_command("a.csv b.csv --sales sales.csv --out out")
-      == CommandResult { stdout: "2 songs, 2 conflicts\n" }
-    expect rows_of("agreed.csv").has("Rain,Oak,50,all,CA US,2023-07-01,")
-    expect rows_of("conflicts.csv")[1]
-      == "2,Rain,shares differ,50,all,CA US,2020-01-01,2023-06-30,Elm 50% vs 0% | Oak 0% vs 50%"
-  })
-}
-
-test "a song that's sold just before the rest of a catalog goes to its own buyer" with scenarios {
-  with_tool(() => {
-    write_input("c.csv", :register, first_register + ["Dust,Ash,100,all,WORLD,,"])
-    write_input("sales.csv", :sales, [
-      "2024-03-01,Ash,Oak,Rain,print,US", "2024-03-01,Ash,Fir,,all,WORLD",
-    ])
-    write_input("e.csv", :earnings, [
-      "Rain,print,US,2024-02-29,2",
-      "Rain,print,US,2024-03-01,20",
-      "Rain,print,GB,2024-03-01,200",
-      "Rain,sync,US,2024-03-01,2000",
-      "Dust,print,US,2024-03-01,5",
-    ])
-    expect run_command("c.csv c.csv --sales sales.csv --earnings e.csv --out out").exit_code == 0
-    expect rows_of("payable.csv") == [
-      "Dust,Fir,5.00", "Rain,Ash,1.00", "Rain,Elm,1111.00", "Rain,Fir,1100.00", "Rain,Oak,10.00",
-    ]
-    expect rows_of("held.csv").is_empty()
-  })
 }
 
 test "a sale with an unknown seller or song gets a warning" with scenarios {
@@ -180,18 +127,6 @@ test "two runs at once never mix their results" with scenarios {
   })
 }
 
-test "the first and last possible dates work like any others" with scenarios {
-  with_tool(() => {
-    write_input("c.csv", :register, ["Rain,Ash,100,all,US,,"])
-    write_input("sales.csv", :sales, ["9999-12-31,Elm,Oak,,all,US", "0000-01-01,Ash,Elm,,all,US"])
-    write_input("e.csv", :earnings, ["Rain,sync,US,0000-01-01,1", "Rain,sync,US,9999-12-31,2"])
-    expect run_command("c.csv c.csv --sales sales.csv --earnings e.csv --out out").exit_code == 0
-    expect rows_of("agreed.csv")
-      == ["Rain,Elm,100,all,US,,9999-12-30", "Rain,Oak,100,all,US,9999-12-31,"]
-    expect rows_of("payable.csv") == ["Rain,Elm,1.00", "Rain,Oak,2.00"]
-  })
-}
-
 // Changes one byte of an input, or cuts it short there.
 test "a damaged file is used or refused, and never crashes the program" (
   file_index: u8,
@@ -219,17 +154,6 @@ test "a damaged file is used or refused, and never crashes the program" (
   })
 }
 
-test "a name with a comma, a quote or a line break stays in its own cell" with scenarios {
-  with_conflicts(() => {
-    name = "Ash, \"Elm\"\nRain,Oak"
-    cell = "\"{name.replace("\"", "\"\"")}\""
-    write_input("c.csv", :register, first_register.map(row => row.replace("Ash", cell)))
-    expect run_command("c.csv c.csv --earnings earnings.csv --out out").exit_code == 0
-    payable = read_file("out/payable.csv") else panic("that was written")
-    expect csv.rows(payable, ',')[1..] == [["Rain", name, "70.00"], ["Rain", "Elm", "70.00"]]
-  })
-}
-
 test "an option that's given twice is refused, so no file is left out" with scenarios {
   with_conflicts(() => {
     write_input("sales.csv", :sales, ["2023-07-01,Elm,Oak,,all,US CA"])
@@ -241,174 +165,6 @@ test "an option that's given twice is refused, so no file is left out" with scen
     expect run_command("{once} {option} {again}")
       == refusal(2, "{option} was given twice (see --help)")
     expect read_file("out/agreed.csv") is none
-  })
-}
-
-test "a no-break space after a title doesn't hide a total over 100%" with scenarios {
-  with_conflicts(() => {
-    write_input("c.csv", :register, first_register + ["Rain\u{a0},Oak,20,all,WORLD,,"])
-    expect run_command("a.csv c.csv --earnings earnings.csv --out out").exit_code == 0
-    expect rows_of("payable.csv").is_empty()
-  })
-}
-
-// Runs the tool on files that have these rows.
-fn run_on(first: [Text], second: [Text], sold: [Text], earned: [Text]) -> CommandResult {
-  write_input("a.csv", :register, first)
-  write_input("b.csv", :register, second)
-  write_input("s.csv", :sales, sold)
-  write_input("e.csv", :earnings, earned)
-  run_command("a.csv b.csv --sales s.csv --earnings e.csv --out out")
-}
-
-const rain_earned = "Rain,performance,US,2024-03-01,1000.00"
-
-// Elm's new share starts on the day that it sold its old catalog, so Oak would be paid for it.
-test "a publisher that sells and then buys on one day is refused" with scenarios {
-  with_tool(() => {
-    register: List<Text> = [
-      "Rain,Ash,100,all,WORLD,,2023-06-30", "Rain,Elm,100,all,WORLD,2023-07-01,",
-    ]
-    sold: List<Text> = ["2023-07-01,Elm,Oak,,all,WORLD", "2023-07-01,Ash,Elm,,all,WORLD"]
-    expect run_on(register, register, sold, [rain_earned])
-      == refusal(1, "s.csv: Elm sells and then buys the same thing on one day, on line 3")
-    expect read_file("out/agreed.csv") is none
-  })
-}
-
-test "a publisher may sell one song and then buy another on one day" with scenarios {
-  with_tool(() => {
-    stale: List<Text> = ["Rain,Ash,100,all,WORLD,,", "Dust,Elm,100,all,WORLD,,"]
-    current: List<Text> = [
-      "Rain,Ash,100,all,WORLD,,2023-06-30",
-      "Rain,Elm,100,all,WORLD,2023-07-01,",
-      "Dust,Elm,100,all,WORLD,,2023-06-30",
-      "Dust,Oak,100,all,WORLD,2023-07-01,",
-    ]
-    sold: List<Text> = ["2023-07-01,Elm,Oak,Dust,all,WORLD", "2023-07-01,Ash,Elm,Rain,all,WORLD"]
-    expect run_on(stale, current, sold, [rain_earned, "Dust,performance,US,2024-03-01,50.00"])
-      == CommandResult {
-        stdout: "2 songs, 0 conflicts\nearned 1050.00 = payable 1050.00 + held 0.00\n",
-      }
-
-    expect rows_of("payable.csv") == ["Dust,Oak,50.00", "Rain,Elm,1000.00"]
-  })
-}
-
-test "a sale to a buyer with no name is refused" with scenarios {
-  with_tool(() => {
-    register: List<Text> = ["Rain,Ash,100,all,WORLD,,"]
-    expect run_on(register, register, ["2023-07-01,Ash,,,all,WORLD"], [rain_earned])
-      == refusal(1, "s.csv: buyer: can't be blank, on line 2")
-    expect read_file("out/agreed.csv") is none
-  })
-}
-
-const ash_to_elm = "2023-07-01,Ash,Elm,,all,WORLD"
-
-const partly_sold: List<Text> = [
-  "Rain,Ash,100,all,WORLD,,2023-06-30",
-  "Rain,Ash,40,all,WORLD,2023-07-01,",
-  "Rain,Elm,60,all,WORLD,2023-07-01,",
-]
-
-test "a seller is paid the part that both registers show it kept" with scenarios {
-  with_tool(() => {
-    earned = "Rain,performance,US,2024-03-01,1000.01"
-    expect run_on(partly_sold, partly_sold, [ash_to_elm], [earned]) == CommandResult {
-      stdout: "1 song, 0 conflicts\nearned 1000.01 = payable 1000.00 + held 0.01\n",
-    }
-
-    expect rows_of("payable.csv") == ["Rain,Ash,400.00", "Rain,Elm,600.00"]
-  })
-}
-
-test "a part that just one register shows as kept is held" with scenarios {
-  with_tool(() => {
-    expect run_on(partly_sold, ["Rain,Ash,100,all,WORLD,,"], [ash_to_elm], [rain_earned])
-      == CommandResult {
-        stdout: "1 song, 1 conflict\nearned 1000.00 = payable 600.00 + held 400.00\n",
-      }
-
-    expect rows_of("payable.csv") == ["Rain,Elm,600.00"]
-    expect rows_of("conflicts.csv")
-      == ["1,Rain,shares differ,40,all,WORLD,2023-07-01,,Ash 40% vs 0% | Elm 60% vs 100%"]
-  })
-}
-
-test "a part that's kept in one country doesn't stop the sale elsewhere" with scenarios {
-  with_tool(() => {
-    first: List<Text> = [
-      "Rain,Ash,40,all,US,2023-07-01,",
-      "Rain,Elm,60,all,US,2023-07-01,",
-      "Rain,Ash,100,all,WORLD except US,,",
-      "Dust,Ash,100,all,WORLD,,",
-    ]
-    second: List<Text> = [
-      "Rain,Ash,40,all,US,2023-07-01,",
-      "Rain,Elm,60,all,US,2023-07-01,",
-      "Rain,Ash,100,all,WORLD except US,,2023-06-30",
-      "Rain,Elm,100,all,WORLD except US,2023-07-01,",
-      "Dust,Ash,100,all,WORLD,,2023-06-30",
-      "Dust,Elm,100,all,WORLD,2023-07-01,",
-    ]
-    earned: List<Text> = [
-      "Rain,performance,US,2024-03-01,100.01",
-      "Rain,performance,GB,2024-03-01,10.01",
-      "Dust,sync,US,2024-03-01,5.01",
-    ]
-    expect run_on(first, second, [ash_to_elm], earned) == CommandResult {
-      stdout: "2 songs, 0 conflicts\nearned 115.03 = payable 115.02 + held 0.01\n",
-    }
-
-    expect rows_of("payable.csv") == ["Dust,Elm,5.01", "Rain,Ash,40.00", "Rain,Elm,70.01"]
-  })
-}
-
-test "nothing is kept unless both the seller's and the buyer's shares change" with scenarios {
-  with_tool(() => {
-    first: List<Text> = [
-      "Rain,Ash,50,all,WORLD,,2023-06-30",
-      "Rain,Ash,50,all,WORLD,2023-07-01,",
-      "Rain,Yew,50,all,WORLD,,2023-06-30",
-      "Rain,Elm,50,all,WORLD,2023-07-01,",
-      "Dust,Ash,100,all,WORLD,,2023-06-30",
-      "Dust,Ash,70,all,WORLD,2023-07-01,",
-      "Dust,Yew,30,all,WORLD,2023-07-01,",
-    ]
-    second: List<Text> = [
-      "Rain,Ash,50,all,WORLD,,2023-06-30",
-      "Rain,Yew,50,all,WORLD,,2023-06-30",
-      "Rain,Elm,100,all,WORLD,2023-07-01,",
-      "Dust,Ash,100,all,WORLD,,2023-06-30",
-      "Dust,Elm,70,all,WORLD,2023-07-01,",
-      "Dust,Yew,30,all,WORLD,2023-07-01,",
-    ]
-    earned: List<Text> = [
-      "Rain,performance,US,2024-03-01,100.01", "Dust,performance,US,2024-03-01,100.00",
-    ]
-    expect run_on(first, second, [ash_to_elm], earned) == CommandResult {
-      stdout: "2 songs, 0 conflicts\nearned 200.01 = payable 200.01 + held 0.00\n",
-    }
-
-    expect rows_of("payable.csv") == ["Dust,Elm,70.00", "Dust,Yew,30.00", "Rain,Elm,100.01"]
-  })
-}
-
-test "a later sale moves the part that was kept" with scenarios {
-  with_tool(() => {
-    current: List<Text> = [
-      "Rain,Ash,100,all,WORLD,,2023-06-30",
-      "Rain,Ash,40,all,WORLD,2023-07-01,2023-12-31",
-      "Rain,Oak,40,all,WORLD,2024-01-01,",
-      "Rain,Elm,60,all,WORLD,2023-07-01,",
-    ]
-    sold: List<Text> = [ash_to_elm, "2024-01-01,Ash,Oak,Rain,all,WORLD"]
-    expect run_on(partly_sold, current, sold, [rain_earned]) == CommandResult {
-      stdout: "1 song, 0 conflicts\nearned 1000.00 = payable 1000.00 + held 0.00\n",
-    }
-
-    expect rows_of("payable.csv") == ["Rain,Elm,600.00", "Rain,Oak,400.00"]
   })
 }
 
@@ -490,7 +246,7 @@ fn with_months(scene: fn()) {
   })
 }
 
-fn printed(lines: [Str]) -> CommandResult { CommandResult { stdout: lines.join("\n") + "\n" } }
+pub fn printed(lines: [Str]) -> CommandResult { CommandResult { stdout: lines.join("\n") + "\n" } }
 
 test "on a first run, all that's payable is due, and the other results are as they were"
     with scenarios {
@@ -906,57 +662,5 @@ test "the warnings name just the paid publishers that no register or buyer has" 
     result = run_command("a.csv b.csv --sales s.csv --earnings e.csv --paid p.csv --out out")
     expect result.exit_code == 0
     expect result.stderr == unpaid.stderr + expected.join("")
-  })
-}
-
-// Ash's two rows can't be joined, since it buys from Oak between them.
-test "a seller's rows stay on either side of what it buys between them" with scenarios {
-  with_tool(() => {
-    second: List<Text> = [
-      "Rain,Ash,50,all,US CA,,2023-12-31",
-      "Rain,Oak,50,all,US,,2023-12-31",
-      "Rain,Oak,50,all,CA,,",
-      "Rain,Fir,50,all,CA,2024-01-01,",
-      "Rain,Elm,100,all,US,2024-01-01,",
-    ]
-    sold: List<Text> = [
-      "2024-01-01,Ash,Elm,,all,CA",
-      "2024-01-01,Elm,Fir,,all,CA",
-      "2024-01-01,Oak,Ash,,all,US",
-      "2024-01-01,Ash,Elm,,all,US",
-    ]
-    earned: List<Text> = ["Rain,sync,US,2024-06-01,100.00", "Rain,sync,CA,2024-06-01,10.00"]
-    expect run_on(["Rain,Ash,50,all,US CA,,", "Rain,Oak,50,all,US CA,,"], second, sold, earned)
-      == printed(["1 song, 0 conflicts", "earned 110.00 = payable 110.00 + held 0.00"])
-    expect rows_of("payable.csv") == ["Rain,Elm,100.00", "Rain,Fir,5.00", "Rain,Oak,5.00"]
-  })
-}
-
-test "a missing day and a repeated one are found in registers that are cut differently"
-    with scenarios {
-  with_tool(() => {
-    var by_country = List<Text>()
-    for country in ["CA", "US"] {
-      for right in model.kinds {
-        by_country.push("Rain,Ash,50,{right},{country},2023-01-01,2025-12-31")
-      }
-    }
-
-    by_year: List<Text> = [
-      "Rain,Ash,50,all,US CA,2023-01-01,2023-12-31",
-      "Rain,Ash,50,all,US CA,2024-01-01,2024-02-28",
-      "Rain,Ash,50,all,US CA,2024-03-01,2025-01-01",
-      "Rain,Ash,50,all,US CA,2025-01-01,2025-12-31",
-    ]
-    earned: List<Text> = [
-      "Rain,sync,US,2023-12-31,10.00", "Rain,print,CA,2024-02-29,20.00",
-      "Rain,sync,CA,2025-01-01,40.00",
-    ]
-    expect run_on(by_country, by_year, [], earned)
-      == printed(["1 song, 2 conflicts", "earned 70.00 = payable 25.00 + held 45.00"])
-    expect rows_of("conflicts.csv") == [
-      "1,Rain,shares differ,50,all,CA US,2024-02-29,2024-02-29,Ash 50% vs 0%",
-      "2,Rain,shares differ,50,all,CA US,2025-01-01,2025-01-01,Ash 50% vs 100%",
-    ]
   })
 }
