@@ -1,6 +1,6 @@
 // Whole runs that compare two registers, and write their names.
 import csv
-import server/scenarios { CommandResult, read_file, run_command }
+import server/scenarios { CommandResult, read_file, run_command, write_file }
 import /src/main { first_register, printed, rows_of, with_conflicts, with_tool, write_input }
 import /src/model
 
@@ -74,5 +74,29 @@ test "a name with a comma, a quote or a line break stays in its own cell" with s
     expect run_command("c.csv c.csv --earnings earnings.csv --out out").exit_code == 0
     payable = read_file("out/payable.csv") else panic("that was written")
     expect csv.rows(payable, ',')[1..] == [["Rain", name, "70.00"], ["Rain", "Elm", "70.00"]]
+  })
+}
+
+test "a spreadsheet's register is compared with one that's barely over 100%" with scenarios {
+  with_tool(() => {
+    write_file(
+      "a.csv",
+      "\u{feff}Title,Song,Publisher,Rights,Territories,From,To,Share\r\n"
+        + "x,Rain, Ash ,ALL,world,,,60\r\n,,,,,,,\r\nx,Rain,Elm,all,WORLD,,,40\r\n",
+    )
+    write_input("b.csv", :register, [
+      "Rain,Ash,60,all,WORLD,,",
+      "Rain,Elm,40,all,WORLD,,",
+      "Rain,Oak,0.0001,mechanical,WORLD except US CA,2024-01-01,2024-01-31",
+    ])
+    write_input("e.csv", :earnings, [
+      "Rain,mechanical,GB,2024-01-31,100.00",
+      "Rain,mechanical,GB,2024-02-01,10.00",
+      "Rain,mechanical,US,2024-01-31,20.00",
+      "Rain,sync,GB,2024-01-31,0.01",
+      "Dust,sync,GB,2024-01-31,3.50",
+    ])
+    expect run_command("a.csv b.csv --earnings e.csv --out out")
+      == printed(["2 songs, 1 conflict", "earned 133.51 = payable 30.00 + held 103.51"])
   })
 }

@@ -99,6 +99,50 @@ test "a seller's rows stay on either side of what it buys between them" with sce
   })
 }
 
+test "a song that's sold between a catalog's rows is followed to its last buyer" with scenarios {
+  with_tool(() => {
+    stale: List<Text> = ["Rain,Ash,100,all,US CA,,", "Dust,Ash,100,all,US CA,,"]
+    current: List<Text> = [
+      "Rain,Ash,100,all,US CA,,2023-12-31",
+      "Dust,Ash,100,all,US CA,,2023-12-31",
+      "Rain,Elm,100,all,CA,2024-01-01,",
+      "Rain,Fir,100,all,US,2024-01-01,",
+      "Dust,Elm,100,all,US CA,2024-01-01,",
+    ]
+    sold: List<Text> = [
+      "2024-01-01,Ash,Elm,,all,CA",
+      "2024-01-01,Ash,Oak,Rain,all,US",
+      "2024-01-01,Ash,Elm,,all,US",
+      "2024-01-01,Oak,Fir,,all,US",
+    ]
+    earned: List<Text> = [
+      "Rain,sync,US,2024-06-01,100.00",
+      "Rain,sync,CA,2024-06-01,20.00",
+      "Dust,sync,US,2024-06-01,3.00",
+    ]
+    expect run_on(stale, current, sold, earned)
+      == printed(["2 songs, 0 conflicts", "earned 123.00 = payable 123.00 + held 0.00"])
+    expect rows_of("payable.csv") == ["Dust,Elm,3.00", "Rain,Elm,20.00", "Rain,Fir,100.00"]
+  })
+}
+
+test "a second buyer is refused on its own line, wherever the first one's rows are" with scenarios {
+  with_tool(() => {
+    write_input("a.csv", :register, ["Rain,Ash,50,all,WORLD,,", "Rain,Yew,50,all,WORLD,,"])
+    write_input("s.csv", :sales, [
+      "2024-01-01,Ash,Elm,,all,US",
+      "2024-01-01,Yew,Fir,,all,WORLD",
+      "2024-01-01,Ash,Elm,,all,CA",
+      "2024-01-01,Ash,Oak,Rain,sync,GB",
+      "2024-01-01,Ash,Oak,Rain,sync,CA",
+    ])
+    message = "the seller has already sold this to another buyer on the same day"
+    expect run_command("a.csv a.csv --sales s.csv --out out")
+      == refusal(1, "s.csv: {message}, on line 6")
+    expect read_file("out/agreed.csv") is none
+  })
+}
+
 // Elm's new share starts on the day that it sold its old catalog, so Oak would be paid for it.
 test "a publisher that sells and then buys on one day is refused" with scenarios {
   with_tool(() => {
@@ -228,5 +272,57 @@ test "a later sale moves the part that was kept" with scenarios {
     }
 
     expect rows_of("payable.csv") == ["Rain,Elm,600.00", "Rain,Oak,400.00"]
+  })
+}
+
+// Rain's rows have no dates, Ash's row for Dust was never closed, and Snow's skip the leap day.
+test "a sale is followed by what the rows say, even where they may be mistaken" with scenarios {
+  with_tool(() => {
+    write_input("a.csv", :register, [
+      "Rain,Ash,40,all,WORLD,,",
+      "Rain,Elm,60,all,WORLD,,",
+      "Dust,Ash,50,all,WORLD,,",
+      "Dust,Elm,50,all,WORLD,2024-01-01,",
+      "Snow,Ash,100,all,WORLD,,2024-02-28",
+      "Snow,Ash,100,all,WORLD,2024-03-01,",
+    ])
+    write_input("s.csv", :sales, ["2024-01-01,Ash,Elm,,all,WORLD"])
+    write_input("e.csv", :earnings, [
+      "Rain,sync,US,2024-06-01,1000.00",
+      "Dust,sync,US,2024-06-01,200.00",
+      "Snow,sync,US,2024-06-01,30.00",
+      "Snow,sync,US,2024-02-28,4.00",
+    ])
+    write_input("p.csv", :paid, ["Rain,Elm,1000.00", "Dust,Elm,200.00", "Snow,Ash,30.00"])
+    expect run_command("a.csv a.csv --sales s.csv --earnings e.csv --paid p.csv --out out")
+      == printed([
+        "3 songs, 0 conflicts",
+        "earned 1234.00 = payable 1234.00 + held 0.00",
+        "payable 1234.00 = paid 1230.00 + due 4.00 - overpaid 0.00",
+      ])
+    expect rows_of("payable.csv")
+      == ["Dust,Elm,200.00", "Rain,Elm,1000.00", "Snow,Ash,30.00", "Snow,Elm,4.00"]
+  })
+}
+
+test "a co-owner may sell its share, and buy another's a day later" with scenarios {
+  with_tool(() => {
+    write_input("a.csv", :register, [
+      "Rain,Elm,50,all,WORLD,,2023-12-31",
+      "Rain,Oak,50,all,WORLD,2024-01-01,",
+      "Rain,Ash,50,all,WORLD,,2024-01-01",
+      "Rain,Elm,50,all,WORLD,2024-01-02,",
+    ])
+    write_input("s.csv", :sales, [
+      "2024-01-01,Elm,Oak,Rain,all,WORLD", "2024-01-02,Ash,Elm,Rain,all,WORLD",
+    ])
+    write_input("e.csv", :earnings, ["Rain,sync,US,2024-06-01,1000.00"])
+    write_input("p.csv", :paid, ["Rain,Elm,500.00", "Rain,Oak,499.00"])
+    expect run_command("a.csv a.csv --sales s.csv --earnings e.csv --paid p.csv --out out")
+      == printed([
+        "1 song, 0 conflicts",
+        "earned 1000.00 = payable 1000.00 + held 0.00",
+        "payable 1000.00 = paid 999.00 + due 1.00 - overpaid 0.00",
+      ])
   })
 }

@@ -13,6 +13,16 @@ test "earlier results and inputs are never overwritten" with scenarios {
   })
 }
 
+test "a run with fewer files leaves an earlier account alone" with scenarios {
+  with_months(() => {
+    expect run_command("a.csv b.csv --earnings jan.csv --paid none.csv --out out").exit_code == 0
+    names = ["agreed", "conflicts", "payable", "held", "payments", "adjustments", "paid"]
+    saved = names.map(name => rows_of("{name}.csv"))
+    expect run_command("a.csv a.csv --out out") == refusal(3, "can't create out: it already exists")
+    expect names.map(name => rows_of("{name}.csv")) == saved
+  })
+}
+
 test "whatever fails, the results are all there or not there at all" with scenarios {
   set_time_limit(120s)
   with_conflicts(() => check_all_or_nothing("a.csv b.csv --earnings earnings.csv --out out"))

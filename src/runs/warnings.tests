@@ -90,3 +90,24 @@ test "the warnings name just the paid publishers that no register or buyer has" 
     expect result.stderr == unpaid.stderr + expected.join("")
   })
 }
+
+test "the sales' warnings come in the order listed, and then the paid file's" with scenarios {
+  with_tool(() => {
+    write_input("a.csv", :register, ["Rain,Ash,100,all,WORLD,,"])
+    write_input("s.csv", :sales, [
+      "2024-02-01,Ash,Elm,Rian,all,WORLD", "2024-01-01,ASH,Oak,,all,WORLD",
+    ])
+    write_input("e.csv", :earnings, ["Rain,sync,US,2024-06-01,10.00"])
+    write_input("p.csv", :paid, ["Rain,Yew,5.00", "Rain,Ash,1.00"])
+    summary = printed([
+      "1 song, 0 conflicts",
+      "earned 10.00 = payable 10.00 + held 0.00",
+      "payable 10.00 = paid 6.00 + due 9.00 - overpaid 5.00",
+    ])
+    stderr = "who-owns: warning: neither register has the sold song Rian\n"
+      + "who-owns: warning: neither register has the seller ASH\n"
+      + paid_warning("Yew", "5.00")
+    expect run_command("a.csv a.csv --sales s.csv --earnings e.csv --paid p.csv --out out")
+      == CommandResult { ..summary, stderr }
+  })
+}
