@@ -1,8 +1,8 @@
 // Reads the CSV files. One mistake refuses a whole file, since leaving out a row could release
 // money that it would have held.
-import time { Date, DayNumber }
+import time { Date }
 import ./claims { Claim, Name, Percent, Share }
-import ./deals
+import ./deals { Deals, SaleRows }
 import ./ledger
 import ./ledger_rules { cents_on }
 import ./money { Money }
@@ -103,60 +103,14 @@ fn read_sale(record: Record, names: Spellings) -> Sale {
   }
 }
 
-// What one publisher has sold on one day. The sales under none are of every song.
-type SalesBySong = Map<Text?, List<Sale>>
-
-pub fn read_sales(text: Str, names: Spellings = Spellings()) -> List<Sale> {
-  var listed = List<Sale>(), sold = Map<(DayNumber, Text), SalesBySong>()
+pub fn read_sales(text: Str, names: Spellings = Spellings()) -> Deals {
+  var accepted = SaleRows()
   each_record(text, "date seller buyer song rights territories", record => {
     sale = read_sale(record, names)
-    if sold.get((sale.day, sale.seller)) is some(earlier) and has_other_buyer(sale, earlier) {
-      fail record.mistake("the seller has already sold this to another buyer on the same day")
-    }
-
-    // If a publisher buys on a later row than it sells, the rows may be a chain that's listed
-    // backwards. And if they aren't, a register that already shows the purchase has it sold on.
-    if sold.get((sale.day, sale.buyer)) is some(earlier) and is_among(sale, earlier) {
-      fail record.mistake("{sale.buyer} sells and then buys the same thing on one day")
-    }
-
-    edit by_song = sold.get_or_insert((sale.day, sale.seller), Map())
-    add_row(edit by_song.get_or_insert(sale.song, []), sale)
-    listed.push(sale)
+    accepted.add(sale) catch clash { fail record.mistake(clash.message) }
   })
 
-  deals.join_neighbors(listed)
-}
-
-// Keeps a deal short, since each of its rows is checked against all that it has so far.
-fn add_row(edit deal: List<Sale>, sale: Sale) {
-  if deal.find_where(row => row.rights == sale.rights and row.buyer == sale.buyer) is some(at) {
-    deal[at].territories = deal[at].territories.union(sale.territories)
-  } else {
-    deal.push(sale)
-  }
-}
-
-// A song may be sold just before the rest of a catalog. Otherwise, two buyers of one thing on one
-// day are a mistake, and the order of the rows shouldn't decide who is paid.
-fn has_other_buyer(sale: Sale, earlier: SalesBySong) -> Bool {
-  [sale.song, none].any(song => {
-    earlier.get(song) is some(others)
-      and others.any(other => other.buyer != sale.buyer and other.region().overlaps(sale.region()))
-  })
-}
-
-// True if some of what's sold is in one of the earlier sales.
-fn is_among(sale: Sale, earlier: SalesBySong) -> Bool {
-  if sale.song is none {
-    return earlier.any((_, others) => overlaps_any(sale, others))
-  }
-
-  [sale.song, none].any(song => earlier.get(song) is some(others) and overlaps_any(sale, others))
-}
-
-fn overlaps_any(sale: Sale, others: [Sale]) -> Bool {
-  others.any(other => other.region().overlaps(sale.region()))
+  Deals.of(accepted)
 }
 
 // The publishers that are in either register, or are a sale's buyer.

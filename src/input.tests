@@ -43,48 +43,18 @@ test "a bad cell is reported with its column" {
 }
 
 test "a sale with no song is of a whole catalog" {
-  listed = sales_in(["1970-01-11,Ash,Elm, ,sync,US", "1970-01-02,Elm,Oak,Rain,all,WORLD"])
+  listed = sales_in(["1970-01-11,Ash,Elm, ,sync,US", "1970-01-02,Elm,Oak,Rain,all,WORLD"]).listed
   expect listed.map(sale => sale.song) == [none, "Rain"]
   expect listed[0].region() == region("US", "sync", first: 10)
 }
 
-test "nothing is sold to its seller, or to two buyers on one day" {
-  expect sales_in(["2024-01-01,Ash,Ash,,all,US"]) fails Mistake {
-    message: "the seller is also the buyer, on line 2",
-  }
-
-  catalog = "2024-01-01,Ash,Elm,,all,US CA"
-  song = "2024-01-01,Ash,Oak,Rain,all,US"
-  expect sales_in([catalog, "2024-01-01,Ash,Oak,,sync,WORLD"]) fails Mistake { .. }
-  expect sales_in([catalog, song]) fails Mistake { .. }
-  expect sales_in([song, song.replace("Oak", "Elm")]) fails Mistake { .. }
-
-  expect sales_in([song, catalog]).size == 2
-  expect sales_in([catalog, "2024-01-01,Ash,Oak,,all,GB"]).size == 2
-  expect sales_in([catalog, "2024-01-02,Ash,Oak,,all,US"]).size == 2
-}
-
 test "a sale gets no warning if just one register has its seller and its song" {
-  listed = sales_in(["2024-01-01,Ash,Elm,Rain,all,US"])
+  listed = sales_in(["2024-01-01,Ash,Elm,Rain,all,US"]).listed
   known = register_in(["Rain,Ash,50,all,US,,"])
   other = register_in(["Dust,Oak,50,all,US,,"])
   expect sale_warnings(listed, known, other).is_empty()
   expect sale_warnings(listed, other, known).is_empty()
   expect sale_warnings(listed, other, other).size == 2
-}
-
-test "buying after selling is refused just if it's the same thing on the same day" {
-  (catalog, song) = ("2024-01-01,Elm,Oak,,sync,US", "2024-01-01,Elm,Oak,Rain,sync,US")
-  (sold, bought) = (each(catalog, song), each(catalog, song).replace("Elm,Oak", "Ash,Elm"))
-  expect sales_in([sold, bought]) fails Mistake {
-    message: "Elm sells and then buys the same thing on one day, on line 3",
-  }
-
-  expect sales_in([bought, sold]).size == 2
-
-  (same, other) = each(("01-01", "01-02"), ("sync", "print"), ("US", "GB"), (",Elm", ",Fir"))
-  expect sales_in([sold, bought.replace(same, other)]).size == 2
-  expect sales_in([song, "2024-01-01,Ash,Elm,Dust,sync,US"]).size == 2
 }
 
 fn earnings_mistake(rows: Str) -> Text {
@@ -141,7 +111,7 @@ fn FileKind.read(self, columns: Columns) -> Contents {
   text = writer.take_text()
   match self {
     :register => :register(read_register(text))
-    :sales => :sales(read_sales(text))
+    :sales => :sales(read_sales(text).listed)
     :earnings => {
       var earnings = Earnings {}
       add_earnings(edit earnings, text)
@@ -239,19 +209,6 @@ test "a number is read exactly, and refused just if it has too many places" {
 test "a number with an exponent is refused" {
   expect earnings_mistake("T1,sync,US,2024-01-01,{each("1e3", "1.2E3", "1.23457E+11")}")
     .starts_with("amount: ")
-}
-
-// The time for each song grows with the square of the sales that reach it.
-test "a deal is read as one sale for each buyer, however it's divided into rows" (seed: u64) {
-  var rows = List<Text>()
-  for (buyer, country) in [("Elm", "US"), ("Elm", "CA"), ("Oak", "GB"), ("Oak", "IE")] {
-    for right in Right.all { rows.push("2024-01-01,Ash,{buyer},,{right},{country}") }
-  }
-
-  var rng = random.new(seed)
-  rng.shuffle(edit rows)
-  expect sales_in(rows).sorted_by(sale => sale.buyer[..])
-    == sales_in(["2024-01-01,Ash,Elm,,all,US CA", "2024-01-01,Ash,Oak,,all,GB IE"])
 }
 
 test "a row with too few or too many cells is refused, unless it's empty" {

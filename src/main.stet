@@ -3,11 +3,10 @@ import cli
 import file_trees
 import io
 import system
-import ./deals
+import ./deals { Deals, SaleRows }
 import ./input { Earnings }
 import ./records { Mistake }
 import ./report { Report }
-import ./sales { History, Sale }
 import ./spellings { Spellings }
 
 // Reconciles two ownership registers. Pays the shares that they agree on, and holds the rest.
@@ -120,7 +119,7 @@ fn run(options: Options) {
   sold = if options.sales is some(file) {
     load(file, text => input.read_sales(text, names))
   } else {
-    List<Sale>()
+    Deals.of(SaleRows())
   }
 
   earned = load_earnings(options.earnings)
@@ -130,16 +129,16 @@ fn run(options: Options) {
     none
   }
 
-  var warnings = input.sale_warnings(sold, first, second).keys()
+  var warnings = input.sale_warnings(sold.listed, first, second).keys()
   if paid is some(entries) {
-    warnings.append(input.paid_warnings(entries, sold, first, second))
+    warnings.append(input.paid_warnings(entries, sold.listed, first, second))
   }
 
   for warning in warnings {
     Log.line("who-owns: warning: {system.unquoted_line(warning)}")
   }
 
-  results = report.build(first, second, History(deals.gather(sold)), earned, paid)
+  results = report.build(first, second, sold, earned, paid)
   save(options.out, results)
   Console.print(results.summary)
 }

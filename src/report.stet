@@ -2,6 +2,7 @@
 part proofs/report
 
 import ./claims { Name, Share, Song }
+import ./deals { Deals }
 import ./input { Earnings, Register }
 import ./joining { join_song }
 import ./ledger { Ledger, Totals }
@@ -27,10 +28,11 @@ fn File.of<R: sheets.Row + Copy + Owned>(name: Str, columns: Str, listed: [(Text
 pub fn build(
   take first: Register,
   take second: Register,
-  history: History,
+  take sold: Deals,
   earnings: Earnings?,
   paid: List<Entry>? = none,
 ) -> Report {
+  history = sold.into_history()
   none_earned = Map<Name, List<Earning>>()
   Tables { agreed, conflicts, payable, held, entries, song_count, payable_total, held_total } =
     tabulate(first, second, history, earnings?.by_song else none_earned, paid is not none)

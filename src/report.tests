@@ -2,7 +2,6 @@
 import csv
 import random
 import time
-import ./deals
 import ./model {
   Inputs, Point, Row, applies, cents_due, cents_in, countries, dates, kinds, publishers, share_in,
   shows_part_kept,
@@ -116,7 +115,7 @@ fn results_of(
   built = build(
     register_in(lines_of(inputs.first), names),
     register_in(lines_of(inputs.second), names),
-    History(deals.gather(sales_in(lines_of(inputs.sales), names))),
+    sales_in(lines_of(inputs.sales), names),
     earnings,
     if paid is some(given) { paid_in(lines_of(given), earnings, names) } else { none },
   )
@@ -252,7 +251,7 @@ test "sales are refused just if something is sold twice, or sold and then bought
   expect mistake_in(rows) == first_clash(rows)
   if first_clash(rows) is not none { return }
 
-  read_back = sales_in(lines_of(rows)).map(sale => {
+  read_back = sales_in(lines_of(rows)).listed.map(sale => {
     date = time.Date.from_day_number(sale.day).text()
     deal: Row = [date, sale.seller, sale.buyer, sale.song else ""]
     deal + [sale.rights.text(), sale.territories.text()]

@@ -1,9 +1,9 @@
 // Helpers for tests that make input files from rows, and read them as the program does.
 import random
+import ./deals { Deals }
 import ./input { Earnings, Register }
 import ./model { Row }
 import ./rows { Entry }
-import ./sales { Sale }
 import ./spellings { Spellings }
 
 pub table FileKind | header: Str {
@@ -25,7 +25,7 @@ pub fn register_in(rows: [Text], names: Spellings = Spellings()) -> Register {
   input.read_register(file_text(:register, rows), names)
 }
 
-pub fn sales_in(rows: [Text], names: Spellings = Spellings()) -> List<Sale> {
+pub fn sales_in(rows: [Text], names: Spellings = Spellings()) -> Deals {
   input.read_sales(file_text(:sales, rows), names)
 }
 
