@@ -193,7 +193,7 @@ Of what's due, once the paid file's rows are added up for each song and publishe
 - A paid sum is refused if it's below 0 or above all that its song earned, and no other sum is (`checked_entries`, in src/input.stet).
 
 Of sales (`History`, in src/sales.stet):
-- They're taken in order of date, and on one day in the order that `History` is given. Before that, a day's rows are put in rounds, so that those of one sale can be joined. A row is in a later round than any earlier one, with a right and a country in common, in which its seller bought any of the same songs, or sold a song before the rest of its catalog (`rounds_of`, in src/deals.stet). That joining and ordering them by round gives the shares of the order listed is only tested.
+- They're taken in order of date, and on one day in the order that `History` is given. Before that, the rows are regrouped, so that those of one sale can be joined. That loses no row, and keeps each after any earlier one of its day, with a right and a country in common, in which its seller bought any of the same songs, or sold a song before the rest of its catalog (`regroup`, in src/deal_order.stet). Joining the rows is only tested.
 - The buyer gets the share that the seller had on the day of the sale. If the seller's share later drops, what the buyer gets drops to that, and doesn't rise again. Nothing moves where the register shows that the seller kept a part.
 - They never create or lose a share. Only a buyer gains and only a seller loses, and only in that sale's songs, rights and countries, from its date on.
 
