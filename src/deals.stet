@@ -79,19 +79,19 @@ pub type Deals { pub readonly listed: List<Sale> }
 // that regrouping can't part them.
 pub fn Deals.of(take accepted: SaleRows) -> Deals {
   borrowed: List<read Sale> = accepted.rows.map(sale => sale)
-  Deals { listed: join_neighbors(borrowed) }
+  Deals { listed: join_adjacent_rows(borrowed) }
 }
 
 // Rows that the file has apart are joined once regrouping has brought them together.
-pub fn Deals.into_history(take self) -> History { History(join_neighbors(regroup(@listed))) }
+pub fn Deals.into_history(take self) -> History { History(join_adjacent_rows(regroup(@listed))) }
 
-fn join_neighbors(listed: [read Sale]) -> List<Sale> {
-  listed.chunks_by(sale => (sale.day, sale.seller[..], sale.song)).flat_map(deal => join_rows(deal))
+fn join_adjacent_rows(listed: [read Sale]) -> List<Sale> {
+  listed.chunks_by(sale => (sale.day, sale.seller[..], sale.song)).flat_map(deal => join_deal(deal))
 }
 
 // Joins each buyer's rows of a deal, into one for each right at most. No two buyers' rows overlap,
 // so their order doesn't matter.
-fn join_rows(deal: [read Sale]) -> List<Sale> {
+fn join_deal(deal: [read Sale]) -> List<Sale> {
   if deal.size == 1 { return [deal[0]] }
   var bought = Map<(Text, Right), Territories>()
   for sale in deal {

@@ -4,7 +4,7 @@ part proofs/report
 import ./claims { Name, Share, Song }
 import ./deals { Deals }
 import ./input { Earnings, Register }
-import ./joining { join_song }
+import ./claim_joining { join_song }
 import ./ledger { Ledger, Totals }
 import ./money { Amount, Money, cents_for, total_cents }
 import ./pieces { Labeled, label_count }

@@ -65,11 +65,11 @@ fn move_joined(edit own: List<Claim>, edit joined: List<Claim>) {
 
     size = own.size
     own.sort_by(entry => (entry.region.rights, entry.region.territories, entry.region.period))
-    own = join_neighbors(own)
+    own = join_adjacent_claims(own)
     own.sort_by(entry => (entry.share, entry.region.period, entry.region.rights))
-    own = join_neighbors(own)
+    own = join_adjacent_claims(own)
     own.sort_by(entry => (entry.share, entry.region.period, entry.region.territories))
-    own = join_neighbors(own)
+    own = join_adjacent_claims(own)
     if own.size == size { break }
   }
 
@@ -80,7 +80,7 @@ fn move_joined(edit own: List<Claim>, edit joined: List<Claim>) {
   }
 }
 
-fn join_neighbors(take entries: List<Claim>) -> List<Claim> {
+fn join_adjacent_claims(take entries: List<Claim>) -> List<Claim> {
   claim says_the_same(result, old entries)
 
   var joined = List<Claim>()
