@@ -11,7 +11,9 @@ import ./pieces { Labeled, label_count }
 import ./reconciliation { Agreement, Dispute, reconcile }
 import ./rows { AgreedRow, ConflictRow, Entry, HeldRow, PayableRow }
 import ./regions { Spot, lies_in }
-import ./rules { Facts, held_as_unclaimed, held_in_all, names_its_conflicts, paid_in_all, paid_to }
+import ./rules {
+  Facts, held_as_unclaimed, held_in_all, names_its_conflicts, payable_in_all, payable_to,
+}
 import ./sales { History, has_followed }
 import ./settlement { Earning, Hold, Settlement, is_listed, settle }
 import ./sheets { Sheet }
@@ -75,7 +77,7 @@ type Tables {
   claim if @entries is some(kept) { kept == @payable.all_rows() }
 
 spec fn Tables.is_right(self, facts: Facts) -> Bool {
-  facts.is_paid_by(@payable.rows_of(facts.title), @held.rows_of(facts.title))
+  facts.is_settled_by(@payable.rows_of(facts.title), @held.rows_of(facts.title))
     and facts.is_agreed_in(@agreed.rows_of(facts.title))
     and facts.is_disputed_in(@conflicts.rows_of(facts.title))
     and names_its_conflicts(@held.rows_of(facts.title), @conflicts.rows_of(facts.title))
@@ -174,7 +176,7 @@ fn song_rows(
   facts: ProofOnly<Facts>,
 ) -> SongRows {
   proved require is_after_sales(song, facts) and earnings == facts.earnings
-  claim facts.is_paid_by(result.payable, result.held)
+  claim facts.is_settled_by(result.payable, result.held)
   claim facts.is_agreed_in(result.agreed)
   claim facts.is_disputed_in(result.conflicts)
   claim names_its_conflicts(result.held, result.conflicts)
@@ -202,13 +204,13 @@ fn song_rows(
 
 fn payable_rows(settled: Settlement) -> List<PayableRow> {
   claim every publisher: Text {
-    paid_to(result, publisher) == cents_for(settled.paid, publisher)
+    payable_to(result, publisher) == cents_for(settled.payable, publisher)
   }
 
-  claim paid_in_all(result) == total_cents(settled.paid)
+  claim payable_in_all(result) == total_cents(settled.payable)
 
   var payable = List<PayableRow>()
-  for publisher, amount in settled.paid {
+  for publisher, amount in settled.payable {
     if amount > 0 { payable.push(PayableRow { publisher, amount }) }
   }
 

@@ -43,30 +43,30 @@ pub spec fn Facts.cents(self, share: fn(Spot) -> Int) -> Int {
   @earnings.sum(line => line.amount.units * share(line.spot)) / 1_000_000
 }
 
-pub spec fn paid_to(payable: [PayableRow], publisher: Str) -> Int {
+pub spec fn payable_to(payable: [PayableRow], publisher: Str) -> Int {
   payable.sum(row => if row.publisher == publisher { row.amount.units } else { 0 })
 }
 
-pub spec fn paid_in_all(payable: [PayableRow]) -> Int { payable.sum(row => row.amount.units) }
+pub spec fn payable_in_all(payable: [PayableRow]) -> Int { payable.sum(row => row.amount.units) }
 pub spec fn held_in_all(held: [HeldRow]) -> Int { held.sum(row => row.amount.units) }
 
 pub spec fn held_as_unclaimed(held: [HeldRow]) -> Int {
   held.sum(row => if row.cause is :unclaimed { row.amount.units } else { 0 })
 }
 
-pub spec fn Facts.is_paid_by(self, payable: [PayableRow], held: [HeldRow]) -> Bool {
-  // Rule 1: no publisher is paid more than the smaller of its two shares.
+pub spec fn Facts.is_settled_by(self, payable: [PayableRow], held: [HeldRow]) -> Bool {
+  // Rule 1: no more is payable to a publisher than the smaller of its two shares.
   every publisher: Text {
-    paid_to(payable, publisher) <= @cents(spot => @smaller_share(publisher, spot))
+    payable_to(payable, publisher) <= @cents(spot => @smaller_share(publisher, spot))
   }
     // Rule 2: all that's earned where a register is over 100% is held.
     and held_in_all(held)
       >= @earnings.sum(line => if @is_over(line.spot) { line.amount.units } else { 0 })
-    // Rule 3: paid and held cents equal the earnings.
-    and paid_in_all(payable) + held_in_all(held) == @earnings.sum(line => line.amount.units)
+    // Rule 3: payable and held cents equal the earnings.
+    and payable_in_all(payable) + held_in_all(held) == @earnings.sum(line => line.amount.units)
     // Rule 4: each publisher gets all of its agreed share.
     and every publisher: Text {
-      paid_to(payable, publisher) == @cents(spot => @agreed_share(publisher, spot))
+      payable_to(payable, publisher) == @cents(spot => @agreed_share(publisher, spot))
     }
     // What's held as unclaimed is what even the fuller register leaves.
     and held_as_unclaimed(held) == @cents(spot => max(1_000_000 - @fuller_total(spot), 0))

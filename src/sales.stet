@@ -117,7 +117,7 @@ fn Sale.apply(self, recorded: [Claim], edit entries: List<Claim>) -> Bool {
   claim every spot: Spot {
     every publisher: Text {
       recorded_share(entries, publisher, spot)
-        == @share_due(old entries, @is_partial(recorded, spot), publisher, spot)
+        == @resulting_share(old entries, @is_partial(recorded, spot), publisher, spot)
     }
   }
 
@@ -228,7 +228,7 @@ fn Sale.transfer(self, affected: [Claim], partial: [Region]) -> List<Claim> {
   claim every spot: Spot {
     every publisher: Text {
       recorded_share(result, publisher, spot)
-        == @share_due(affected, is_covered(spot, partial), publisher, spot)
+        == @resulting_share(affected, is_covered(spot, partial), publisher, spot)
     }
   }
 
@@ -250,7 +250,7 @@ fn Sale.transfer(self, affected: [Claim], partial: [Region]) -> List<Claim> {
   prove every spot: Spot {
     every publisher: Text {
       parts_share(divided, publisher, spot)
-        == @share_due(affected, is_covered(spot, partial), publisher, spot)
+        == @resulting_share(affected, is_covered(spot, partial), publisher, spot)
     }
   }
 

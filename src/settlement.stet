@@ -1,4 +1,4 @@
-// Divides a song's earnings into what's paid and what's held.
+// Divides a song's earnings into what's payable and what's held.
 import ./claims {
   Song, is_disputed, is_overclaimed, releasable_share, smaller_share, unclaimed_share,
 }
@@ -13,7 +13,7 @@ pub data Earning { spot: Spot, amount: Amount }
 pub type Hold = conflict(Size) | unclaimed
 
 // `rounding` is held too. It's the fractions of a cent that were left over from all the rest.
-pub data Settlement { paid: Map<Text, Amount>, held: Map<Hold, Amount>, rounding: Money }
+pub data Settlement { payable: Map<Text, Amount>, held: Map<Hold, Amount>, rounding: Money }
 
 pub spec fn releasable_parts(song: Song, publisher: Str, earnings: [Earning]) -> Int {
   earnings.sum(line => line.amount.units * releasable_share(song, publisher, line.spot))
@@ -42,20 +42,20 @@ pub spec fn overclaimed_cents(song: Song, earnings: [Earning]) -> Int {
 pub fn settle(song: Song, conflicts: [Region], earnings: [Earning]) -> Settlement {
   proved require has_every_dispute(conflicts, song)
 
-  // Paid and held cents equal the earnings exactly, and rounding never makes up for an excess.
-  claim total_cents(result.paid) + total_cents(result.held) + result.rounding.units
+  // Payable and held cents equal the earnings exactly, and rounding never makes up for an excess.
+  claim total_cents(result.payable) + total_cents(result.held) + result.rounding.units
     == earnings.sum(line => line.amount.units)
   claim result.rounding >= 0
 
   // Each publisher gets its agreed share of the earnings, rounded down to a cent.
   claim every publisher: Text {
-    cents_for(result.paid, publisher)
+    cents_for(result.payable, publisher)
       == releasable_parts(song, publisher, earnings) / parts_per_cent
   }
 
-  // No publisher is paid more than the smaller of its two recorded shares.
+  // No more is payable to a publisher than the smaller of its two recorded shares.
   claim every publisher: Text {
-    cents_for(result.paid, publisher) * parts_per_cent
+    cents_for(result.payable, publisher) * parts_per_cent
       <= earnings.sum(line => line.amount.units * smaller_share(song, publisher, line.spot))
   }
 
@@ -86,8 +86,8 @@ pub fn settle(song: Song, conflicts: [Region], earnings: [Earning]) -> Settlemen
     earned += line.amount
   }
 
-  (paid, held) = (owed.round_down(), withheld.round_down())
-  Settlement { paid, held, rounding: earned - money.total(paid) - money.total(held) }
+  (payable, held) = (owed.round_down(), withheld.round_down())
+  Settlement { payable, held, rounding: earned - money.total(payable) - money.total(held) }
 }
 
 fn divide(

@@ -1,7 +1,8 @@
 // A result file that's being written, and for proofs, the rows that are in it.
 import csv
 
-pub trait Row { cells(self, title: Str) -> List<Text> }
+// Each row is kept under a key, which is its song, or in payments.csv its publisher.
+pub trait Row { cells(self, key: Str) -> List<Text> }
 
 // Only `add_row` writes to a sheet, so a claim about its rows is one about the file.
 pub type Sheet<R: Row + Copy + Owned> {
@@ -12,15 +13,15 @@ pub type Sheet<R: Row + Copy + Owned> {
 
 pub spec fn Sheet.all_rows(self) -> [(Text, R)] { @rows }
 
-pub spec fn Sheet.rows_of(self, title: Str) -> [R] {
-  @rows.filter(entry => entry.0 == title).map(entry => entry.1)
+pub spec fn Sheet.rows_of(self, key: Str) -> [R] {
+  @rows.filter(keyed => keyed.0 == key).map(keyed => keyed.1)
 }
 
 // Names come from other companies' files, so they mustn't run as formulas in a spreadsheet.
 fn new_writer() -> csv.Writer { csv.Writer.for_people(',', line_ending: :lf) }
 
 pub fn Sheet.new(columns: Str) -> Sheet<R> {
-  claim every title: Text { result.rows_of(title).is_empty() }
+  claim every key: Text { result.rows_of(key).is_empty() }
   claim result.all_rows().is_empty()
 
   var writer = new_writer()
@@ -32,39 +33,39 @@ pub fn Sheet.of(columns: Str, rows: [(Text, R)]) -> Sheet<R> {
   claim result.all_rows() == rows
 
   var sheet = Sheet<R>.new(columns)
-  for (title, row) in rows { sheet.add_row(title, row) }
+  for (key, row) in rows { sheet.add_row(key, row) }
   sheet
 }
 
-// True if this is `before` with these rows added for one song.
-pub spec fn Sheet.has_gained(self, before: Sheet<R>, title: Str, rows: [R]) -> Bool {
+// True if this is `before` with these rows added under one key.
+pub spec fn Sheet.has_gained(self, before: Sheet<R>, key: Str, rows: [R]) -> Bool {
   every other: Text {
-    @rows_of(other) == before.rows_of(other) + if other == title { rows } else { [] }
+    @rows_of(other) == before.rows_of(other) + if other == key { rows } else { [] }
   }
 }
 
-pub fn Sheet.add(edit self, title: Str, rows: [R]) {
-  claim @has_gained(old self, title, rows)
-  claim @all_rows() == (old self).all_rows() + rows.map(row => (Text(title), row))
+pub fn Sheet.add(edit self, key: Str, rows: [R]) {
+  claim @has_gained(old self, key, rows)
+  claim @all_rows() == (old self).all_rows() + rows.map(row => (Text(key), row))
 
   for at, row in rows {
-    invariant @has_gained(old self, title, rows[..at])
+    invariant @has_gained(old self, key, rows[..at])
 
-    @add_row(title, row)
+    @add_row(key, row)
   }
 }
 
-fn Sheet.add_row(edit self, title: Str, row: R) {
-  claim @rows == old @rows + [(title, row)]
+fn Sheet.add_row(edit self, key: Str, row: R) {
+  claim @rows == old @rows + [(key, row)]
 
   // The text gains one line, which reads back as the row's cells.
-  claim if row.cells(title) returns cells and cells.size > 0 {
+  claim if row.cells(key) returns cells and cells.size > 0 {
     csv.appends_row(@writer.pending_text(), (old self).writer.pending_text(), cells, @writer)
   }
 
   @size += 1
-  @writer.write_row(row.cells(title))
-  @rows = proof_only(@rows + [(title, row)])
+  @writer.write_row(row.cells(key))
+  @rows = proof_only(@rows + [(key, row)])
 }
 
 pub fn Sheet.into_text(take self) -> Text { @writer.take_text() }

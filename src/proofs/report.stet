@@ -91,7 +91,7 @@ proof fn same_conflicts(
 
 proof fn unknown_song(facts: Facts) {
   require facts.first.is_empty(), facts.second.is_empty(), facts.earnings.is_empty()
-  claim facts.is_paid_by([], []) and facts.is_agreed_in([]) and facts.is_disputed_in([])
+  claim facts.is_settled_by([], []) and facts.is_agreed_in([]) and facts.is_disputed_in([])
 
   sales.nothing_to_sell(facts.sales, facts.title)
 }

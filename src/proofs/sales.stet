@@ -1,7 +1,8 @@
 // Why working on pieces moves the right share at every spot.
 part of sales
 
-spec fn Sale.share_due(
+// A publisher's share once this sale has been followed.
+spec fn Sale.resulting_share(
   self,
   entries: [Claim],
   is_partial: Bool,
@@ -39,7 +40,7 @@ proof fn same_parts(one: [Part], other: [Part]) {
   }
 }
 
-// True if `after` has what `before` has at the spot, and what's due there this many times.
+// True if `after` has what `before` has at the spot, and the resulting shares this many times.
 spec fn adds_parts(
   sale: Sale,
   affected: [Claim],
@@ -56,7 +57,7 @@ spec fn adds_parts(
         parts_share(after, publisher, spot)
           == parts_share(before, publisher, spot)
             + if times == 1 {
-              sale.share_due(affected, is_covered(spot, partial), publisher, spot)
+              sale.resulting_share(affected, is_covered(spot, partial), publisher, spot)
             } else {
               0
             }
@@ -320,7 +321,7 @@ proof fn follow_sale(
     every publisher: Text {
       recorded_share(after, publisher, spot)
         == if sale.is_of(title) {
-          sale.share_due(before, sale.is_partial(recorded, spot), publisher, spot)
+          sale.resulting_share(before, sale.is_partial(recorded, spot), publisher, spot)
         } else {
           recorded_share(before, publisher, spot)
         }
