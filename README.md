@@ -190,7 +190,7 @@ Of what's due, once the paid file's rows are added up for each song and publishe
 - In paid.csv, an overpaid publisher keeps its sums, and every other has what's payable. Each publisher's total there is what it had been paid plus what's due.
 - A rerun with the same payable amounts and the new paid.csv has nothing due, and the same overpaid (`rerun_has_nothing_due`). That the rerun accepts that file, and reads its names back unchanged, is only tested.
 - Given the names of the registers' publishers and the buyers, each other publisher that has been paid anything is listed for a warning once, with its total, and nobody else is (`paid_to_others`). Collecting those names, and the warnings' order and words, are only tested.
-- A paid sum is refused if it's below 0 or above all that its song earned, and no other sum is (`checked_entries`, in src/input.stet).
+- A paid sum is refused if it's below 0 or above all that its song earned, and no other sum is (`checked_amounts`, in src/input.stet).
 
 Of sales (`History`, in src/sales.stet):
 - They're taken in order of date, and on one day in the order that `History` is given. Before that, the rows are regrouped, so that those of one sale can be joined. That loses no row, and keeps each after any earlier one of its day, with a right and a country in common, in which its seller bought any of the same songs, or sold a song before the rest of its catalog (`regroup`, in src/deal_order.stet). Joining the rows is only tested.

@@ -13,6 +13,7 @@ pub fn share_text(share: Percent) -> Text { share.text().without_trailing_zeros(
 // A song's or a publisher's.
 pub type Name = Text where not it.is_empty()
 
+// One entry in a register. Variables call it `entry`, since `claim` is a keyword.
 pub data Claim { publisher: Name, share: Share, region: Region }
 
 // One song's claims in each register.

@@ -9,7 +9,7 @@ import ./money { Money }
 import ./records { Mistake, Record, each_record }
 import ./regions { Period, Region, Spot, first_day, last_day, lies_in }
 import ./rights { Right, Rights }
-import ./rows { Entry, PayableRow }
+import ./rows { SongAmount, PayableRow }
 import ./sales { Sale }
 import ./settlement { Earning }
 import ./spellings { Spellings }
@@ -148,7 +148,7 @@ pub fn sale_warnings(listed: [Sale], first: Register, second: Register) -> Set<T
 // What was paid under a changed name is due again under the right one. It's only a warning, since
 // a publisher may really have been taken out of the registers.
 pub fn paid_warnings(
-  paid: [Entry],
+  paid: [SongAmount],
   listed: [Sale],
   first: Register,
   second: Register,
@@ -180,19 +180,23 @@ pub fn add_earnings(edit earnings: Earnings, text: Str) {
 // refunds can overflow.
 type PaidSums = Map<(Text, Text), i128>
 
-// Returns one entry for each song and publisher whose rows don't add up to 0. What was paid under
+// Returns one amount for each song and publisher whose rows don't add up to 0. What was paid under
 // a spelling is its publisher's, or it would all be due again.
-pub fn read_paid(text: Str, earnings: Earnings, names: Spellings = Spellings()) -> List<Entry> {
+pub fn read_paid(
+  text: Str,
+  earnings: Earnings,
+  names: Spellings = Spellings(),
+) -> List<SongAmount> {
   var sums = PaidSums()
   each_record(text, "song publisher amount", record => {
     pair = (record.marked_name("song"), names.publisher_of(record.marked_name("publisher")))
     sums.get_or_insert(pair, 0) += record.signed_number<Money>("amount").units
   })
 
-  checked_entries(sums, earnings)
+  checked_amounts(sums, earnings)
 }
 
-fn checked_entries(sums: PaidSums, earnings: Earnings) -> List<Entry> {
+fn checked_amounts(sums: PaidSums, earnings: Earnings) -> List<SongAmount> {
   // The file is refused just if a sum is below 0, or above all that its song earned.
   claim succeeds == every pair, cents in sums { 0 <= cents <= earnings.cents_of(pair.0) }
 
@@ -200,7 +204,7 @@ fn checked_entries(sums: PaidSums, earnings: Earnings) -> List<Entry> {
     every pair: (Text, Text) { cents_on(result, pair.0, pair.1) == (sums.get(pair) else 0) }
   }
 
-  var entries = List<Entry>(), earned_by_song = Map<Text, Money>()
+  var amounts = List<SongAmount>(), earned_by_song = Map<Text, Money>()
   for (song, publisher), cents in sums {
     invariant every title, total in earned_by_song { total.units == earnings.cents_of(title) }
 
@@ -217,11 +221,11 @@ fn checked_entries(sums: PaidSums, earnings: Earnings) -> List<Entry> {
     }
 
     if cents > 0 {
-      entries.push((song, PayableRow { publisher, amount: Money.units(Int(cents)) }))
+      amounts.push((song, PayableRow { publisher, amount: Money.units(Int(cents)) }))
     }
   }
 
-  entries
+  amounts
 }
 
 spec fn Earnings.cents_of(self, song: Str) -> Int {

@@ -101,7 +101,7 @@ type Contents =
   | register(Register)
   | sales(List<Sale>)
   | earnings(Earnings)
-  | paid(List<Entry>)
+  | paid(List<SongAmount>)
   | names(Name)
 
 fn FileKind.read(self, columns: Columns) -> Contents {
@@ -226,7 +226,7 @@ fn ten_earned_by(song: Name) -> Earnings {
 }
 
 // Reads a paid file for a run in which Rain earned 10.00.
-fn paid_from_ten(rows: [Text], names: Spellings = Spellings()) -> List<Entry> {
+fn paid_from_ten(rows: [Text], names: Spellings = Spellings()) -> List<SongAmount> {
   paid_in(rows, ten_earned_by("Rain"), names)
 }
 
@@ -235,7 +235,7 @@ fn paid_mistake(rows: [Text]) -> Text {
   "none"
 }
 
-fn entry(song: Str, publisher: Str, amount: money.Amount) -> Entry {
+fn song_amount(song: Str, publisher: Str, amount: money.Amount) -> SongAmount {
   (song, PayableRow { publisher, amount })
 }
 
@@ -243,10 +243,10 @@ test "payments and refunds add up in any order, and only their sum is judged" {
   expect paid_from_ten([]).is_empty()
   expect paid_from_ten(["Gone,Oak,8", "Gone,Oak,-8.00"]).is_empty()
   expect paid_from_ten(["Rain,Ash,-3", "Rain,Elm,10", "Rain,Ash,12.50", "Rain,Ash,0.5"])
-    == [entry("Rain", "Ash", 10), entry("Rain", "Elm", 10)]
+    == [song_amount("Rain", "Ash", 10), song_amount("Rain", "Elm", 10)]
 
   (most, back) = ("Rain,Ash,92233720368547758.07", "Rain,Ash,-92233720368547758.07")
-  expect paid_from_ten([most, most, "Rain,Ash,1", back, back]) == [entry("Rain", "Ash", 1)]
+  expect paid_from_ten([most, most, "Rain,Ash,1", back, back]) == [song_amount("Rain", "Ash", 1)]
 }
 
 test "a sum below 0, or above what its song earned, is refused" {
@@ -280,13 +280,13 @@ test "a name in the paid file loses just the marks that the results would give i
     ("'True", "'True"),
     ("'", "'"),
   )
-  expect paid_from_ten(["Rain,{cell},1"]) == [entry("Rain", publisher, 1)]
+  expect paid_from_ten(["Rain,{cell},1"]) == [song_amount("Rain", publisher, 1)]
 }
 
 fn check_read_back(song: Name, publisher: Name) {
   var sheet = Sheet<PayableRow>.new(payable_columns)
   sheet.add(song, [PayableRow { publisher, amount: 1 }])
-  expect read_paid(sheet.into_text(), ten_earned_by(song)) == [entry(song, publisher, 1)]
+  expect read_paid(sheet.into_text(), ten_earned_by(song)) == [song_amount(song, publisher, 1)]
 }
 
 const name_pieces: List<Text> = [
@@ -362,7 +362,7 @@ test "a publisher can't be a spelling of another, whichever row comes first" {
 test "paid rows under a publisher's spellings add up before they're judged" {
   names = spellings_in(["Ash Ltd,Ash", "=Ash,Ash", "Rain,Elm"])
   expect paid_from_ten(["Rain,Ash Ltd,7", "Rain,Ash,-3", "Rain,'=Ash,1"], names)
-    == [entry("Rain", "Ash", 5)]
+    == [song_amount("Rain", "Ash", 5)]
   expect paid_from_ten(["Rain,Ash Ltd,10", "Rain,Ash,0.01"], names) fails Mistake {
     message: "Ash has been paid more for Rain than the 10.00 that it earned. "
       + "Is an earnings file missing?",

@@ -3,16 +3,16 @@ import ./ledger_rules {
   are_adjustments, are_payments, cents_on, cents_to, cents_where, due_to, is_next_paid, overpaid_to,
 }
 import ./money { Cents, cents_text }
-import ./rows { AdjustmentRow, Balance, Entry }
+import ./rows { AdjustmentRow, Balance, SongAmount }
 
 // The rows of payments.csv, adjustments.csv and paid.csv.
 pub data Ledger {
   payments: List<(Text, Balance)>,
   adjustments: List<(Text, AdjustmentRow)>,
-  next_paid: List<Entry>,
+  next_paid: List<SongAmount>,
 }
 
-pub fn Ledger.of(payable: [Entry], paid: [Entry]) -> Ledger {
+pub fn Ledger.of(payable: [SongAmount], paid: [SongAmount]) -> Ledger {
   claim are_payments(result.payments, payable, paid)
   claim are_adjustments(result.adjustments, payable, paid)
   claim is_next_paid(result.next_paid, payable, paid)
@@ -41,7 +41,7 @@ pub fn Ledger.of(payable: [Entry], paid: [Entry]) -> Ledger {
 }
 
 // Rule 9: no cent is paid twice.
-pub proof fn rerun_has_nothing_due(payable: [Entry], paid: [Entry], publisher: Text) {
+pub proof fn rerun_has_nothing_due(payable: [SongAmount], paid: [SongAmount], publisher: Text) {
   claim if Ledger.of(payable, paid) returns first
       and Ledger.of(payable, first.next_paid) returns again {
     due_to(again.payments, publisher) == 0
@@ -50,13 +50,13 @@ pub proof fn rerun_has_nothing_due(payable: [Entry], paid: [Entry], publisher: T
 }
 
 // Returns what the publishers that aren't `known` have been paid, in order of publisher.
-pub fn paid_to_others(paid: [Entry], known: Set<Text>) -> List<(Text, Balance)> {
+pub fn paid_to_others(paid: [SongAmount], known: Set<Text>) -> List<(Text, Balance)> {
   claim every publisher: Text {
     result.count(((name, _)) => name == publisher)
       == Int(not known.has(publisher) and cents_to(paid, publisher) > 0)
   }
 
-  claim every entry in result { entry.1.paid.units == cents_to(paid, entry.0) }
+  claim every line in result { line.1.paid.units == cents_to(paid, line.0) }
 
   var by_publisher = balances([], paid, (_, publisher) => Text(publisher))
   by_publisher.retain((publisher, _) => not known.has(publisher))
@@ -67,10 +67,10 @@ spec fn balance_of<K: Key>(found: Map<K, Balance>, key: K) -> Balance {
   found.get(key) else Balance {}
 }
 
-// Adds up the entries under a key that's made from their song and publisher.
+// Adds up the amounts under a key that's made from their song and publisher.
 fn balances<K: Key + Copy + Owned>(
-  payable: [Entry],
-  paid: [Entry],
+  payable: [SongAmount],
+  paid: [SongAmount],
   key: fn(Str, Str) -> K,
 ) -> Map<K, Balance> {
   claim every wanted: K {
@@ -103,7 +103,7 @@ fn payment_rows(by_publisher: Map<Text, Balance>) -> List<(Text, Balance)> {
       and overpaid_to(result, publisher) == balance.excess().units
   }
 
-  claim every entry in result { entry.1 == balance_of(by_publisher, entry.0) }
+  claim every line in result { line.1 == balance_of(by_publisher, line.0) }
 
   var listed = List<(Text, Balance)>()
   for publisher, balance in by_publisher {
@@ -123,8 +123,8 @@ fn adjustment_rows(by_pair: Map<(Text, Text), Balance>) -> List<(Text, Adjustmen
     }
   }
 
-  claim every entry in result {
-    entry.1.balance == balance_of(by_pair, (entry.0, entry.1.publisher))
+  claim every line in result {
+    line.1.balance == balance_of(by_pair, (line.0, line.1.publisher))
   }
 
   var listed = List<(Text, AdjustmentRow)>()
@@ -135,8 +135,8 @@ fn adjustment_rows(by_pair: Map<(Text, Text), Balance>) -> List<(Text, Adjustmen
         == Int(not _rest.has(pair) and found.payable != found.paid)
     }
 
-    invariant every entry in listed {
-      entry.1.balance == balance_of(by_pair, (entry.0, entry.1.publisher))
+    invariant every line in listed {
+      line.1.balance == balance_of(by_pair, (line.0, line.1.publisher))
     }
 
     if balance.payable != balance.paid { listed.push((song, AdjustmentRow { publisher, balance })) }
@@ -146,12 +146,12 @@ fn adjustment_rows(by_pair: Map<(Text, Text), Balance>) -> List<(Text, Adjustmen
   listed
 }
 
-// An overpaid publisher is sent nothing, so its entries stay. The others are brought up to date.
+// An overpaid publisher is sent nothing, so its amounts stay. The others are brought up to date.
 fn next_paid_rows(
-  payable: [Entry],
-  paid: [Entry],
+  payable: [SongAmount],
+  paid: [SongAmount],
   by_publisher: Map<Text, Balance>,
-) -> List<Entry> {
+) -> List<SongAmount> {
   claim every publisher: Text {
     source = if balance_of(by_publisher, publisher).is_overpaid() { paid } else { payable }
     cents_to(result, publisher) == cents_to(source, publisher) and every song: Text {
@@ -159,28 +159,28 @@ fn next_paid_rows(
     }
   }
 
-  var listed = entries_of(paid, by_publisher, is_overpaid: true)
-  listed.append(entries_of(payable, by_publisher, is_overpaid: false))
+  var listed = amounts_of(paid, by_publisher, is_overpaid: true)
+  listed.append(amounts_of(payable, by_publisher, is_overpaid: false))
   listed.sort_by(((song, row)) => (song[..], row.publisher[..]))
   listed
 }
 
-// The entries of the publishers that are overpaid, or of those that aren't.
-fn entries_of(
-  entries: [Entry],
+// The amounts of the publishers that are overpaid, or of those that aren't.
+fn amounts_of(
+  amounts: [SongAmount],
   by_publisher: Map<Text, Balance>,
   is_overpaid: Bool,
-) -> List<Entry> {
+) -> List<SongAmount> {
   claim every publisher: Text {
     is_kept = balance_of(by_publisher, publisher).is_overpaid() == is_overpaid
-    cents_to(result, publisher) == (if is_kept { cents_to(entries, publisher) } else { 0 })
+    cents_to(result, publisher) == (if is_kept { cents_to(amounts, publisher) } else { 0 })
       and every song: Text {
         cents_on(result, song, publisher)
-          == if is_kept { cents_on(entries, song, publisher) } else { 0 }
+          == if is_kept { cents_on(amounts, song, publisher) } else { 0 }
       }
   }
 
-  entries.filter(((_, row)) => by_publisher[row.publisher].is_overpaid() == is_overpaid)
+  amounts.filter(((_, row)) => by_publisher[row.publisher].is_overpaid() == is_overpaid)
 }
 
 // Each publisher may have been paid all of the earnings, so these may not fit in a Money.

@@ -130,8 +130,8 @@ fn run(options: Options) {
   }
 
   var warnings = input.sale_warnings(sold.listed, first, second).keys()
-  if paid is some(entries) {
-    warnings.append(input.paid_warnings(entries, sold.listed, first, second))
+  if paid is some(amounts) {
+    warnings.append(input.paid_warnings(amounts, sold.listed, first, second))
   }
 
   for warning in warnings {

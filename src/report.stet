@@ -9,7 +9,7 @@ import ./ledger { Ledger, Totals }
 import ./money { Amount, Money, cents_for, total_cents }
 import ./pieces { Labeled, label_count }
 import ./reconciliation { Agreement, Dispute, reconcile }
-import ./rows { AgreedRow, ConflictRow, Entry, HeldRow, PayableRow }
+import ./rows { AgreedRow, ConflictRow, SongAmount, HeldRow, PayableRow }
 import ./regions { Spot, lies_in }
 import ./rules {
   Facts, held_as_unclaimed, held_in_all, names_its_conflicts, payable_in_all, payable_to,
@@ -32,11 +32,11 @@ pub fn build(
   take second: Register,
   take sold: Deals,
   earnings: Earnings?,
-  paid: List<Entry>? = none,
+  paid: List<SongAmount>? = none,
 ) -> Report {
   history = sold.into_history()
   none_earned = Map<Name, List<Earning>>()
-  Tables { agreed, conflicts, payable, held, entries, song_count, payable_total, held_total } =
+  Tables { agreed, conflicts, payable, held, amounts, song_count, payable_total, held_total } =
     tabulate(first, second, history, earnings?.by_song else none_earned, paid is not none)
   var summary = song_count.with_noun("song", "songs")
   summary += ", {conflicts.size.with_noun("conflict", "conflicts")}"
@@ -52,7 +52,7 @@ pub fn build(
     summary += "\nearned {given.total} = payable {payable_total} + held {held_total}"
   }
 
-  if entries is some(to_date) and paid is some(so_far) {
+  if amounts is some(to_date) and paid is some(so_far) {
     Ledger { payments, adjustments, next_paid } = Ledger.of(to_date, so_far)
     files.push(File.of("payments.csv", rows.payment_columns, payments))
     files.push(File.of("adjustments.csv", rows.adjustment_columns, adjustments))
@@ -69,12 +69,12 @@ type Tables {
   conflicts: Sheet<ConflictRow> = Sheet.new(rows.conflict_columns),
   payable: Sheet<PayableRow> = Sheet.new(rows.payable_columns),
   held: Sheet<HeldRow> = Sheet.new(rows.held_columns),
-  entries: List<Entry>?,  // payable's rows again, if they'll be set against a paid file
+  amounts: List<SongAmount>?,  // payable's rows again, if they'll be set against a paid file
   song_count: Size,
   payable_total: Money = 0,
   held_total: Money = 0,
 }
-  claim if @entries is some(kept) { kept == @payable.all_rows() }
+  claim if @amounts is some(kept) { kept == @payable.all_rows() }
 
 spec fn Tables.is_right(self, facts: Facts) -> Bool {
   facts.is_settled_by(@payable.rows_of(facts.title), @held.rows_of(facts.title))
@@ -104,7 +104,7 @@ fn tabulate(
   take second: Register,
   history: History,
   earned: Map<Name, List<Earning>>,
-  keeps_entries: Bool,
+  keeps_amounts: Bool,
 ) -> Tables {
   // Every song's rows keep the rules, even if no input has that song.
   claim every title: Text {
@@ -112,7 +112,7 @@ fn tabulate(
   }
 
   titles = sorted_once(first.keys() + second.keys() + earned.keys())
-  var tables = Tables { entries: if keeps_entries { [] } else { none }, song_count: titles.size }
+  var tables = Tables { amounts: if keeps_amounts { [] } else { none }, song_count: titles.size }
   for at, title in titles {
     invariant every other: Text {
       if titles[..at].has(other) {
@@ -156,7 +156,7 @@ fn Tables.add(edit self, title: Str, added: SongRows) {
   @conflicts.add(title, added.conflicts)
   @payable.add(title, added.payable)
   @held.add(title, added.held)
-  if edit @entries is some(kept) { kept.append(added.payable.map(row => (Text(title), row))) }
+  if edit @amounts is some(kept) { kept.append(added.payable.map(row => (Text(title), row))) }
   @payable_total += added.payable.sum(row => row.amount)
   @held_total += added.held.sum(row => row.amount)
 }

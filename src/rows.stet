@@ -37,7 +37,7 @@ pub PayableRow is Row {
 }
 
 // A row of payable.csv or of a paid file, with its song.
-pub type Entry = (Text, PayableRow)
+pub type SongAmount = (Text, PayableRow)
 
 pub type HeldFor = conflict(number: Int, reason: Reason) | unclaimed | rounding
 

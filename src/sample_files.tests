@@ -3,7 +3,7 @@ import random
 import ./deals { Deals }
 import ./input { Earnings, Register }
 import ./model { Row }
-import ./rows { Entry }
+import ./rows { SongAmount }
 import ./spellings { Spellings }
 
 pub table FileKind | header: Str {
@@ -35,7 +35,11 @@ pub fn earnings_in(rows: [Text]) -> Earnings {
   earnings
 }
 
-pub fn paid_in(rows: [Text], earnings: Earnings, names: Spellings = Spellings()) -> List<Entry> {
+pub fn paid_in(
+  rows: [Text],
+  earnings: Earnings,
+  names: Spellings = Spellings(),
+) -> List<SongAmount> {
   input.read_paid(file_text(:paid, rows), earnings, names)
 }
 

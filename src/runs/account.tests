@@ -207,7 +207,7 @@ test "last month's payable.csv is refused as the paid file" with scenarios {
 // The names come from the program, so a result file that's added later is tried too.
 test "of a run's result files, wherever they're kept, only paid.csv can be the paid file"
     with scenarios {
-  written = report.build(Map(), Map(), sales_in([]), Earnings {}, List<rows.Entry>()).files
+  written = report.build(Map(), Map(), sales_in([]), Earnings {}, List<rows.SongAmount>()).files
   name = written[each(0..written.size)].name
   path = each("", "./", "one/", "2024/January run/") + name
   with_debt(february => {
