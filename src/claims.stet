@@ -16,6 +16,9 @@ pub type Name = Text where not it.is_empty()
 // One entry in a register. Variables call it `entry`, since `claim` is a keyword.
 pub data Claim { publisher: Name, share: Share, region: Region }
 
+// Each song's claims.
+pub type Register = Map<Name, List<Claim>>
+
 // One song's claims in each register.
 pub data Song { first: List<Claim> = [], second: List<Claim> = [] }
 

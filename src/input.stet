@@ -1,8 +1,9 @@
 // Reads the CSV files. One mistake refuses a whole file, since leaving out a row could release
 // money that it would have held.
 import time { Date }
-import ./claims { Claim, Name, Percent, Share }
+import ./claims { Claim, Name, Percent, Register, Share }
 import ./deals { Deals, SaleRows }
+import ./earnings { Earning, Earnings }
 import ./ledger
 import ./ledger_rules { cents_on }
 import ./money { Money }
@@ -11,7 +12,6 @@ import ./regions { Period, Region, Spot, first_day, last_day, lies_in }
 import ./rights { Right, Rights }
 import ./rows { SongAmount, PayableRow }
 import ./sales { Sale }
-import ./settlement { Earning }
 import ./spellings { Spellings }
 import ./territories { Country, Territories }
 
@@ -69,9 +69,6 @@ fn ClaimRow.region(self) -> Region? {
   if first > last { return none }
   Region { period: Period { first, last }, rights: @rights, territories: @territories }
 }
-
-// Each song's claims.
-pub type Register = Map<Name, List<Claim>>
 
 pub fn read_register(text: Str, names: Spellings = Spellings()) -> Register {
   var register = Register(), total: Percent = 0
@@ -158,8 +155,6 @@ pub fn paid_warnings(
   })
 }
 
-pub data Earnings { by_song: Map<Name, List<Earning>> = Map(), total: Money = 0 }
-
 // Adds a file's lines to those of the files before it.
 pub fn add_earnings(edit earnings: Earnings, text: Str) {
   each_record(text, "song right country date amount", record => {
@@ -226,12 +221,4 @@ fn checked_amounts(sums: PaidSums, earnings: Earnings) -> List<SongAmount> {
   }
 
   amounts
-}
-
-spec fn Earnings.cents_of(self, song: Str) -> Int {
-  (@by_song.get(song) else []).sum(line => line.amount.units)
-}
-
-fn Earnings.of_song(self, song: Str) -> Money {
-  (@by_song.get(song) else []).sum(line => line.amount)
 }

@@ -4,7 +4,8 @@ import file_trees
 import io
 import system
 import ./deals { Deals, SaleRows }
-import ./input { Earnings }
+import ./earnings { Earnings }
+import ./input
 import ./records { Mistake }
 import ./report { Report }
 import ./spellings { Spellings }

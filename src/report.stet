@@ -1,10 +1,10 @@
 // Builds the result files, a song at a time.
 part proofs/report
 
-import ./claims { Name, Share, Song }
-import ./deals { Deals }
-import ./input { Earnings, Register }
 import ./claim_joining { join_song }
+import ./claims { Name, Register, Share, Song }
+import ./deals { Deals }
+import ./earnings { Earning, Earnings }
 import ./ledger { Ledger, Totals }
 import ./money { Amount, Money, cents_for, total_cents }
 import ./pieces { Labeled, label_count }
@@ -15,7 +15,7 @@ import ./rules {
   Facts, held_as_unclaimed, held_in_all, names_its_conflicts, payable_in_all, payable_to,
 }
 import ./sales { History, has_followed }
-import ./settlement { Earning, Hold, Settlement, is_listed, settle }
+import ./settlement { Hold, Settlement, is_listed, settle }
 import ./sheets { Sheet }
 
 pub data File { name: Text, text: Text }

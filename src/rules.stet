@@ -1,11 +1,11 @@
 // What a song's rows in the result files have to say, in terms of the files that were read. Shares
 // are counted in a Percent's units, of which 100% has a million.
 import ./claims { Claim, Share, recorded_total }
+import ./earnings { Earning }
 import ./reconciliation { Dispute }
 import ./regions { Spot, lies_in }
 import ./rows { AgreedRow, ConflictRow, HeldRow, PayableRow }
 import ./sales { Sale, share_after }
-import ./settlement { Earning }
 
 // All that the inputs say about one song. The claims are as they're recorded, before any sale.
 pub spec data Facts {

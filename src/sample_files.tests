@@ -1,7 +1,9 @@
 // Helpers for tests that make input files from rows, and read them as the program does.
 import random
+import ./claims { Register }
 import ./deals { Deals }
-import ./input { Earnings, Register }
+import ./earnings { Earnings }
+import ./input
 import ./model { Row }
 import ./rows { SongAmount }
 import ./spellings { Spellings }

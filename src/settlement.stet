@@ -3,11 +3,10 @@ import ./claims {
   Song, is_disputed, is_overclaimed, releasable_share, smaller_share, unclaimed_share,
 }
 import ./comparison { compare }
+import ./earnings { Earning }
 import ./money { Accounts, Amount, Money, cents_for, parts_per_cent, total_cents }
 import ./pieces { is_covered }
 import ./regions { Region, Spot }
-
-pub data Earning { spot: Spot, amount: Amount }
 
 // Why money is held. A conflict is given by its position among the song's conflicts.
 pub type Hold = conflict(Size) | unclaimed

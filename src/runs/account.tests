@@ -1,6 +1,6 @@
 // Whole runs that set what's payable against a paid file.
 import server/scenarios { CommandResult, read_file, run_command, write_file }
-import /src/input { Earnings }
+import /src/earnings { Earnings }
 import /src/main {
   paid_warning, printed, refusal, rows_of, with_conflicts, with_months, with_tool, write_input,
 }
