@@ -4,7 +4,6 @@ import time { Date }
 import ./claims { Claim, Name, Percent, Register, Share }
 import ./deals { Deals, SaleRows }
 import ./earnings { Earning, Earnings }
-import ./ledger
 import ./ledger_rules { cents_on }
 import ./money { Money }
 import ./records { Mistake, Record, each_record }
@@ -108,51 +107,6 @@ pub fn read_sales(text: Str, names: Spellings = Spellings()) -> Deals {
   })
 
   Deals.of(accepted)
-}
-
-// The publishers that are in either register, or are a sale's buyer.
-fn known_publishers(listed: [Sale], first: Register, second: Register) -> Set<Text> {
-  var publishers = Set.of(listed.map(sale => Text(sale.buyer)))
-  for _, entries in first {
-    for entry in entries { publishers.add(entry.publisher) }
-  }
-
-  for _, entries in second {
-    for entry in entries { publishers.add(entry.publisher) }
-  }
-
-  publishers
-}
-
-// A sale with a misspelled seller or song moves nothing, and so would leave the seller being paid.
-// It's only a warning, since the same list of sales may serve registers of other songs.
-pub fn sale_warnings(listed: [Sale], first: Register, second: Register) -> Set<Text> {
-  publishers = known_publishers(listed, first, second)
-  var warnings = Set<Text>()
-  for sale in listed {
-    if not publishers.has(sale.seller) {
-      warnings.add("neither register has the seller {sale.seller}")
-    }
-
-    if sale.song is some(title) and not first.has(title) and not second.has(title) {
-      warnings.add("neither register has the sold song {title}")
-    }
-  }
-
-  warnings
-}
-
-// What was paid under a changed name is due again under the right one. It's only a warning, since
-// a publisher may really have been taken out of the registers.
-pub fn paid_warnings(
-  paid: [SongAmount],
-  listed: [Sale],
-  first: Register,
-  second: Register,
-) -> List<Text> {
-  ledger.paid_to_others(paid, known_publishers(listed, first, second)).map(((name, balance)) => {
-    "neither register has the publisher {name}, which has been paid {balance.paid}"
-  })
 }
 
 // Adds a file's lines to those of the files before it.

@@ -48,15 +48,6 @@ test "a sale with no song is of a whole catalog" {
   expect listed[0].region() == region("US", "sync", first: 10)
 }
 
-test "a sale gets no warning if just one register has its seller and its song" {
-  listed = sales_in(["2024-01-01,Ash,Elm,Rain,all,US"]).listed
-  known = register_in(["Rain,Ash,50,all,US,,"])
-  other = register_in(["Dust,Oak,50,all,US,,"])
-  expect sale_warnings(listed, known, other).is_empty()
-  expect sale_warnings(listed, other, known).is_empty()
-  expect sale_warnings(listed, other, other).size == 2
-}
-
 fn earnings_mistake(rows: Str) -> Text {
   _ = earnings_in([rows]) catch e { return e.message }
   "none"

@@ -49,20 +49,6 @@ pub proof fn rerun_has_nothing_due(payable: [SongAmount], paid: [SongAmount], pu
   }
 }
 
-// Returns what the publishers that aren't `known` have been paid, in order of publisher.
-pub fn paid_to_others(paid: [SongAmount], known: Set<Text>) -> List<(Text, Balance)> {
-  claim every publisher: Text {
-    result.count(((name, _)) => name == publisher)
-      == Int(not known.has(publisher) and cents_to(paid, publisher) > 0)
-  }
-
-  claim every line in result { line.1.paid.units == cents_to(paid, line.0) }
-
-  var by_publisher = balances([], paid, (_, publisher) => Text(publisher))
-  by_publisher.retain((publisher, _) => not known.has(publisher))
-  payment_rows(by_publisher)
-}
-
 spec fn balance_of<K: Key>(found: Map<K, Balance>, key: K) -> Balance {
   found.get(key) else Balance {}
 }

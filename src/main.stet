@@ -9,6 +9,7 @@ import ./input
 import ./records { Mistake }
 import ./report { Report }
 import ./spellings { Spellings }
+import ./warnings { all_warnings }
 
 // Reconciles two ownership registers. Pays the shares that they agree on, and holds the rest.
 data Options {
@@ -130,12 +131,7 @@ fn run(options: Options) {
     none
   }
 
-  var warnings = input.sale_warnings(sold.listed, first, second).keys()
-  if paid is some(amounts) {
-    warnings.append(input.paid_warnings(amounts, sold.listed, first, second))
-  }
-
-  for warning in warnings {
+  for warning in all_warnings(first, second, sold.listed, paid else []) {
     Log.line("who-owns: warning: {system.unquoted_line(warning)}")
   }
 
