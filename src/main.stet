@@ -7,7 +7,7 @@ import ./deals { Deals, SaleRows }
 import ./earnings { Earnings }
 import ./input
 import ./records { Mistake }
-import ./report { Report }
+import ./report { Books, Report }
 import ./spellings { Spellings }
 import ./warnings { all_warnings }
 
@@ -90,11 +90,12 @@ fn refuse_payable(paid: cli.File) {
   }
 }
 
-fn load_earnings(files: [cli.File]) -> Earnings? {
-  if files.is_empty() { return none }
+fn load_books(options: Options, names: Spellings) -> Books? {
+  if options.earnings.is_empty() { return none }
   var earnings = Earnings {}
-  for file in files { load(file, text => input.add_earnings(edit earnings, text)) }
-  earnings
+  for file in options.earnings { load(file, text => input.add_earnings(edit earnings, text)) }
+  paid = options.paid.map(file => load(file, text => input.read_paid(text, earnings, names)))
+  Books { earnings, paid }
 }
 
 // The folder appears whole or not at all, so files from two runs can never be mixed.
@@ -124,18 +125,12 @@ fn run(options: Options) {
     Deals.of(SaleRows())
   }
 
-  earned = load_earnings(options.earnings)
-  paid = if options.paid is some(file) and earned is some(earnings) {
-    load(file, text => input.read_paid(text, earnings, names))
-  } else {
-    none
-  }
-
-  for warning in all_warnings(first, second, sold.listed, paid else []) {
+  books = load_books(options, names)
+  for warning in all_warnings(first, second, sold.listed, books?.paid else []) {
     Log.line("who-owns: warning: {system.unquoted_line(warning)}")
   }
 
-  results = report.build(first, second, sold, earned, paid)
+  results = report.build(first, second, sold, books)
   save(options.out, results)
   Console.print(results.summary)
 }

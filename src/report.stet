@@ -16,7 +16,7 @@ import ./rules {
 }
 import ./sales { History, has_followed }
 import ./settlement { Hold, Settlement, is_listed, settle }
-import ./sheets { Sheet }
+import ./sheets { Sheet, rows_under }
 
 pub data File { name: Text, text: Text }
 pub data Report { files: List<File>, summary: Text }
@@ -27,57 +27,73 @@ fn File.of<R: sheets.Row + Copy + Owned>(name: Str, columns: Str, listed: [(Text
   File { name, text: Sheet.of(columns, listed).into_text() }
 }
 
+// The money in a run. What's been paid can only be given with the earnings that it came from.
+pub data Books { earnings: Earnings, paid: List<SongAmount>? }
+
 pub fn build(
   take first: Register,
   take second: Register,
   take sold: Deals,
-  earnings: Earnings?,
-  paid: List<SongAmount>? = none,
+  books: Books?,
 ) -> Report {
-  history = sold.into_history()
-  none_earned = Map<Name, List<Earning>>()
-  Tables { agreed, conflicts, payable, held, amounts, song_count, payable_total, held_total } =
-    tabulate(first, second, history, earnings?.by_song else none_earned, paid is not none)
-  var summary = song_count.with_noun("song", "songs")
-  summary += ", {conflicts.size.with_noun("conflict", "conflicts")}"
-  var files: List<File> = [
-    File { name: "agreed.csv", text: agreed.into_text() },
-    File { name: "conflicts.csv", text: conflicts.into_text() },
-  ]
-
-  if earnings is some(given) {
-    if payable_total + held_total != given.total { panic("the rows add up to the earnings") }
-    files.push(File { name: payable_name, text: payable.into_text() })
-    files.push(File { name: "held.csv", text: held.into_text() })
-    summary += "\nearned {given.total} = payable {payable_total} + held {held_total}"
-  }
-
-  if amounts is some(to_date) and paid is some(so_far) {
-    Ledger { payments, adjustments, next_paid } = Ledger.of(to_date, so_far)
-    files.push(File.of("payments.csv", rows.payment_columns, payments))
-    files.push(File.of("adjustments.csv", rows.adjustment_columns, adjustments))
-    files.push(File.of("paid.csv", rows.payable_columns, next_paid))
-    summary += "\n{Totals.of(payments).text()}"
-  }
-
-  Report { files, summary }
+  earned = books?.earnings.by_song else Map()
+  Tables { agreed, conflicts, payable, held, song_count, held_total } =
+    tabulate(first, second, sold.into_history(), earned)
+  var report = Report.of_shares(song_count, agreed, conflicts)
+  Books { earnings, paid } = books else return report
+  report.add_earnings(earnings.total, payable, held, held_total)
+  if paid is some(so_far) { report.add_account(Ledger.of(payable, so_far)) }
+  report
 }
 
-// The totals are of the rows that have been written.
+fn Report.of_shares(
+  song_count: Size,
+  take agreed: Sheet<AgreedRow>,
+  take conflicts: Sheet<ConflictRow>,
+) -> Report {
+  songs = song_count.with_noun("song", "songs")
+  Report {
+    summary: "{songs}, {conflicts.size.with_noun("conflict", "conflicts")}",
+    files: [
+      File { name: "agreed.csv", text: agreed.into_text() },
+      File { name: "conflicts.csv", text: conflicts.into_text() },
+    ],
+  }
+}
+
+fn Report.add_earnings(
+  edit self,
+  earned: Money,
+  payable: [SongAmount],
+  take held: Sheet<HeldRow>,
+  held_total: Money,
+) {
+  payable_total: Money = payable.sum(((_, row)) => row.amount)
+  if payable_total + held_total != earned { panic("the rows add up to the earnings") }
+  @files.push(File.of(payable_name, rows.payable_columns, payable))
+  @files.push(File { name: "held.csv", text: held.into_text() })
+  @summary += "\nearned {earned} = payable {payable_total} + held {held_total}"
+}
+
+fn Report.add_account(edit self, account: Ledger) {
+  @files.push(File.of("payments.csv", rows.payment_columns, account.payments))
+  @files.push(File.of("adjustments.csv", rows.adjustment_columns, account.adjustments))
+  @files.push(File.of("paid.csv", rows.payable_columns, account.next_paid))
+  @summary += "\n{Totals.of(account.payments).text()}"
+}
+
+// The payable rows aren't turned into text yet, since the account is worked out from them too.
 type Tables {
   agreed: Sheet<AgreedRow> = Sheet.new(rows.agreed_columns),
   conflicts: Sheet<ConflictRow> = Sheet.new(rows.conflict_columns),
-  payable: Sheet<PayableRow> = Sheet.new(rows.payable_columns),
+  payable: List<SongAmount> = [],
   held: Sheet<HeldRow> = Sheet.new(rows.held_columns),
-  amounts: List<SongAmount>?,  // payable's rows again, if they'll be set against a paid file
   song_count: Size,
-  payable_total: Money = 0,
   held_total: Money = 0,
 }
-  claim if @amounts is some(kept) { kept == @payable.all_rows() }
 
 spec fn Tables.is_right(self, facts: Facts) -> Bool {
-  facts.is_settled_by(@payable.rows_of(facts.title), @held.rows_of(facts.title))
+  facts.is_settled_by(rows_under(@payable, facts.title), @held.rows_of(facts.title))
     and facts.is_agreed_in(@agreed.rows_of(facts.title))
     and facts.is_disputed_in(@conflicts.rows_of(facts.title))
     and names_its_conflicts(@held.rows_of(facts.title), @conflicts.rows_of(facts.title))
@@ -104,7 +120,6 @@ fn tabulate(
   take second: Register,
   history: History,
   earned: Map<Name, List<Earning>>,
-  keeps_amounts: Bool,
 ) -> Tables {
   // Every song's rows keep the rules, even if no input has that song.
   claim every title: Text {
@@ -112,7 +127,7 @@ fn tabulate(
   }
 
   titles = sorted_once(first.keys() + second.keys() + earned.keys())
-  var tables = Tables { amounts: if keeps_amounts { [] } else { none }, song_count: titles.size }
+  var tables = Tables { song_count: titles.size }
   for at, title in titles {
     invariant every other: Text {
       if titles[..at].has(other) {
@@ -149,15 +164,17 @@ fn tabulate(
 fn Tables.add(edit self, title: Str, added: SongRows) {
   claim @agreed.has_gained(old @agreed, title, added.agreed)
   claim @conflicts.has_gained(old @conflicts, title, added.conflicts)
-  claim @payable.has_gained(old @payable, title, added.payable)
+  claim every other: Text {
+    rows_under(@payable, other)
+      == rows_under(old @payable, other) + if other == title { added.payable } else { [] }
+  }
+
   claim @held.has_gained(old @held, title, added.held)
 
   @agreed.add(title, added.agreed)
   @conflicts.add(title, added.conflicts)
-  @payable.add(title, added.payable)
+  for row in added.payable { @payable.push((title, row)) }
   @held.add(title, added.held)
-  if edit @amounts is some(kept) { kept.append(added.payable.map(row => (Text(title), row))) }
-  @payable_total += added.payable.sum(row => row.amount)
   @held_total += added.held.sum(row => row.amount)
 }
 

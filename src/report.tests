@@ -116,8 +116,7 @@ fn results_of(
     register_in(lines_of(inputs.first), names),
     register_in(lines_of(inputs.second), names),
     sales_in(lines_of(inputs.sales), names),
-    earnings,
-    if paid is some(given) { paid_in(lines_of(given), earnings, names) } else { none },
+    Books { earnings, paid: paid.map(given => paid_in(lines_of(given), earnings, names)) },
   )
 
   var results = Map<Text, List<Row>>()

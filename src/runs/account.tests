@@ -4,8 +4,7 @@ import /src/earnings { Earnings }
 import /src/main {
   paid_warning, printed, refusal, rows_of, with_conflicts, with_months, with_tool, write_input,
 }
-import /src/report
-import /src/rows
+import /src/report { Books }
 import /src/sample_files { file_text, sales_in }
 
 fn unquoted_rows_of(name: Str) -> List<Text> { rows_of(name).map(row => row.replace("\"", "")) }
@@ -207,7 +206,8 @@ test "last month's payable.csv is refused as the paid file" with scenarios {
 // The names come from the program, so a result file that's added later is tried too.
 test "of a run's result files, wherever they're kept, only paid.csv can be the paid file"
     with scenarios {
-  written = report.build(Map(), Map(), sales_in([]), Earnings {}, List<rows.SongAmount>()).files
+  written =
+    report.build(Map(), Map(), sales_in([]), Books { earnings: Earnings {}, paid: [] }).files
   name = written[each(0..written.size)].name
   path = each("", "./", "one/", "2024/January run/") + name
   with_debt(february => {
