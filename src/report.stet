@@ -16,7 +16,7 @@ import ./rules {
 }
 import ./sales { History, has_followed }
 import ./settlement { Hold, Settlement, is_listed, settle }
-import ./sheets { Sheet, rows_under }
+import ./sheets { Sheet }
 
 pub data File { name: Text, text: Text }
 pub data Report { files: List<File>, summary: Text }
@@ -37,63 +37,52 @@ pub fn build(
   books: Books?,
 ) -> Report {
   earned = books?.earnings.by_song else Map()
-  Tables { agreed, conflicts, payable, held, song_count, held_total } =
-    tabulate(first, second, sold.into_history(), earned)
-  var report = Report.of_shares(song_count, agreed, conflicts)
-  Books { earnings, paid } = books else return report
-  report.add_earnings(earnings.total, payable, held, held_total)
-  if paid is some(so_far) { report.add_account(Ledger.of(payable, so_far)) }
-  report
-}
+  Tables { agreed, conflicts, payable, held, account, song_count, payable_total, held_total } =
+    tabulate(first, second, sold.into_history(), earned, books?.paid)
+  var summary = song_count.with_noun("song", "songs")
+  summary += ", {conflicts.size.with_noun("conflict", "conflicts")}"
+  var files: List<File> = [
+    File { name: "agreed.csv", text: agreed.into_text() },
+    File { name: "conflicts.csv", text: conflicts.into_text() },
+  ]
 
-fn Report.of_shares(
-  song_count: Size,
-  take agreed: Sheet<AgreedRow>,
-  take conflicts: Sheet<ConflictRow>,
-) -> Report {
-  songs = song_count.with_noun("song", "songs")
-  Report {
-    summary: "{songs}, {conflicts.size.with_noun("conflict", "conflicts")}",
-    files: [
-      File { name: "agreed.csv", text: agreed.into_text() },
-      File { name: "conflicts.csv", text: conflicts.into_text() },
-    ],
+  if books?.earnings.total is some(total) {
+    if payable_total + held_total != total { panic("the rows add up to the earnings") }
+    files.push(File { name: payable_name, text: payable.into_text() })
+    files.push(File { name: "held.csv", text: held.into_text() })
+    summary += "\nearned {total} = payable {payable_total} + held {held_total}"
   }
+
+  if account is some(kept) {
+    Ledger { payments, adjustments, next_paid } = Ledger.of(kept.payable, kept.paid)
+    files.push(File.of("payments.csv", rows.payment_columns, payments))
+    files.push(File.of("adjustments.csv", rows.adjustment_columns, adjustments))
+    files.push(File.of("paid.csv", rows.payable_columns, next_paid))
+    summary += "\n{Totals.of(payments).text()}"
+  }
+
+  Report { files, summary }
 }
 
-fn Report.add_earnings(
-  edit self,
-  earned: Money,
-  payable: [SongAmount],
-  take held: Sheet<HeldRow>,
-  held_total: Money,
-) {
-  payable_total: Money = payable.sum(((_, row)) => row.amount)
-  if payable_total + held_total != earned { panic("the rows add up to the earnings") }
-  @files.push(File.of(payable_name, rows.payable_columns, payable))
-  @files.push(File { name: "held.csv", text: held.into_text() })
-  @summary += "\nearned {earned} = payable {payable_total} + held {held_total}"
-}
+// The two sides of a ledger. A run with no paid file has no account, and is quicker for keeping its
+// payable rows only as text.
+type Account { paid: [SongAmount], payable: List<SongAmount> = [] }
 
-fn Report.add_account(edit self, account: Ledger) {
-  @files.push(File.of("payments.csv", rows.payment_columns, account.payments))
-  @files.push(File.of("adjustments.csv", rows.adjustment_columns, account.adjustments))
-  @files.push(File.of("paid.csv", rows.payable_columns, account.next_paid))
-  @summary += "\n{Totals.of(account.payments).text()}"
-}
-
-// The payable rows aren't turned into text yet, since the account is worked out from them too.
+// The totals are of the rows that have been written.
 type Tables {
   agreed: Sheet<AgreedRow> = Sheet.new(rows.agreed_columns),
   conflicts: Sheet<ConflictRow> = Sheet.new(rows.conflict_columns),
-  payable: List<SongAmount> = [],
+  payable: Sheet<PayableRow> = Sheet.new(rows.payable_columns),
   held: Sheet<HeldRow> = Sheet.new(rows.held_columns),
+  account: Account?,
   song_count: Size,
+  payable_total: Money = 0,
   held_total: Money = 0,
 }
+  claim if @account is some(kept) { kept.payable == @payable.all_rows() }
 
 spec fn Tables.is_right(self, facts: Facts) -> Bool {
-  facts.is_settled_by(rows_under(@payable, facts.title), @held.rows_of(facts.title))
+  facts.is_settled_by(@payable.rows_of(facts.title), @held.rows_of(facts.title))
     and facts.is_agreed_in(@agreed.rows_of(facts.title))
     and facts.is_disputed_in(@conflicts.rows_of(facts.title))
     and names_its_conflicts(@held.rows_of(facts.title), @conflicts.rows_of(facts.title))
@@ -120,6 +109,7 @@ fn tabulate(
   take second: Register,
   history: History,
   earned: Map<Name, List<Earning>>,
+  paid: [SongAmount]?,
 ) -> Tables {
   // Every song's rows keep the rules, even if no input has that song.
   claim every title: Text {
@@ -127,7 +117,11 @@ fn tabulate(
   }
 
   titles = sorted_once(first.keys() + second.keys() + earned.keys())
-  var tables = Tables { song_count: titles.size }
+  var tables = Tables {
+    account: paid.map(so_far => Account { paid: so_far }),
+    song_count: titles.size,
+  }
+
   for at, title in titles {
     invariant every other: Text {
       if titles[..at].has(other) {
@@ -164,17 +158,18 @@ fn tabulate(
 fn Tables.add(edit self, title: Str, added: SongRows) {
   claim @agreed.has_gained(old @agreed, title, added.agreed)
   claim @conflicts.has_gained(old @conflicts, title, added.conflicts)
-  claim every other: Text {
-    rows_under(@payable, other)
-      == rows_under(old @payable, other) + if other == title { added.payable } else { [] }
-  }
-
+  claim @payable.has_gained(old @payable, title, added.payable)
   claim @held.has_gained(old @held, title, added.held)
 
   @agreed.add(title, added.agreed)
   @conflicts.add(title, added.conflicts)
-  for row in added.payable { @payable.push((title, row)) }
+  @payable.add(title, added.payable)
   @held.add(title, added.held)
+  if edit @account is some(kept) {
+    kept.payable.append(added.payable.map(row => (Text(title), row)))
+  }
+
+  @payable_total += added.payable.sum(row => row.amount)
   @held_total += added.held.sum(row => row.amount)
 }
 

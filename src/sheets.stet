@@ -13,11 +13,9 @@ pub type Sheet<R: Row + Copy + Owned> {
 
 pub spec fn Sheet.all_rows(self) -> [(Text, R)] { @rows }
 
-pub spec fn rows_under<R: Exact>(rows: [(Text, R)], key: Str) -> [R] {
-  rows.filter(keyed => keyed.0 == key).map(keyed => keyed.1)
+pub spec fn Sheet.rows_of(self, key: Str) -> [R] {
+  @rows.filter(keyed => keyed.0 == key).map(keyed => keyed.1)
 }
-
-pub spec fn Sheet.rows_of(self, key: Str) -> [R] { rows_under(@rows, key) }
 
 // Names come from other companies' files, so they mustn't run as formulas in a spreadsheet.
 fn new_writer() -> csv.Writer { csv.Writer.for_people(',', line_ending: :lf) }

@@ -2,7 +2,7 @@
 part of report
 
 spec fn Tables.has_no_rows(self, title: Str) -> Bool {
-  rows_under(@payable, title).is_empty()
+  @payable.rows_of(title).is_empty()
     and @held.rows_of(title).is_empty()
     and @agreed.rows_of(title).is_empty()
     and @conflicts.rows_of(title).is_empty()
