@@ -33,6 +33,13 @@ Paper Moon Rising,shares differ,2,200.00
 Paper Moon Rising,rounding,,0.01
 END
 
+# A summary that can't be printed doesn't stop the results from being saved.
+status=0
+"$PROGRAM" "$example/society.csv" "$example/publishers.csv" --sales "$example/sales.csv" \
+  --earnings "$example/earnings.csv" --out unprinted > /dev/full 2> errors || status=$?
+test "$status" = 101
+diff -r results unprinted
+
 # README.md's two months and a correction.
 cp "$example"/months/*.csv .
 "$PROGRAM" a.csv b.csv --earnings jan.csv --paid none.csv --out one > summary
