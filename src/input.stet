@@ -9,7 +9,7 @@ import ./money { Money }
 import ./records { Mistake, Record, each_record }
 import ./regions { Period, Region, Spot, first_day, last_day, lies_in }
 import ./rights { Right, Rights }
-import ./rows { SongAmount, PayableRow }
+import ./rows { PayableRow, SongAmount }
 import ./sales { Sale }
 import ./spellings { Spellings }
 import ./territories { Country, Territories }

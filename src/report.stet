@@ -9,7 +9,7 @@ import ./ledger { Ledger, Totals }
 import ./money { Amount, Money, cents_for, total_cents }
 import ./pieces { Labeled, label_count }
 import ./reconciliation { Agreement, Dispute, reconcile }
-import ./rows { AgreedRow, ConflictRow, SongAmount, HeldRow, PayableRow }
+import ./rows { AgreedRow, ConflictRow, HeldRow, PayableRow, SongAmount }
 import ./regions { Spot, lies_in }
 import ./rules {
   Facts, held_as_unclaimed, held_in_all, names_its_conflicts, payable_in_all, payable_to,
